@@ -1,0 +1,3 @@
+// The two ends of a cable.
+
+pub type End = sender | machine
