@@ -1,0 +1,78 @@
+// One cable and the ports at its ends. It goes from one event to the next in its own exact time, so
+// what arrives doesn't depend on when the relay gets around to running it.
+import ./device { Device, Setup, Unsendable }
+import ./outbox { Notice }
+import ./ticks { Ticks }
+import ./wiring { End, Pins, Wiring }
+
+pub type Cable { pub readonly now: Ticks = 0, wiring: Wiring, devices: List<Device> = [] }
+
+pub fn Cable.new() -> Cable { Cable { wiring: Wiring.null_modem() } }
+
+pub fn Cable.device(self, end: End) -> read Device? {
+  @devices.first_where(device => device.end == end)
+}
+
+fn Cable.plugged(self, end: End) -> edit Device {
+  @devices.first_where(device => device.end == end) else panic("nobody is plugged in there")
+}
+
+pub fn Cable.is_unused(self) -> Bool { @devices.is_empty() }
+
+// Returns false if the end is taken.
+pub fn Cable.plug(edit self, end: End, setup: Setup) -> Bool {
+  if @device(end) is not none { return false }
+  @devices.push(Device(end, setup))
+  @react()
+  true
+}
+
+// Whatever the port hadn't sent is lost, along with the rest of a character that it was sending.
+pub fn Cable.unplug(edit self, end: End) {
+  @devices.retain(device => device.end != end)
+  @react()
+}
+
+pub fn Cable.send(edit self, end: End, bytes: [u8]) fails Unsendable {
+  @plugged(end).queue(bytes)
+  @react()
+}
+
+pub fn Cable.take_notices(edit self, end: End) -> List<Notice> { @plugged(end).outbox.take_all() }
+
+// When something next happens by itself, or `ticks.far_future`.
+pub fn Cable.next_event(self) -> Ticks {
+  var earliest = ticks.far_future
+  for device in @devices { earliest = min(earliest, device.next_event(@now)) }
+  earliest
+}
+
+pub fn Cable.run_for(edit self, time: Ticks) {
+  require time >= 0
+
+  until = @now + time
+  loop {
+    next = @next_event()
+    if next > until { break }
+    @step(next)
+  }
+
+  @now = until
+}
+
+// A caller's change takes effect at the next tick, since this one's samples have been taken.
+fn Cable.react(edit self) { @step(@now + 1) }
+
+// Bits change before they're sampled.
+fn Cable.step(edit self, now: Ticks) {
+  @now = now
+  for edit device in @devices { device.transmit(now) }
+  on = @carry_signals()
+  for edit device in @devices { device.listen(now, on) }
+}
+
+fn Cable.carry_signals(self) -> Pins {
+  var driven = Pins()
+  for device in @devices { device.drive(@now, edit driven) }
+  @wiring.carry(driven)
+}
