@@ -13,7 +13,7 @@ pub fn Cable.device(self, end: End) -> read Device? {
   @devices.first_where(device => device.end == end)
 }
 
-fn Cable.plugged(self, end: End) -> edit Device {
+pub fn Cable.plugged(self, end: End) -> edit Device {
   @devices.first_where(device => device.end == end) else panic("nobody is plugged in there")
 }
 
@@ -28,9 +28,12 @@ pub fn Cable.plug(edit self, end: End, setup: Setup) -> Bool {
 }
 
 // Whatever the port hadn't sent is lost, along with the rest of a character that it was sending.
-pub fn Cable.unplug(edit self, end: End) {
+// Returns the caller's last notices.
+pub fn Cable.unplug(edit self, end: End) -> List<Notice> {
+  notices = @take_notices(end)
   @devices.retain(device => device.end != end)
   @react()
+  notices
 }
 
 pub fn Cable.send(edit self, end: End, bytes: [u8]) fails Unsendable {

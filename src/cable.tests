@@ -56,7 +56,7 @@ test "pulling the plug cuts a character short" {
   var cable = connected(setup(1000, "8N1"), setup(1000, "8N1"))
   cable.send(:sender, [0, 0])
   cable.run_for(5 * millisecond)
-  cable.unplug(:sender)
+  _ = cable.unplug(:sender)
   cable.run_for(ticks.second)
   expect cable.take_bytes(:machine) == [0xF0]
 }

@@ -1,4 +1,5 @@
 // The serial port that the relay simulates for one caller. It sees only its own pins.
+import ./byte_queue { ByteQueue }
 import ./outbox { Outbox }
 import ./ticks { Ticks }
 import ./uart { LineSettings, Receiver, Transmission }
@@ -15,7 +16,7 @@ pub type Device {
   pub readonly setup: Setup,
   pub outbox: Outbox = Outbox(),
 
-  unsent: Deque<u8> = Deque(),
+  unsent: ByteQueue = ByteQueue(),
   transmission: Transmission? = none,
   pub readonly sent_count: Int = 0,
 
@@ -26,7 +27,7 @@ pub fn Device.new(end: End, setup: Setup) -> Device {
   Device { end, setup, receiver: Receiver(setup.line) }
 }
 
-pub fn Device.unsent_count(self) -> Size { @unsent.size }
+pub fn Device.unsent_count(self) -> Size { @unsent.size() }
 
 // Queues all of the bytes, or none of them.
 pub fn Device.queue(edit self, bytes: [u8]) fails Unsendable {
@@ -34,7 +35,7 @@ pub fn Device.queue(edit self, bytes: [u8]) fails Unsendable {
     fail Unsendable { position, byte: bytes[position] }
   }
 
-  for byte in bytes { @unsent.push_back(byte) }
+  @unsent.extend(bytes)
 }
 
 // Adds the outputs that this port has on.
@@ -53,7 +54,7 @@ pub fn Device.transmit(edit self, now: Ticks) {
     if @unsent.is_empty() { @outbox.add(:sent(@sent_count)) }
   }
 
-  if @unsent.pop_front() is some(byte) { @transmission = Transmission(@setup.line, byte, now) }
+  if @unsent.pop() is some(byte) { @transmission = Transmission(@setup.line, byte, now) }
 }
 
 pub fn Device.listen(edit self, now: Ticks, on: Pins) {

@@ -1,6 +1,7 @@
 // These tests run the real main on a simulated network and clock.
 import tasks
-import server/scenarios { checkpoint, close, send_sigterm, wait, write_bytes }
+import server/scenarios { checkpoint, close, send_sigterm, wait, write_bytes, write_bytes_until }
+import ./escapes
 
 with scenarios
 
@@ -13,22 +14,41 @@ fn send(connection: Str, text: Str) -> Text {
   write_bytes(connection, text, 200ms).bytes().utf8_lossy()
 }
 
+// Returns all that arrives on the named connection in this time.
+fn listen(connection: Str, time: Duration) -> Text {
+  write_bytes_until(connection, [], time, _ => false).bytes().utf8_lossy()
+}
+
+fn data_in(lines: Str) -> List<u8> {
+  texts = lines.lines().filter_map(line => line.strip_prefix("data "))
+  escapes.unescape(texts.join("")) else panic("a bad escape")
+}
+
+// Plugs two callers into a cable. Their connections are named for their ends.
+fn plug_both(sender: Str, machine: Str) {
+  expect send("machine", "plug lathe machine {machine}\n").starts_with("ok\n")
+  expect send("sender", "plug lathe sender {sender}\n").starts_with("ok\n")
+  _ = send("machine", "")
+}
+
 test "an end has one caller, until that caller unplugs or hangs up" {
   with_server(() => {
-    expect send("ann", "plug lathe sender\n") == "ok\n"
-    expect send("bob", "plug lathe sender\n") == "error that end is taken\n"
-    expect send("ann", "plug mill sender\nunplug\n") == "error unplug first\nok\n"
-    expect send("bob", "plug lathe sender\n") == "ok\n"
+    expect send("ann", "plug lathe sender 9600 8N1\n") == "ok\n"
+    expect send("bob", "plug lathe sender 9600 8N1\n") == "error that end is taken\n"
+    expect send("ann", "plug mill sender 9600 8N1\nunplug\n") == "error unplug first\nok\n"
+    expect send("bob", "plug lathe sender 9600 8N1\n") == "ok\n"
     close("bob")
     wait(10ms)
-    expect send("ann", "plug lathe sender\n") == "ok\n"
+    expect send("ann", "plug lathe sender 9600 8N1\n") == "ok\n"
   })
 }
 
 test "of callers who ask for an end at once, one gets it" {
   with_server(() => {
-    replies =
-      simulate(only: [], () => tasks.map_index(3, i => send("caller-{i}", "plug lathe machine\n")))
+    replies = simulate(
+      only: [],
+      () => tasks.map_index(3, i => send("caller-{i}", "plug lathe machine 9600 8N1\n")),
+    )
     expect replies.sorted() == ["error that end is taken\n", "error that end is taken\n", "ok\n"]
   })
 }
@@ -36,7 +56,7 @@ test "of callers who ask for an end at once, one gets it" {
 test "a mistake is answered, and a line that isn't a command closes the connection" {
   with_server(() => {
     expect send("ann", "\nunplug\n") == "error plug in first\n"
-    expect send("ann", "plug lathe middle\n") == "error an end is sender or machine\n"
+    expect send("ann", "plug lathe middle 9600 8N1\n") == "error an end is sender or machine\n"
 
     reply = write_bytes("ann", "G0 X1\nunplug\n", 1s)
     expect reply.bytes() == "error unknown command\n"
@@ -47,11 +67,90 @@ test "a mistake is answered, and a line that isn't a command closes the connecti
 
 test "a shutdown doesn't wait for callers" {
   with_server(() => {
-    _ = send("ann", "plug lathe sender\n")
+    _ = send("ann", "plug lathe sender 9600 8N1\n")
     since = checkpoint()
     send_sigterm()
     expect since.exit_codes() == [0]
     expect checkpoint().at - since.at < 1000
     expect send("ann", "") == "bye the relay is shutting down\n"
+  })
+}
+
+test "characters arrive at the pace of their bits, even while a command is half typed" {
+  with_server(() => {
+    plug_both("110 7E2", "110 7E2")  // This is ten characters a second.
+    expect send("machine", "unpl") == ""
+
+    since = checkpoint()
+    expect send("sender", `send N10 G1 X5 F200 \r\n` + "\n") == "ok\n"
+    var received = List<u8>()
+    while received.size < 17 {
+      arrived = data_in(write_bytes_until("machine", [], 1s, _ => true).bytes().utf8_lossy())
+      expect not arrived.is_empty()
+      received.extend(arrived)
+      elapsed_ms = checkpoint().at - since.at
+
+      // A character is sampled 14 ms before it ends, and the scene is slow to report it.
+      expect 100 * received.size - 15 <= elapsed_ms <= 100 * received.size + 200
+    }
+
+    expect received == "N10 G1 X5 F200 \r\n"
+    expect send("sender", "") == "sent 17\n"
+  })
+}
+
+test "both ends can send at once, and another cable hears nothing" {
+  with_server(() => {
+    plug_both("9600 8N1", "9600 8N1")
+    _ = send("other", "plug mill machine 9600 8N1\n")
+    replies = simulate(
+      only: [],
+      () => tasks.map(["sender", "machine"], end => send(end, "send from\nsend  {end}\n")),
+    )
+    expect data_in(replies[0]) == "from machine"
+    expect data_in(replies[1]) == "from sender"
+    expect send("other", "") == ""
+  })
+}
+
+test "a send that can't be carried as it is, is refused" {
+  with_server(() => {
+    plug_both("9600 7E1", "9600 7E1")
+    expect send("sender", "send (Ø5)\n")
+      == `error nothing was sent: \xc3 at byte 2 needs more data bits` + "\n"
+    expect send("sender", `send C:\temp` + "\n").starts_with("error the escapes are")
+    expect send("machine", "") == ""
+    expect send("sender", "x".repeat(5000)) == "bye a line may have 4096 bytes at most\n"
+  })
+}
+
+test "settings that no port has are refused" {
+  with_server(() => {
+    for settings in ["49 8N1", "115201 8N1", "fast 8N1", "9600 9N1", "9600"] {
+      expect send("ann", "plug lathe sender {settings}\n").starts_with("error ")
+    }
+  })
+}
+
+test "a caller may stay silent for as long as it's plugged in" {
+  with_server(() => {
+    plug_both("9600 8N1", "9600 8N1")
+    wait(24h)
+    _ = send("sender", "send %\n")
+    expect send("machine", "") == "data %\n"
+  })
+}
+
+test "a sender that's far ahead of its cable is made to wait, and can still hang up" {
+  with_server(() => {
+    plug_both("50 8N1", "50 8N1")
+    line = "send {"x".repeat(4000)}\n"
+    for _ in 0..66 { expect send("sender", line) == "ok\n" }
+    expect send("sender", line) == ""
+    expect listen("sender", 400s) == "ok\n"
+
+    close("sender")
+    wait(10ms)
+    expect send("next", "plug lathe sender 50 8N1\n").starts_with("ok\n")
   })
 }

@@ -13,7 +13,7 @@ fn main() {
   if Exec.stream(server, :output)?.next() is none { panic("the relay didn't start") }
 
   caller = net.connect("127.0.0.1", port)
-  caller.add("plug lathe sender\n".bytes)
+  caller.add("plug lathe sender 9600 8N1\n".bytes)
   if (caller.next() else []) != "ok\n" { panic("couldn't plug in") }
 
   // On Windows, :term is a kill.
