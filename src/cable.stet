@@ -1,6 +1,6 @@
 // One cable and the ports at its ends. It goes from one event to the next in its own exact time, so
 // what arrives doesn't depend on when the relay gets around to running it.
-import ./device { Device, Setup, Unsendable }
+import ./device { Control, Device, Setup, Unsendable }
 import ./outbox { Notice }
 import ./ticks { Ticks }
 import ./wiring { End, Pins, Wiring }
@@ -22,7 +22,11 @@ pub fn Cable.is_unused(self) -> Bool { @devices.is_empty() }
 // Returns false if the end is taken.
 pub fn Cable.plug(edit self, end: End, setup: Setup) -> Bool {
   if @device(end) is not none { return false }
-  @devices.push(Device(end, setup))
+  var device = Device(end, setup)
+  device.outbox.add(:wiring(@wiring.diagram))
+  if @device(end.other()) is some(peer) { device.outbox.add(:peer(peer.setup)) }
+  @tell_all(:peer(setup))
+  @devices.push(device)
   @react()
   true
 }
@@ -32,6 +36,7 @@ pub fn Cable.plug(edit self, end: End, setup: Setup) -> Bool {
 pub fn Cable.unplug(edit self, end: End) -> List<Notice> {
   notices = @take_notices(end)
   @devices.retain(device => device.end != end)
+  @tell_all(:peer(none))
   @react()
   notices
 }
@@ -39,6 +44,21 @@ pub fn Cable.unplug(edit self, end: End) -> List<Notice> {
 pub fn Cable.send(edit self, end: End, bytes: [u8]) fails Unsendable {
   @plugged(end).queue(bytes)
   @react()
+}
+
+pub fn Cable.set_control(edit self, end: End, control: Control, is_raised: Bool) {
+  @plugged(end).set_control(control, is_raised)
+  @react()
+}
+
+pub fn Cable.rewire(edit self, take wiring: Wiring) {
+  @tell_all(:wiring(wiring.diagram))
+  @wiring = wiring
+  @react()
+}
+
+fn Cable.tell_all(edit self, notice: Notice) {
+  for edit device in @devices { device.outbox.add(notice) }
 }
 
 pub fn Cable.take_notices(edit self, end: End) -> List<Notice> { @plugged(end).outbox.take_all() }
@@ -70,12 +90,14 @@ fn Cable.react(edit self) { @step(@now + 1) }
 fn Cable.step(edit self, now: Ticks) {
   @now = now
   for edit device in @devices { device.transmit(now) }
-  on = @carry_signals()
-  for edit device in @devices { device.listen(now, on) }
+  @carry_signals()
+  for edit device in @devices { device.listen(now) }
 }
 
-fn Cable.carry_signals(self) -> Pins {
+// This is the only way in which one port affects the other.
+fn Cable.carry_signals(edit self) {
   var driven = Pins()
   for device in @devices { device.drive(@now, edit driven) }
-  @wiring.carry(driven)
+  pins_on = @wiring.carry(driven)
+  for edit device in @devices { device.sense(pins_on) }
 }

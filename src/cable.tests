@@ -86,3 +86,48 @@ test "each end receives what sampling the other's bits gives, however time is sl
     expect cable.take_bytes(end.other()) == expected.map(character => character.byte)
   }
 }
+
+type WireIndex = Int where 0 <= it < 4
+
+test "a handshake input follows the output on its wire, and no other" (
+  input_wires: [WireIndex?; 6],
+  changes: List<(End, Control, Bool)>,
+) {
+  outputs: List<Text> = ["sender.rts", "sender.dtr", "machine.rts", "machine.dtr"]
+  inputs = End.all.flat_map(end => ["cts", "dsr", "dcd"].map(name => (end, copy name)))
+  var wires = copy outputs
+  for at, (end, name) in inputs {
+    if input_wires[at] is some(wire) { wires[wire].add("-{end.name}.{name}") }
+  }
+
+  var cable = connected(setup(9600, "8N1"), setup(9600, "8N1"))
+  cable.rewire(
+    Wiring.parse(wires.filter(wire => wire.has('-')).join(" ") + " sender.txd-machine.rxd")
+  )
+
+  var is_raised = Map.of(outputs, output => (output, true)), told = Set<(End, Text)>()
+  for (end, control, level) in changes {
+    cable.set_control(end, control, level)
+    is_raised["{end.name}.{control.name}"] = level
+    for listener in End.all {
+      for notice in cable.take_notices(listener) {
+        :pin(signal, is_on) = notice else continue
+        input = (listener, copy signal.name)
+        expect if is_on { told.add(input) } else { told.swap_remove(input) }
+      }
+    }
+
+    for at, input in inputs {
+      expect told.has(input)
+        == (input_wires[at] is some(wire) and is_raised.get(outputs[wire]) == true)
+    }
+  }
+}
+
+test "a caller that doesn't read is left a bounded account that ends with the truth" {
+  var cable = connected(setup(9600, "8N1"), setup(9600, "8N1"))
+  for count in 0..20_001 { cable.set_control(:machine, :rts, count % 2 == 1) }
+  notices = cable.take_notices(:sender)
+  expect notices.size == 4096
+  expect notices.last() == :pin(:cts, false)
+}

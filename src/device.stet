@@ -3,10 +3,15 @@ import ./byte_queue { ByteQueue }
 import ./outbox { Outbox }
 import ./ticks { Ticks }
 import ./uart { LineSettings, Receiver, Transmission }
-import ./wiring { End, Pin, Pins }
+import ./wiring { End, Pin, Pins, Signal }
+
+pub const handshake_inputs: [Signal] = [:cts, :dsr, :dcd]
 
 // What a caller chooses as it plugs in.
 pub data Setup { line: LineSettings }
+
+// The outputs that a caller can raise and drop by hand.
+pub type Control = rts | dtr
 
 // The byte at this position of a text can't be sent as it is.
 pub data Unsendable { position: Int, byte: u8 }
@@ -21,6 +26,11 @@ pub type Device {
   pub readonly sent_count: Int = 0,
 
   receiver: Receiver,
+
+  is_rts_raised: Bool = true,
+  is_dtr_raised: Bool = true,
+  // The cable's pins, as this port last sensed them.
+  pins_on: Pins = Pins(),
 }
 
 pub fn Device.new(end: End, setup: Setup) -> Device {
@@ -38,11 +48,32 @@ pub fn Device.queue(edit self, bytes: [u8]) fails Unsendable {
   @unsent.extend(bytes)
 }
 
+pub fn Device.set_control(edit self, control: Control, is_raised: Bool) {
+  match control {
+    :rts => @is_rts_raised = is_raised
+    :dtr => @is_dtr_raised = is_raised
+  }
+}
+
+fn Device.pin(self, signal: Signal) -> Pin { Pin { end: @end, signal } }
+
+pub fn Device.is_on(self, signal: Signal) -> Bool { @pins_on.has(@pin(signal)) }
+
 // Adds the outputs that this port has on.
 pub fn Device.drive(self, now: Ticks, edit driven: Pins) {
-  if @transmission is some(sending) and not sending.level_at(now) {
-    driven.add(Pin { end: @end, signal: :txd })
+  if @transmission is some(sending) and not sending.level_at(now) { driven.add(@pin(:txd)) }
+  if @is_rts_raised { driven.add(@pin(:rts)) }
+  if @is_dtr_raised { driven.add(@pin(:dtr)) }
+}
+
+// Takes in the cable's pins, and tells the caller of each handshake input that has changed.
+pub fn Device.sense(edit self, pins_on: Pins) {
+  for signal in handshake_inputs {
+    is_on = pins_on.has(@pin(signal))
+    if is_on != @is_on(signal) { @outbox.add(:pin(signal, is_on)) }
   }
+
+  @pins_on = pins_on
 }
 
 // Ends the character on the wire if its time is up, and starts the next.
@@ -57,9 +88,8 @@ pub fn Device.transmit(edit self, now: Ticks) {
   if @unsent.pop() is some(byte) { @transmission = Transmission(@setup.line, byte, now) }
 }
 
-pub fn Device.listen(edit self, now: Ticks, on: Pins) {
-  level = not on.has(Pin { end: @end, signal: :rxd })
-  samples = @receiver.observe(now, level) else return
+pub fn Device.listen(edit self, now: Ticks) {
+  samples = @receiver.observe(now, not @is_on(:rxd)) else return
   @outbox.add_byte(@setup.line.format.decode(samples).byte)
 }
 

@@ -5,6 +5,8 @@ import ./escapes
 
 with scenarios
 
+const plugged_alone: Text = "ok\nwiring null-modem\n"
+
 fn with_server(scenario: fn()) {
   scenarios.run(main, settings: ["--listen", "127.0.0.1:8090"], scenario)
 }
@@ -33,13 +35,13 @@ fn plug_both(sender: Str, machine: Str) {
 
 test "an end has one caller, until that caller unplugs or hangs up" {
   with_server(() => {
-    expect send("ann", "plug lathe sender 9600 8N1\n") == "ok\n"
+    expect send("ann", "plug lathe sender 9600 8N1\n") == plugged_alone
     expect send("bob", "plug lathe sender 9600 8N1\n") == "error that end is taken\n"
     expect send("ann", "plug mill sender 9600 8N1\nunplug\n") == "error unplug first\nok\n"
-    expect send("bob", "plug lathe sender 9600 8N1\n") == "ok\n"
+    expect send("bob", "plug lathe sender 9600 8N1\n") == plugged_alone
     close("bob")
     wait(10ms)
-    expect send("ann", "plug lathe sender 9600 8N1\n") == "ok\n"
+    expect send("ann", "plug lathe sender 9600 8N1\n") == plugged_alone
   })
 }
 
@@ -49,7 +51,8 @@ test "of callers who ask for an end at once, one gets it" {
       only: [],
       () => tasks.map_index(3, i => send("caller-{i}", "plug lathe machine 9600 8N1\n")),
     )
-    expect replies.sorted() == ["error that end is taken\n", "error that end is taken\n", "ok\n"]
+    expect replies.sorted()
+      == ["error that end is taken\n", "error that end is taken\n", plugged_alone]
   })
 }
 
@@ -152,5 +155,36 @@ test "a sender that's far ahead of its cable is made to wait, and can still hang
     close("sender")
     wait(10ms)
     expect send("next", "plug lathe sender 50 8N1\n").starts_with("ok\n")
+  })
+}
+
+test "each caller is told of the other, and of the pins that it drives" {
+  with_server(() => {
+    expect send("machine", "plug lathe machine 4800 7E2\n") == plugged_alone
+    all_on = "pin cts on\npin dsr on\npin dcd on\n"
+    expect send("sender", "plug lathe sender 9600 8N1\n")
+      == "{plugged_alone}peer 4800 7E2\n{all_on}"
+    expect send("machine", "drop rts\nraise rts\ndrop dtr\n")
+      == "peer 9600 8N1\n{all_on}ok\nok\nok\n"
+    expect send("sender", "") == "pin cts off\npin cts on\npin dsr off\npin dcd off\n"
+    close("machine")
+    expect send("sender", "") == "peer gone\npin cts off\n"
+  })
+}
+
+test "either caller can rewire the cable" {
+  with_server(() => {
+    plug_both("9600 8N1", "9600 8N1")
+    diagram = "machine.dtr-sender.cts sender.txd-sender.rxd"
+    expect send("machine", "wire {diagram}\n")
+      == "ok\nwiring {diagram}\npin cts off\npin dsr off\npin dcd off\n"
+    expect send("sender", "") == "wiring {diagram}\npin dsr off\npin dcd off\n"
+    expect send("machine", "drop rts\ndrop dtr\n") == "ok\nok\n"
+    expect send("sender", "") == "pin cts off\n"
+    expect data_in(send("sender", "send echo\n")) == "echo"
+    expect send("machine", "") == ""
+
+    expect send("sender", "wire sender.txd\n") == "error sender.txd has only one pin\n"
+    expect send("sender", "raise cts\n") == "error you can raise or drop rts or dtr\n"
   })
 }

@@ -1,17 +1,43 @@
 // What a caller has yet to be told, in the order that it happened.
+import ./device { Setup }
+import ./wiring { Signal }
+
+// A caller with this much waiting isn't reading its connection.
+const max_notices = 4096
+const max_bytes = 64 << 10
 
 pub type Notice =
   | received(List<u8>)
   // All that the caller has queued is out, and this many characters in all.
   | sent(Int)
+  | pin(Signal, is_on: Bool)
+  // Someone is at the other end with this setup, or has left it.
+  | peer(Setup?)
+  | wiring(Text)
 
-pub type Outbox { notices: List<Notice> = [] }
+// Whether this notice makes the earlier one out of date.
+fn Notice.supersedes(self, earlier: Notice) -> Bool {
+  match self {
+    :received(_) => false
+    :sent(_) => earlier is :sent(_)
+    :pin(signal, _) => earlier is :pin(other, _) and other == signal
+    :peer(_) => earlier is :peer(_)
+    :wiring(_) => earlier is :wiring(_)
+  }
+}
+
+pub type Outbox { notices: List<Notice> = [], byte_count: Int = 0 }
 
 pub fn Outbox.new() -> Outbox { Outbox {} }
 
 pub fn Outbox.is_empty(self) -> Bool { @notices.is_empty() }
 
+pub fn Outbox.is_backed_up(self) -> Bool {
+  @notices.size >= max_notices or @byte_count >= max_bytes
+}
+
 pub fn Outbox.add_byte(edit self, byte: u8) {
+  @byte_count += 1
   if edit @notices.last() is some(:received(bytes)) {
     bytes.push(byte)
   } else {
@@ -19,6 +45,17 @@ pub fn Outbox.add_byte(edit self, byte: u8) {
   }
 }
 
-pub fn Outbox.add(edit self, take notice: Notice) { @notices.push(notice) }
+// Once the outbox is backed up, a notice replaces the last one on its subject. So the other end
+// can't make it grow without limit, and the caller still learns how things ended up.
+pub fn Outbox.add(edit self, take notice: Notice) {
+  if @is_backed_up() and @notices.find_last_where(other => notice.supersedes(other)) is some(at) {
+    _ = @notices.remove(at)
+  }
 
-pub fn Outbox.take_all(edit self) -> List<Notice> { replace(edit @notices, []) }
+  @notices.push(notice)
+}
+
+pub fn Outbox.take_all(edit self) -> List<Notice> {
+  @byte_count = 0
+  replace(edit @notices, [])
+}

@@ -1,11 +1,11 @@
 // Reads the lines that callers send, and writes the ones that they're sent.
 import ./bench { Seat }
-import ./device { Setup }
+import ./device { Control, Setup }
 import ./escapes
 import ./framing { Format }
 import ./outbox { Notice }
 import ./uart { Baud, LineSettings }
-import ./wiring { End }
+import ./wiring { End, Wiring }
 
 pub const max_line_size = 4096
 
@@ -15,7 +15,7 @@ const max_data_per_line = 1000
 pub type Command = plug(Seat, Setup) | unplug | operate(Operation)
 
 // What a caller can do while it's plugged in.
-pub type Operation = send(List<u8>)
+pub type Operation = send(List<u8>) | wire(Wiring) | set_control(Control, is_raised: Bool)
 
 // `:unknown` is a line that isn't a command at all.
 pub type BadLine = unknown | invalid(reason: Text)
@@ -24,17 +24,29 @@ pub fn parse_command(line: [u8]) -> Command fails BadLine {
   // Spaces count in the text of a `send`, and it needn't be UTF-8.
   if line.strip_prefix("send ") is some(text) { return :operate(:send(parse_text(text))) }
 
-  match line.utf8_lossy().words().list() {
+  words = line.utf8_lossy().words().map(word => copy word)
+  match words {
     ["plug", cable, end, baud, format] => :plug(parse_seat(cable, end), parse_setup(baud, format))
     ["plug", ..] => fail BadLine.invalid("usage: plug CABLE END BAUD FORMAT")
     ["unplug"] => :unplug
     ["send", ..] => fail BadLine.invalid("usage: send TEXT")
+    ["wire", ..] => :operate(:wire(parse_wiring(words[1..])))
+    ["raise", ..] => :operate(:set_control(parse_control(words[1..]), true))
+    ["drop", ..] => :operate(:set_control(parse_control(words[1..]), false))
     else => fail BadLine.unknown
   }
 }
 
 fn parse_text(text: [u8]) -> List<u8> fails BadLine {
   escapes.unescape(text) else fail BadLine.invalid(`the escapes are \r, \n, \\ and \xHH`)
+}
+
+fn parse_wiring(words: [Text]) -> Wiring fails BadLine {
+  Wiring.parse(words.join(" ")) catch problem { fail BadLine.invalid(problem.reason) }
+}
+
+fn parse_control(words: [Text]) -> Control fails BadLine {
+  Control.from_name(words.join(" ")) else fail BadLine.invalid("you can raise or drop rts or dtr")
 }
 
 fn parse_seat(cable: Str, end: Str) -> Seat fails BadLine {
@@ -61,5 +73,13 @@ fn lines_of(notice: Notice) -> Text {
     :received(bytes) =>
       bytes.chunks(max_data_per_line).map(chunk => "data {escapes.escape(chunk)}\n").join("")
     :sent(count) => "sent {count}\n"
+    :pin(signal, is_on) => "pin {signal.name} {on_or_off(is_on)}\n"
+    :peer(some(setup)) => "peer {setup.line}\n"
+    :peer(none) => "peer gone\n"
+    :wiring(diagram) => "wiring {diagram}\n"
   }
+}
+
+fn on_or_off(is_on: Bool) -> Str {
+  if is_on { "on" } else { "off" }
 }

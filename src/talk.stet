@@ -140,6 +140,8 @@ fn operate(edit cable: Cable, seat: Seat, operation: Operation) -> Text {
     :send(bytes) => cable.send(seat.end, bytes) catch e {
       return "error nothing was sent: {escapes.escape([e.byte])} at byte {e.position + 1} needs more data bits"
     }
+    :wire(wiring) => cable.rewire(wiring)
+    :set_control(control, is_raised) => cable.set_control(seat.end, control, is_raised)
   }
 
   "ok"

@@ -67,8 +67,8 @@ fn Pins.list(self) -> List<Pin> {
   End.all.flat_map(end => Signal.all.map(signal => Pin { end, signal })).filter(pin => @has(pin))
 }
 
-// Each wire is the set of pins that it joins.
-pub type Wiring { wires: List<Pins> }
+// Each wire is the set of pins that it joins. `diagram` is how the caller wrote them.
+pub type Wiring { wires: List<Pins>, pub readonly diagram: Text }
 
 // Returns the pins that are on, when the callers drive these ones.
 pub fn Wiring.carry(self, driven: Pins) -> Pins {
@@ -93,12 +93,6 @@ pub fn Wiring.carry(self, driven: Pins) -> Pins {
 pub fn Wiring.driver(self, input: Pin) -> Pin? {
   wire = try @wires.first_where(wire => wire.has(input))
   wire.list().first_where(pin => pin.signal.is_output)
-}
-
-pub Wiring is Shown {
-  fn text(self) -> Text {
-    @wires.map(wire => wire.list().map(pin => "{pin}").join("-")).join(" ")
-  }
 }
 
 pub data BadWiring { reason: Text }
@@ -133,7 +127,7 @@ pub fn Wiring.parse(text: Str) -> Wiring fails BadWiring {
     fail BadWiring { reason: "name a diagram, or list its wires" }
   }
 
-  Wiring { wires }
+  Wiring { wires, diagram: text }
 }
 
 fn parse_wire(text: Str, edit used: Pins) -> Pins fails BadWiring {

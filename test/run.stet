@@ -14,7 +14,7 @@ fn main() {
 
   caller = net.connect("127.0.0.1", port)
   caller.add("plug lathe sender 9600 8N1\n".bytes)
-  if (caller.next() else []) != "ok\n" { panic("couldn't plug in") }
+  if not (caller.next() else []).starts_with("ok\n") { panic("couldn't plug in") }
 
   // On Windows, :term is a kill.
   stopped = exec.stop(server, :term, 10s)
