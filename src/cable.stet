@@ -51,6 +51,11 @@ pub fn Cable.set_control(edit self, end: End, control: Control, is_raised: Bool)
   @react()
 }
 
+pub fn Cable.set_paused(edit self, end: End, is_paused: Bool) {
+  @plugged(end).is_paused = is_paused
+  @react()
+}
+
 pub fn Cable.rewire(edit self, take wiring: Wiring) {
   @tell_all(:wiring(wiring.diagram))
   @wiring = wiring
@@ -91,7 +96,10 @@ fn Cable.step(edit self, now: Ticks) {
   @now = now
   for edit device in @devices { device.transmit(now) }
   @carry_signals()
-  for edit device in @devices { device.listen(now) }
+  for edit device in @devices {
+    device.listen(now)
+    device.deliver(now)
+  }
 }
 
 // This is the only way in which one port affects the other.

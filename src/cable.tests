@@ -131,3 +131,12 @@ test "a caller that doesn't read is left a bounded account that ends with the tr
   expect notices.size == 4096
   expect notices.last() == :pin(:cts, false)
 }
+
+test "a slow machine takes characters at its own pace" {
+  var cable = connected(setup(9600, "8N1"), Setup { ..setup(9600, "8N1"), pace: 10 })
+  cable.send(:sender, "abcdef")
+  cable.run_for(250 * millisecond)
+  expect cable.take_bytes(:machine) == "abc"
+  cable.run_for(ticks.second)
+  expect cable.take_bytes(:machine) == "def"
+}

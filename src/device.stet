@@ -1,6 +1,7 @@
 // The serial port that the relay simulates for one caller. It sees only its own pins.
 import ./byte_queue { ByteQueue }
 import ./outbox { Outbox }
+import ./receive_buffer { Capacity, ReceiveBuffer }
 import ./ticks { Ticks }
 import ./uart { LineSettings, Receiver, Transmission }
 import ./wiring { End, Pin, Pins, Signal }
@@ -8,7 +9,15 @@ import ./wiring { End, Pin, Pins, Signal }
 pub const handshake_inputs: [Signal] = [:cts, :dsr, :dcd]
 
 // What a caller chooses as it plugs in.
-pub data Setup { line: LineSettings }
+pub data Setup {
+  line: LineSettings,
+  buffer_size: Capacity = 256,
+  // How fast the caller takes characters from its buffer, or none for as soon as they arrive.
+  pace: Pace? = none,
+}
+
+// Characters a second.
+pub type Pace = Int where it > 0
 
 // The outputs that a caller can raise and drop by hand.
 pub type Control = rts | dtr
@@ -26,6 +35,9 @@ pub type Device {
   pub readonly sent_count: Int = 0,
 
   receiver: Receiver,
+  pub readonly buffer: ReceiveBuffer,
+  pub is_paused: Bool = false,
+  next_delivery: Ticks = 0,
 
   is_rts_raised: Bool = true,
   is_dtr_raised: Bool = true,
@@ -34,7 +46,7 @@ pub type Device {
 }
 
 pub fn Device.new(end: End, setup: Setup) -> Device {
-  Device { end, setup, receiver: Receiver(setup.line) }
+  Device { end, setup, receiver: Receiver(setup.line), buffer: ReceiveBuffer(setup.buffer_size) }
 }
 
 pub fn Device.unsent_count(self) -> Size { @unsent.size() }
@@ -90,11 +102,26 @@ pub fn Device.transmit(edit self, now: Ticks) {
 
 pub fn Device.listen(edit self, now: Ticks) {
   samples = @receiver.observe(now, not @is_on(:rxd)) else return
-  @outbox.add_byte(@setup.line.format.decode(samples).byte)
+  _ = @buffer.put(@setup.line.format.decode(samples).byte)
+}
+
+// A caller that isn't reading its connection is treated like one that has paused.
+fn Device.can_deliver(self) -> Bool {
+  not @buffer.bytes.is_empty() and not @is_paused and not @outbox.is_backed_up()
+}
+
+// Passes buffered characters on to the caller, at its pace.
+pub fn Device.deliver(edit self, now: Ticks) {
+  while @can_deliver() and now >= @next_delivery and @buffer.take_first() is some(byte) {
+    @outbox.add_byte(byte)
+    if @setup.pace is some(pace) { @next_delivery = now + ticks.second.ceil_div(pace) }
+  }
 }
 
 // When this port next does something by itself.
 pub fn Device.next_event(self, now: Ticks) -> Ticks {
-  next_edge = @transmission.map(sending => sending.next_edge(now)) else ticks.far_future
-  min(next_edge, @receiver.next_sample else ticks.far_future)
+  var next = @receiver.next_sample else ticks.far_future
+  if @transmission is some(sending) { next = min(next, sending.next_edge(now)) }
+  if @can_deliver() { next = min(next, max(@next_delivery, now + 1)) }
+  next
 }

@@ -132,6 +132,10 @@ test "settings that no port has are refused" {
     for settings in ["49 8N1", "115201 8N1", "fast 8N1", "9600 9N1", "9600"] {
       expect send("ann", "plug lathe sender {settings}\n").starts_with("error ")
     }
+
+    for option in ["buffer=15", "buffer=65537", "pace=0", "pace", "color=red"] {
+      expect send("ann", "plug lathe sender 9600 8N1 {option}\n").starts_with("error ")
+    }
   })
 }
 
@@ -160,12 +164,12 @@ test "a sender that's far ahead of its cable is made to wait, and can still hang
 
 test "each caller is told of the other, and of the pins that it drives" {
   with_server(() => {
-    expect send("machine", "plug lathe machine 4800 7E2\n") == plugged_alone
+    expect send("machine", "plug lathe machine 4800 7E2 pace=30 buffer=64\n") == plugged_alone
     all_on = "pin cts on\npin dsr on\npin dcd on\n"
     expect send("sender", "plug lathe sender 9600 8N1\n")
-      == "{plugged_alone}peer 4800 7E2\n{all_on}"
+      == "{plugged_alone}peer 4800 7E2 buffer=64 pace=30\n{all_on}"
     expect send("machine", "drop rts\nraise rts\ndrop dtr\n")
-      == "peer 9600 8N1\n{all_on}ok\nok\nok\n"
+      == "peer 9600 8N1 buffer=256\n{all_on}ok\nok\nok\n"
     expect send("sender", "") == "pin cts off\npin cts on\npin dsr off\npin dcd off\n"
     close("machine")
     expect send("sender", "") == "peer gone\npin cts off\n"
@@ -186,5 +190,15 @@ test "either caller can rewire the cable" {
 
     expect send("sender", "wire sender.txd\n") == "error sender.txd has only one pin\n"
     expect send("sender", "raise cts\n") == "error you can raise or drop rts or dtr\n"
+  })
+}
+
+test "a paused machine keeps what fits in its buffer, and gets it on resuming" {
+  with_server(() => {
+    plug_both("9600 8N1", "9600 8N1 buffer=16")
+    expect send("machine", "pause\n") == "ok\n"
+    _ = send("sender", "send abcdefghijklmnopqrstuvwxyz\n")
+    expect data_in(send("machine", "")) == ""
+    expect data_in(send("machine", "resume\n")) == "abcdefghijklmnop"
   })
 }

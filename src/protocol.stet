@@ -1,9 +1,10 @@
 // Reads the lines that callers send, and writes the ones that they're sent.
 import ./bench { Seat }
-import ./device { Control, Setup }
+import ./device { Control, Pace, Setup }
 import ./escapes
 import ./framing { Format }
 import ./outbox { Notice }
+import ./receive_buffer { Capacity }
 import ./uart { Baud, LineSettings }
 import ./wiring { End, Wiring }
 
@@ -15,7 +16,11 @@ const max_data_per_line = 1000
 pub type Command = plug(Seat, Setup) | unplug | operate(Operation)
 
 // What a caller can do while it's plugged in.
-pub type Operation = send(List<u8>) | wire(Wiring) | set_control(Control, is_raised: Bool)
+pub type Operation =
+  | send(List<u8>)
+  | wire(Wiring)
+  | set_control(Control, is_raised: Bool)
+  | set_paused(Bool)
 
 // `:unknown` is a line that isn't a command at all.
 pub type BadLine = unknown | invalid(reason: Text)
@@ -26,13 +31,16 @@ pub fn parse_command(line: [u8]) -> Command fails BadLine {
 
   words = line.utf8_lossy().words().map(word => copy word)
   match words {
-    ["plug", cable, end, baud, format] => :plug(parse_seat(cable, end), parse_setup(baud, format))
-    ["plug", ..] => fail BadLine.invalid("usage: plug CABLE END BAUD FORMAT")
+    ["plug", cable, end, baud, format, ..] =>
+      :plug(parse_seat(cable, end), parse_setup(baud, format, words[5..]))
+    ["plug", ..] => fail BadLine.invalid("usage: plug CABLE END BAUD FORMAT [OPTION=VALUE ...]")
     ["unplug"] => :unplug
     ["send", ..] => fail BadLine.invalid("usage: send TEXT")
     ["wire", ..] => :operate(:wire(parse_wiring(words[1..])))
     ["raise", ..] => :operate(:set_control(parse_control(words[1..]), true))
     ["drop", ..] => :operate(:set_control(parse_control(words[1..]), false))
+    ["pause"] => :operate(:set_paused(true))
+    ["resume"] => :operate(:set_paused(false))
     else => fail BadLine.unknown
   }
 }
@@ -53,18 +61,39 @@ fn parse_seat(cable: Str, end: Str) -> Seat fails BadLine {
   Seat { cable, end: End.from_name(end) else fail BadLine.invalid("an end is sender or machine") }
 }
 
-fn parse_setup(baud: Str, format: Str) -> Setup fails BadLine {
+fn parse_setup(baud: Str, format: Str, options: [Text]) -> Setup fails BadLine {
   line = LineSettings {
-    baud: parse_baud(baud) else fail BadLine.invalid("a speed is from 50 to 115200"),
+    baud: Baud.of(parse_number(baud)) else fail BadLine.invalid("a speed is from 50 to 115200"),
     format: Format.parse(format) else fail BadLine.invalid(
       "a format is 5 to 8 data bits, parity N, E, O, M or S, and 1 or 2 stop bits, as in 7E2"
     ),
   }
 
-  Setup { line }
+  var setup = Setup { line }
+  for option in options { apply_option(edit setup, option) }
+  setup
 }
 
-fn parse_baud(text: Str) -> Baud? { Baud.of(try text.to_int()) }
+fn apply_option(edit setup: Setup, option: Str) fails BadLine {
+  match option.cut('=') {
+    ("buffer", some(size)) => setup.buffer_size = Capacity.of(parse_number(size))
+      else fail BadLine.invalid("a buffer holds from 16 to 65536 characters")
+    ("pace", some(pace)) => setup.pace = Pace.of(parse_number(pace))
+      else fail BadLine.invalid("a pace is at least 1 character a second")
+    else => fail BadLine.invalid("the options are buffer=SIZE and pace=RATE")
+  }
+}
+
+fn parse_number(text: Str) -> Int fails BadLine {
+  text.to_int()
+    else fail BadLine.invalid("{escapes.escape(text.first_bytes(40))} isn't a whole number")
+}
+
+// In the form that `plug` takes.
+fn setup_text(setup: Setup) -> Text {
+  pace_text = if setup.pace is some(pace) { " pace={pace}" } else { "" }
+  "{setup.line} buffer={setup.buffer_size}{pace_text}"
+}
 
 pub fn notice_lines(notices: [Notice]) -> Text { notices.map(notice => lines_of(notice)).join("") }
 
@@ -74,7 +103,7 @@ fn lines_of(notice: Notice) -> Text {
       bytes.chunks(max_data_per_line).map(chunk => "data {escapes.escape(chunk)}\n").join("")
     :sent(count) => "sent {count}\n"
     :pin(signal, is_on) => "pin {signal.name} {on_or_off(is_on)}\n"
-    :peer(some(setup)) => "peer {setup.line}\n"
+    :peer(some(setup)) => "peer {setup_text(setup)}\n"
     :peer(none) => "peer gone\n"
     :wiring(diagram) => "wiring {diagram}\n"
   }

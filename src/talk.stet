@@ -142,6 +142,7 @@ fn operate(edit cable: Cable, seat: Seat, operation: Operation) -> Text {
     }
     :wire(wiring) => cable.rewire(wiring)
     :set_control(control, is_raised) => cable.set_control(seat.end, control, is_raised)
+    :set_paused(is_paused) => cable.set_paused(seat.end, is_paused)
   }
 
   "ok"
