@@ -100,6 +100,8 @@ fn Cable.step(edit self, now: Ticks) {
     device.listen(now)
     device.deliver(now)
   }
+
+  @carry_signals()  // A buffer that has filled or emptied may have changed a handshake pin.
 }
 
 // This is the only way in which one port affects the other.

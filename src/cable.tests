@@ -1,4 +1,6 @@
 import ./framing { Format }
+import ./handshake { Handshake }
+import ./receive_buffer { Capacity }
 import ./sampling_model { PortModel }
 import ./uart { Baud, LineSettings }
 
@@ -139,4 +141,102 @@ test "a slow machine takes characters at its own pace" {
   expect cable.take_bytes(:machine) == "abc"
   cable.run_for(ticks.second)
   expect cable.take_bytes(:machine) == "def"
+}
+
+fn with_flow(handshake: Handshake, buffer_size: Capacity = 16) -> Setup {
+  Setup { ..setup(1000, "8N1"), handshake, buffer_size }
+}
+
+const working_handshakes: [Handshake] = [:rts_cts, :dtr_dsr, :xon_xoff]
+type SmallCapacity = Int where 16 <= it <= 40
+type SlowPace = Int where 1 <= it <= 20_000
+
+type Step =
+  | send(End, first_byte: u8, count: u8)
+  | wait(half_bits: u8)
+  | set_paused(End, Bool)
+  | set_control(End, Control, Bool)
+  | read_connection(End)
+
+test "with matching settings and a handshake, all arrives unchanged and in order, both ways" (
+  line: LineSettings,
+  readers: [(SmallCapacity, SlowPace?); 2],
+  steps: List<Step>,
+) {
+  for handshake in working_handshakes {
+    setups = readers.map(((buffer_size, pace)) => Setup { line, handshake, buffer_size, pace })
+    var cable = connected(setups[0], setups[1])
+    var sent = List.filled(2, List<u8>()), received = List.filled(2, List<u8>())
+    for step in steps {
+      match step {
+        :send(end, first_byte, count) => {
+          bytes = fitted(List.filled_by(count, n => u8.wrap(first_byte + 37 * n)), line.format)
+          text = bytes.filter(byte => handshake is not :xon_xoff or byte is not 0x11 | 0x13)
+          cable.send(end, text)
+          sent[Int(end)].extend(text)
+        }
+        :wait(half_bits) => cable.run_for(half_bits * line.half_bit())
+        :set_paused(end, is_paused) => cable.set_paused(end, is_paused)
+        :set_control(end, control, is_raised) => cable.set_control(end, control, is_raised)
+        :read_connection(end) => received[Int(end)].extend(cable.take_bytes(end))
+      }
+    }
+
+    // The buffers get time to fill before everything is let go.
+    cable.run_for(2000 * line.half_bit())
+    for end in End.all {
+      cable.set_paused(end, false)
+      for control in Control.all { cable.set_control(end, control, true) }
+    }
+
+    while cable.next_event() != ticks.far_future
+        or cable.devices.any(port => not port.outbox.is_empty()) {
+      cable.run_for(3600 * ticks.second)
+      for end in End.all { received[Int(end)].extend(cable.take_bytes(end)) }
+    }
+
+    expect received == sent.reversed()
+  }
+}
+
+test "a handshake holds the sender while the machine isn't reading its connection" {
+  fast = Setup { ..setup(115_200, "8N1"), handshake: each(working_handshakes) }
+  var cable = connected(fast, fast)
+  program = List.filled_by(70_000, n => u8(' ' + n % 90))
+  cable.send(:sender, program)
+  cable.run_for(10 * ticks.second)
+  first_part = cable.take_bytes(:machine)
+  expect first_part.size == 65_536
+  cable.run_for(ticks.second)
+  expect first_part + cable.take_bytes(:machine) == program
+}
+
+test "a stop lets the character on the wire finish, and holds the next" {
+  var cable = connected(with_flow(:rts_cts), with_flow(:off))
+  cable.send(:sender, "abc")
+  cable.run_for(11 * millisecond)
+  cable.set_control(:machine, :rts, false)
+  cable.run_for(ticks.second)
+  expect cable.take_bytes(:machine) == "ab"
+  cable.set_control(:machine, :rts, true)
+  cable.run_for(ticks.second)
+  expect cable.take_bytes(:machine) == "c"
+}
+
+test "XON and XOFF are plain data to a port that doesn't use them" {
+  var cable = connected(with_flow(:off), with_flow(:xon_xoff))
+  cable.set_paused(:machine, true)
+  cable.send(:sender, "x".repeat(12))
+  cable.run_for(ticks.second)
+  cable.set_paused(:machine, false)
+  cable.run_for(ticks.second)
+  expect cable.take_bytes(:sender) == "\x13\x11"
+}
+
+test "a crossed-over handshake works when it's wired for" {
+  var cable = connected(with_flow(:rts_cts), Setup { ..with_flow(:dtr_dsr), pace: 10 })
+  cable.rewire(Wiring.parse("sender.txd-machine.rxd machine.dtr-sender.cts"))
+  cable.send(:sender, "G1 X5 ".repeat(10))
+  cable.run_for(10 * ticks.second)
+  expect cable.take_bytes(:machine) == "G1 X5 ".repeat(10)
 }

@@ -1,5 +1,6 @@
 // The serial port that the relay simulates for one caller. It sees only its own pins.
 import ./byte_queue { ByteQueue }
+import ./handshake { Handshake, xoff, xon }
 import ./outbox { Outbox }
 import ./receive_buffer { Capacity, ReceiveBuffer }
 import ./ticks { Ticks }
@@ -11,9 +12,14 @@ pub const handshake_inputs: [Signal] = [:cts, :dsr, :dcd]
 // What a caller chooses as it plugs in.
 pub data Setup {
   line: LineSettings,
+  handshake: Handshake = :off,
   buffer_size: Capacity = 256,
   // How fast the caller takes characters from its buffer, or none for as soon as they arrive.
   pace: Pace? = none,
+}
+
+fn Setup.can_send(self, byte: u8) -> Bool {
+  @line.format.can_hold(byte) and not @handshake.reserves(byte)
 }
 
 // Characters a second.
@@ -32,6 +38,8 @@ pub type Device {
 
   unsent: ByteQueue = ByteQueue(),
   transmission: Transmission? = none,
+  // Whether `transmission` is the caller's own character, and not an XON or an XOFF.
+  is_sending_data: Bool = false,
   pub readonly sent_count: Int = 0,
 
   receiver: Receiver,
@@ -41,6 +49,8 @@ pub type Device {
 
   is_rts_raised: Bool = true,
   is_dtr_raised: Bool = true,
+  has_sent_xoff: Bool = false,
+  has_heard_xoff: Bool = false,
   // The cable's pins, as this port last sensed them.
   pins_on: Pins = Pins(),
 }
@@ -53,7 +63,7 @@ pub fn Device.unsent_count(self) -> Size { @unsent.size() }
 
 // Queues all of the bytes, or none of them.
 pub fn Device.queue(edit self, bytes: [u8]) fails Unsendable {
-  if bytes.find_where(byte => not @setup.line.format.can_hold(byte)) is some(position) {
+  if bytes.find_where(byte => not @setup.can_send(byte)) is some(position) {
     fail Unsendable { position, byte: bytes[position] }
   }
 
@@ -74,8 +84,12 @@ pub fn Device.is_on(self, signal: Signal) -> Bool { @pins_on.has(@pin(signal)) }
 // Adds the outputs that this port has on.
 pub fn Device.drive(self, now: Ticks, edit driven: Pins) {
   if @transmission is some(sending) and not sending.level_at(now) { driven.add(@pin(:txd)) }
-  if @is_rts_raised { driven.add(@pin(:rts)) }
-  if @is_dtr_raised { driven.add(@pin(:dtr)) }
+  if @is_rts_raised and not @signals_stop_on(:rts) { driven.add(@pin(:rts)) }
+  if @is_dtr_raised and not @signals_stop_on(:dtr) { driven.add(@pin(:dtr)) }
+}
+
+fn Device.signals_stop_on(self, output: Signal) -> Bool {
+  @buffer.wants_stop and @setup.handshake.output == output
 }
 
 // Takes in the cable's pins, and tells the caller of each handshake input that has changed.
@@ -88,21 +102,53 @@ pub fn Device.sense(edit self, pins_on: Pins) {
   @pins_on = pins_on
 }
 
-// Ends the character on the wire if its time is up, and starts the next.
+// Whether the handshake says not to send.
+pub fn Device.is_held(self) -> Bool {
+  if @setup.handshake.input is some(input) { not @is_on(input) } else { @has_heard_xoff }
+}
+
+fn Device.owes_xon_or_xoff(self) -> Bool {
+  @setup.handshake is :xon_xoff and @has_sent_xoff != @buffer.wants_stop
+}
+
+fn Device.has_data_to_start(self) -> Bool { not @unsent.is_empty() and not @is_held() }
+
+// Ends the character on the wire if its time is up, and starts the next. An XON or an XOFF goes
+// ahead of the data, and goes even while this port is held, or two full ports would wait forever.
 pub fn Device.transmit(edit self, now: Ticks) {
+  // A port that has been told to stop starts none of its data.
+  claim if (old self).is_held() { @unsent == old @unsent }
+
   if @transmission is some(sending) {
     if now < sending.end { return }
-    @transmission = none
-    @sent_count += 1
-    if @unsent.is_empty() { @outbox.add(:sent(@sent_count)) }
+    @finish_character()
   }
 
-  if @unsent.pop() is some(byte) { @transmission = Transmission(@setup.line, byte, now) }
+  if @owes_xon_or_xoff() {
+    @has_sent_xoff = @buffer.wants_stop
+    @transmission = Transmission(@setup.line, if @has_sent_xoff { xoff } else { xon }, now)
+  } else if @has_data_to_start() and @unsent.pop() is some(byte) {
+    @is_sending_data = true
+    @transmission = Transmission(@setup.line, byte, now)
+  }
+}
+
+fn Device.finish_character(edit self) {
+  @transmission = none
+  if not @is_sending_data { return }
+  @is_sending_data = false
+  @sent_count += 1
+  if @unsent.is_empty() { @outbox.add(:sent(@sent_count)) }
 }
 
 pub fn Device.listen(edit self, now: Ticks) {
   samples = @receiver.observe(now, not @is_on(:rxd)) else return
-  _ = @buffer.put(@setup.line.format.decode(samples).byte)
+  character = @setup.line.format.decode(samples)
+  if @setup.handshake.reserves(character.byte) and character.is_sound() {
+    @has_heard_xoff = character.byte == xoff
+  } else {
+    _ = @buffer.put(character.byte)
+  }
 }
 
 // A caller that isn't reading its connection is treated like one that has paused.
@@ -121,7 +167,12 @@ pub fn Device.deliver(edit self, now: Ticks) {
 // When this port next does something by itself.
 pub fn Device.next_event(self, now: Ticks) -> Ticks {
   var next = @receiver.next_sample else ticks.far_future
-  if @transmission is some(sending) { next = min(next, sending.next_edge(now)) }
+  if @transmission is some(sending) {
+    next = min(next, sending.next_edge(now))
+  } else if @owes_xon_or_xoff() or @has_data_to_start() {
+    return now + 1
+  }
+
   if @can_deliver() { next = min(next, max(@next_delivery, now + 1)) }
   next
 }

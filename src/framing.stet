@@ -19,6 +19,8 @@ pub type Bits = u16
 // What a receiver makes of the bits that it sampled.
 pub data Character { byte: u8, has_parity_error: Bool = false, has_framing_error: Bool = false }
 
+pub fn Character.is_sound(self) -> Bool { not @has_parity_error and not @has_framing_error }
+
 // Reads the usual short form, such as 8N1 or 7E2.
 pub fn Format.parse(text: Str) -> Format? {
   if text.size != 3 or not text.bytes.is_ascii() { return none }

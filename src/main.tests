@@ -118,9 +118,11 @@ test "both ends can send at once, and another cable hears nothing" {
 
 test "a send that can't be carried as it is, is refused" {
   with_server(() => {
-    plug_both("9600 7E1", "9600 7E1")
+    plug_both("9600 7E1", "9600 7E1 flow=xon-xoff")
     expect send("sender", "send (Ø5)\n")
-      == `error nothing was sent: \xc3 at byte 2 needs more data bits` + "\n"
+      == `error nothing was sent: \xc3 at byte 2 doesn't fit in 7 bits` + "\n"
+    expect send("machine", `send \x13` + "\n")
+      == `error nothing was sent: \x13 at byte 1 would be taken for XON or XOFF` + "\n"
     expect send("sender", `send C:\temp` + "\n").starts_with("error the escapes are")
     expect send("machine", "") == ""
     expect send("sender", "x".repeat(5000)) == "bye a line may have 4096 bytes at most\n"
@@ -133,7 +135,7 @@ test "settings that no port has are refused" {
       expect send("ann", "plug lathe sender {settings}\n").starts_with("error ")
     }
 
-    for option in ["buffer=15", "buffer=65537", "pace=0", "pace", "color=red"] {
+    for option in ["buffer=15", "buffer=65537", "pace=0", "pace", "flow=fast", "color=red"] {
       expect send("ann", "plug lathe sender 9600 8N1 {option}\n").starts_with("error ")
     }
   })
@@ -167,9 +169,9 @@ test "each caller is told of the other, and of the pins that it drives" {
     expect send("machine", "plug lathe machine 4800 7E2 pace=30 buffer=64\n") == plugged_alone
     all_on = "pin cts on\npin dsr on\npin dcd on\n"
     expect send("sender", "plug lathe sender 9600 8N1\n")
-      == "{plugged_alone}peer 4800 7E2 buffer=64 pace=30\n{all_on}"
+      == "{plugged_alone}peer 4800 7E2 flow=none buffer=64 pace=30\n{all_on}"
     expect send("machine", "drop rts\nraise rts\ndrop dtr\n")
-      == "peer 9600 8N1 buffer=256\n{all_on}ok\nok\nok\n"
+      == "peer 9600 8N1 flow=none buffer=256\n{all_on}ok\nok\nok\n"
     expect send("sender", "") == "pin cts off\npin cts on\npin dsr off\npin dcd off\n"
     close("machine")
     expect send("sender", "") == "peer gone\npin cts off\n"
@@ -200,5 +202,15 @@ test "a paused machine keeps what fits in its buffer, and gets it on resuming" {
     _ = send("sender", "send abcdefghijklmnopqrstuvwxyz\n")
     expect data_in(send("machine", "")) == ""
     expect data_in(send("machine", "resume\n")) == "abcdefghijklmnop"
+  })
+}
+
+test "a program reaches a slow machine whole, with each handshake" {
+  flow = each("rts-cts", "dtr-dsr", "xon-xoff")
+  with_server(() => {
+    plug_both("9600 7E2 flow={flow}", "9600 7E2 flow={flow} buffer=16 pace=100")
+    blocks = List.filled_by(20, n => "N{n} G1 X{n}.5\r\n")
+    _ = send("sender", blocks.map(block => "send {escapes.escape(block)}\n").join(""))
+    expect data_in(listen("machine", 4s)) == blocks.join("")
   })
 }

@@ -1,8 +1,9 @@
 // Reads the lines that callers send, and writes the ones that they're sent.
 import ./bench { Seat }
-import ./device { Control, Pace, Setup }
+import ./device { Control, Pace, Setup, Unsendable }
 import ./escapes
 import ./framing { Format }
+import ./handshake { Handshake }
 import ./outbox { Notice }
 import ./receive_buffer { Capacity }
 import ./uart { Baud, LineSettings }
@@ -76,11 +77,13 @@ fn parse_setup(baud: Str, format: Str, options: [Text]) -> Setup fails BadLine {
 
 fn apply_option(edit setup: Setup, option: Str) fails BadLine {
   match option.cut('=') {
+    ("flow", some(name)) => setup.handshake =
+      Handshake.parse(name) else fail BadLine.invalid("flow is none, rts-cts, dtr-dsr or xon-xoff")
     ("buffer", some(size)) => setup.buffer_size = Capacity.of(parse_number(size))
       else fail BadLine.invalid("a buffer holds from 16 to 65536 characters")
     ("pace", some(pace)) => setup.pace = Pace.of(parse_number(pace))
       else fail BadLine.invalid("a pace is at least 1 character a second")
-    else => fail BadLine.invalid("the options are buffer=SIZE and pace=RATE")
+    else => fail BadLine.invalid("the options are flow=HANDSHAKE, buffer=SIZE and pace=RATE")
   }
 }
 
@@ -92,7 +95,17 @@ fn parse_number(text: Str) -> Int fails BadLine {
 // In the form that `plug` takes.
 fn setup_text(setup: Setup) -> Text {
   pace_text = if setup.pace is some(pace) { " pace={pace}" } else { "" }
-  "{setup.line} buffer={setup.buffer_size}{pace_text}"
+  "{setup.line} flow={setup.handshake.label} buffer={setup.buffer_size}{pace_text}"
+}
+
+pub fn refusal_text(setup: Setup, refused: Unsendable) -> Text {
+  problem = if setup.handshake.reserves(refused.byte) {
+    "would be taken for XON or XOFF"
+  } else {
+    "doesn't fit in {setup.line.format.data_bits} bits"
+  }
+
+  "nothing was sent: {escapes.escape([refused.byte])} at byte {refused.position + 1} {problem}"
 }
 
 pub fn notice_lines(notices: [Notice]) -> Text { notices.map(notice => lines_of(notice)).join("") }

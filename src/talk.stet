@@ -7,7 +7,6 @@ import server/listener
 import ./bench { Seat, SharedBench }
 import ./cable { Cable }
 import ./device { Setup }
-import ./escapes
 import ./outbox { Notice }
 import ./protocol { Command, Operation, max_line_size }
 import ./ticks { Ticks }
@@ -138,7 +137,7 @@ fn wait_for_line(edit connection: listener.Connection, seat: Seat, news: News) -
 fn operate(edit cable: Cable, seat: Seat, operation: Operation) -> Text {
   match operation {
     :send(bytes) => cable.send(seat.end, bytes) catch e {
-      return "error nothing was sent: {escapes.escape([e.byte])} at byte {e.position + 1} needs more data bits"
+      return "error {protocol.refusal_text(cable.plugged(seat.end).setup, e)}"
     }
     :wire(wiring) => cable.rewire(wiring)
     :set_control(control, is_raised) => cable.set_control(seat.end, control, is_raised)
