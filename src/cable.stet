@@ -1,11 +1,18 @@
 // One cable and the ports at its ends. It goes from one event to the next in its own exact time, so
 // what arrives doesn't depend on when the relay gets around to running it.
-import ./device { Control, Device, Setup, Unsendable }
+import ./device { Arrival, Control, Device, Setup, Unsendable }
+import ./explain
+import ./faults { Fault, FaultKind, FaultLog }
 import ./outbox { Notice }
 import ./ticks { Ticks }
 import ./wiring { End, Pins, Wiring }
 
-pub type Cable { pub readonly now: Ticks = 0, wiring: Wiring, devices: List<Device> = [] }
+pub type Cable {
+  pub readonly now: Ticks = 0,
+  pub readonly wiring: Wiring,
+  devices: List<Device> = [],
+  faults: FaultLog = FaultLog(),
+}
 
 pub fn Cable.new() -> Cable { Cable { wiring: Wiring.null_modem() } }
 
@@ -22,6 +29,7 @@ pub fn Cable.is_unused(self) -> Bool { @devices.is_empty() }
 // Returns false if the end is taken.
 pub fn Cable.plug(edit self, end: End, setup: Setup) -> Bool {
   if @device(end) is not none { return false }
+  @report(@faults.take_all())
   var device = Device(end, setup)
   device.outbox.add(:wiring(@wiring.diagram))
   if @device(end.other()) is some(peer) { device.outbox.add(:peer(peer.setup)) }
@@ -34,6 +42,7 @@ pub fn Cable.plug(edit self, end: End, setup: Setup) -> Bool {
 // Whatever the port hadn't sent is lost, along with the rest of a character that it was sending.
 // Returns the caller's last notices.
 pub fn Cable.unplug(edit self, end: End) -> List<Notice> {
+  @report(@faults.take_all())
   notices = @take_notices(end)
   @devices.retain(device => device.end != end)
   @tell_all(:peer(none))
@@ -57,6 +66,7 @@ pub fn Cable.set_paused(edit self, end: End, is_paused: Bool) {
 }
 
 pub fn Cable.rewire(edit self, take wiring: Wiring) {
+  @report(@faults.take_all())
   @tell_all(:wiring(wiring.diagram))
   @wiring = wiring
   @react()
@@ -66,11 +76,15 @@ fn Cable.tell_all(edit self, notice: Notice) {
   for edit device in @devices { device.outbox.add(notice) }
 }
 
+fn Cable.report(edit self, take faults: List<Fault>) {
+  for fault in take faults { @tell_all(:fault(fault)) }
+}
+
 pub fn Cable.take_notices(edit self, end: End) -> List<Notice> { @plugged(end).outbox.take_all() }
 
 // When something next happens by itself, or `ticks.far_future`.
 pub fn Cable.next_event(self) -> Ticks {
-  var earliest = ticks.far_future
+  var earliest = @faults.next_report()
   for device in @devices { earliest = min(earliest, device.next_event(@now)) }
   earliest
 }
@@ -94,14 +108,44 @@ fn Cable.react(edit self) { @step(@now + 1) }
 // Bits change before they're sampled.
 fn Cable.step(edit self, now: Ticks) {
   @now = now
-  for edit device in @devices { device.transmit(now) }
+  for at in 0..@devices.size {
+    if @devices[at].transmit(now) { @check_is_heard(@devices[at].end) }
+  }
+
   @carry_signals()
-  for edit device in @devices {
-    device.listen(now)
-    device.deliver(now)
+  for at in 0..@devices.size {
+    arrival = @devices[at].listen(now)
+    @devices[at].deliver(now)
+    if arrival is some(arrived) { @check_arrival(@devices[at].end, arrived) }
   }
 
   @carry_signals()  // A buffer that has filled or emptied may have changed a handshake pin.
+  @report(@faults.take_due(now))
+}
+
+fn Cable.check_is_heard(edit self, end: End) {
+  output = @plugged(end).pin(:txd)
+  if not @devices.any(device => @wiring.joins(output, device.pin(:rxd))) {
+    @record(:unheard, end, explain.unheard)
+  }
+}
+
+fn Cable.check_arrival(edit self, end: End, arrival: Arrival) {
+  if arrival.character.has_framing_error {
+    @record(:framing, end, (cable, device) => explain.framing_error(cable, device, arrival))
+  }
+
+  if arrival.character.has_parity_error {
+    @record(:parity, end, (cable, device) => explain.parity_error(cable, device, arrival))
+  }
+
+  if arrival.is_lost { @record(:overrun, end, explain.overrun) }
+}
+
+fn Cable.record(edit self, kind: FaultKind, end: End, describe: fn(Cable, Device) -> Text) {
+  if @faults.add_to_report(kind, end) { return }
+  explanation = describe(self, @plugged(end))
+  @faults.begin_report(Fault { kind, end, explanation })
 }
 
 // This is the only way in which one port affects the other.

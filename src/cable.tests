@@ -1,20 +1,10 @@
 import ./framing { Format }
 import ./handshake { Handshake }
-import ./receive_buffer { Capacity }
+import ./rig { connected, faults_in, setup, with_flow }
 import ./sampling_model { PortModel }
 import ./uart { Baud, LineSettings }
 
 const millisecond: Ticks = ticks.second / 1000
-
-fn setup(baud: Baud, format: Str) -> Setup {
-  Setup { line: LineSettings { baud, format: Format.parse(format) else panic("not a format") } }
-}
-
-fn connected(sender: Setup, machine: Setup) -> Cable {
-  var cable = Cable()
-  expect cable.plug(:sender, sender) and cable.plug(:machine, machine)
-  cable
-}
 
 fn bytes_in(notices: [Notice]) -> List<u8> {
   var bytes = List<u8>()
@@ -26,6 +16,12 @@ fn bytes_in(notices: [Notice]) -> List<u8> {
 }
 
 fn Cable.take_bytes(edit self, end: End) -> List<u8> { bytes_in(@take_notices(end)) }
+
+fn fault_count(notices: [Notice], kind: FaultKind, end: End) -> Int {
+  faults_in(notices)
+    .filter(fault => fault.kind == kind and fault.end == end)
+    .sum(fault => fault.count)
+}
 
 fn fitted(bytes: [u8], format: Format) -> List<u8> {
   bytes.map(byte => u8(Int(byte) % (1 << format.data_bits)))
@@ -83,9 +79,17 @@ test "each end receives what sampling the other's bits gives, however time is sl
   for slice in slices { cable.run_for(slice) }
   cable.run_for(3600 * ticks.second)
 
+  heard = End.all.map(end => cable.take_notices(end))
   for at, end in End.all {
     expected = sampling_model.sample(model_of(lines[at]), texts[at], model_of(lines[1 - at]))
-    expect cable.take_bytes(end.other()) == expected.map(character => character.byte)
+    notices = heard[1 - at]
+    expect bytes_in(notices) == expected.map(character => character.byte)
+
+    // Both ends are told of each bad character.
+    for told in heard {
+      expect fault_count(told, :framing, end.other()) == expected.count(one => one.is_stop_wrong)
+      expect fault_count(told, :parity, end.other()) == expected.count(one => one.is_parity_wrong)
+    }
   }
 }
 
@@ -141,10 +145,6 @@ test "a slow machine takes characters at its own pace" {
   expect cable.take_bytes(:machine) == "abc"
   cable.run_for(ticks.second)
   expect cable.take_bytes(:machine) == "def"
-}
-
-fn with_flow(handshake: Handshake, buffer_size: Capacity = 16) -> Setup {
-  Setup { ..setup(1000, "8N1"), handshake, buffer_size }
 }
 
 const working_handshakes: [Handshake] = [:rts_cts, :dtr_dsr, :xon_xoff]
@@ -239,4 +239,34 @@ test "a crossed-over handshake works when it's wired for" {
   cable.send(:sender, "G1 X5 ".repeat(10))
   cable.run_for(10 * ticks.second)
   expect cable.take_bytes(:machine) == "G1 X5 ".repeat(10)
+}
+
+test "without a handshake, each character is either delivered or reported lost" (
+  buffer_size: SmallCapacity,
+  pace: SlowPace,
+  count: u8,
+) {
+  var cable = connected(with_flow(:off), Setup { ..with_flow(:off, buffer_size), pace })
+  cable.send(:sender, List.filled_by(count, n => u8(n)))
+  cable.run_for(3600 * ticks.second)
+  notices = cable.take_notices(:machine)
+  expect bytes_in(notices).is_sorted()
+  expect bytes_in(notices).size + fault_count(notices, :overrun, :machine) == count
+}
+
+test "a run of faults is reported at once, then each second, and in full on unplugging" {
+  var cable = Cable()
+  expect cable.plug(:sender, with_flow(:off))
+  cable.send(:sender, "x".repeat(1000))
+  cable.run_for(2495 * millisecond)
+  expect faults_in(cable.unplug(:sender)).map(fault => fault.count) == [1, 100, 100, 49]
+}
+
+test "a caller that doesn't read still gets a full count of its faults" {
+  var cable = connected(setup(115_200, "8N1"), setup(115_200, "8N1"))
+  cable.send(:sender, "x".repeat(100_000))
+  cable.run_for(20 * ticks.second)
+  [overrun] = faults_in(cable.take_notices(:machine)) else panic("not one report")
+  expect overrun.count == 100_000 - 65_536 - 256
+  expect overrun.explanation.contains("it isn't reading its connection")
 }

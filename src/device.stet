@@ -1,5 +1,6 @@
 // The serial port that the relay simulates for one caller. It sees only its own pins.
 import ./byte_queue { ByteQueue }
+import ./framing { Bits, Character }
 import ./handshake { Handshake, xoff, xon }
 import ./outbox { Outbox }
 import ./receive_buffer { Capacity, ReceiveBuffer }
@@ -31,6 +32,9 @@ pub type Control = rts | dtr
 // The byte at this position of a text can't be sent as it is.
 pub data Unsendable { position: Int, byte: u8 }
 
+// A character that a port has received. It's lost if the buffer was full.
+pub data Arrival { samples: Bits, character: Character, is_lost: Bool }
+
 pub type Device {
   pub readonly end: End,
   pub readonly setup: Setup,
@@ -43,6 +47,7 @@ pub type Device {
   pub readonly sent_count: Int = 0,
 
   receiver: Receiver,
+  pub readonly received_count: Int = 0,
   pub readonly buffer: ReceiveBuffer,
   pub is_paused: Bool = false,
   next_delivery: Ticks = 0,
@@ -77,7 +82,7 @@ pub fn Device.set_control(edit self, control: Control, is_raised: Bool) {
   }
 }
 
-fn Device.pin(self, signal: Signal) -> Pin { Pin { end: @end, signal } }
+pub fn Device.pin(self, signal: Signal) -> Pin { Pin { end: @end, signal } }
 
 pub fn Device.is_on(self, signal: Signal) -> Bool { @pins_on.has(@pin(signal)) }
 
@@ -115,12 +120,13 @@ fn Device.has_data_to_start(self) -> Bool { not @unsent.is_empty() and not @is_h
 
 // Ends the character on the wire if its time is up, and starts the next. An XON or an XOFF goes
 // ahead of the data, and goes even while this port is held, or two full ports would wait forever.
-pub fn Device.transmit(edit self, now: Ticks) {
+// Returns whether it started one of the caller's characters.
+pub fn Device.transmit(edit self, now: Ticks) -> Bool {
   // A port that has been told to stop starts none of its data.
-  claim if (old self).is_held() { @unsent == old @unsent }
+  claim if (old self).is_held() { not result and @unsent == old @unsent }
 
   if @transmission is some(sending) {
-    if now < sending.end { return }
+    if now < sending.end { return false }
     @finish_character()
   }
 
@@ -130,7 +136,10 @@ pub fn Device.transmit(edit self, now: Ticks) {
   } else if @has_data_to_start() and @unsent.pop() is some(byte) {
     @is_sending_data = true
     @transmission = Transmission(@setup.line, byte, now)
+    return true
   }
+
+  false
 }
 
 fn Device.finish_character(edit self) {
@@ -141,14 +150,16 @@ fn Device.finish_character(edit self) {
   if @unsent.is_empty() { @outbox.add(:sent(@sent_count)) }
 }
 
-pub fn Device.listen(edit self, now: Ticks) {
-  samples = @receiver.observe(now, not @is_on(:rxd)) else return
+pub fn Device.listen(edit self, now: Ticks) -> Arrival? {
+  samples = try @receiver.observe(now, not @is_on(:rxd))
   character = @setup.line.format.decode(samples)
   if @setup.handshake.reserves(character.byte) and character.is_sound() {
     @has_heard_xoff = character.byte == xoff
-  } else {
-    _ = @buffer.put(character.byte)
+    return none
   }
+
+  @received_count += 1
+  Arrival { samples, character, is_lost: not @buffer.put(character.byte) }
 }
 
 // A caller that isn't reading its connection is treated like one that has paused.

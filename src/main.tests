@@ -214,3 +214,15 @@ test "a program reaches a slow machine whole, with each handshake" {
     expect data_in(listen("machine", 4s)) == blocks.join("")
   })
 }
+
+test "mismatched settings give garbage, and both ends are told why" {
+  with_server(() => {
+    plug_both("4800 8N1", "9600 8N1")
+    fault =
+      "fault framing machine 1 The machine sampled 0 01100000 0 as character 1 (\\x06), but a "
+        + "stop bit has to be 1. That's because the sender sends at 4800 8N1 and the machine listens "
+        + "at 9600 8N1, which differ in speed.\n"
+    expect send("sender", "send A\n") == "ok\n{fault}sent 1\n"
+    expect send("machine", "") == "data \\x06\n{fault}data \\xfe\n"
+  })
+}

@@ -1,5 +1,6 @@
 // What a caller has yet to be told, in the order that it happened.
 import ./device { Setup }
+import ./faults { Fault }
 import ./wiring { Signal }
 
 // A caller with this much waiting isn't reading its connection.
@@ -14,6 +15,7 @@ pub type Notice =
   // Someone is at the other end with this setup, or has left it.
   | peer(Setup?)
   | wiring(Text)
+  | fault(Fault)
 
 // Whether this notice makes the earlier one out of date.
 fn Notice.supersedes(self, earlier: Notice) -> Bool {
@@ -23,6 +25,7 @@ fn Notice.supersedes(self, earlier: Notice) -> Bool {
     :pin(signal, _) => earlier is :pin(other, _) and other == signal
     :peer(_) => earlier is :peer(_)
     :wiring(_) => earlier is :wiring(_)
+    :fault(fault) => earlier is :fault(other) and other.is_like(fault)
   }
 }
 
@@ -49,7 +52,9 @@ pub fn Outbox.add_byte(edit self, byte: u8) {
 // can't make it grow without limit, and the caller still learns how things ended up.
 pub fn Outbox.add(edit self, take notice: Notice) {
   if @is_backed_up() and @notices.find_last_where(other => notice.supersedes(other)) is some(at) {
-    _ = @notices.remove(at)
+    if @notices.remove(at) is :fault(first) and notice is :fault(later) {
+      return @notices.push(:fault(Fault { ..first, count: first.count + later.count }))
+    }
   }
 
   @notices.push(notice)

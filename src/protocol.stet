@@ -119,6 +119,7 @@ fn lines_of(notice: Notice) -> Text {
     :peer(some(setup)) => "peer {setup_text(setup)}\n"
     :peer(none) => "peer gone\n"
     :wiring(diagram) => "wiring {diagram}\n"
+    :fault(fault) => "fault {fault.kind.name} {fault.end.name} {fault.count} {fault.explanation}\n"
   }
 }
 

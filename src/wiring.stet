@@ -89,6 +89,10 @@ pub fn Wiring.carry(self, driven: Pins) -> Pins {
   reached
 }
 
+pub fn Wiring.joins(self, one: Pin, other: Pin) -> Bool {
+  @wires.any(wire => wire.has(one) and wire.has(other))
+}
+
 // The output that's wired to this input.
 pub fn Wiring.driver(self, input: Pin) -> Pin? {
   wire = try @wires.first_where(wire => wire.has(input))

@@ -1,0 +1,121 @@
+// Works out why something went wrong on a cable, and says so in a technician's words.
+import ./cable { Cable }
+import ./device { Arrival, Device }
+import ./escapes
+import ./framing { Bits, Format, is_set }
+import ./wiring { Pin }
+
+pub fn framing_error(cable: Cable, listener: Device, arrival: Arrival) -> Text {
+  "{sampled(listener, arrival)}, but a stop bit has to be 1. {why_garbled(cable, listener)}."
+}
+
+pub fn parity_error(cable: Cable, listener: Device, arrival: Arrival) -> Text {
+  parity = listener.setup.line.format.parity.name
+  "{sampled(listener, arrival)}, which isn't {parity} parity. {why_garbled(cable, listener)}."
+}
+
+pub fn overrun(cable: Cable, listener: Device) -> Text {
+  "The {listener.end.name} lost character {listener.received_count}: its buffer of "
+    + "{listener.buffer.capacity} was full, as {why_slow(listener)}. {why_no_stop(cable, listener)}."
+}
+
+pub fn unheard(cable: Cable, talker: Device) -> Text {
+  (output, far_end) = (talker.pin(:txd), talker.end.other())
+  reason = if cable.wiring.joins(output, Pin { end: far_end, signal: :rxd }) {
+    "nobody is plugged in as the {far_end.name}"
+  } else {
+    "{output} isn't wired to {far_end.name}.rxd"
+  }
+
+  "The {talker.end.name} is sending to nobody: {reason}."
+}
+
+fn sampled(listener: Device, arrival: Arrival) -> Text {
+  bits = bit_groups(listener.setup.line.format, arrival.samples)
+  "The {listener.end.name} sampled {bits} as character {listener.received_count} "
+    + "({escapes.escape([arrival.character.byte])})"
+}
+
+// The bits in the order that they came, with the start, data, parity and stop bits set apart.
+fn bit_groups(format: Format, bits: Bits) -> Text {
+  var text = ""
+  for at in 0..=format.stop_position() {
+    if at == 1 or at > format.data_bits { text.add(" ") }
+    text.add(if is_set(bits, at) { "1" } else { "0" })
+  }
+
+  text
+}
+
+// The port whose output is wired to this input.
+fn source(cable: Cable, input: Pin) -> read Device? {
+  cable.device((try cable.wiring.driver(input)).end)
+}
+
+// Stop bits are left out, since a receiver only samples the first.
+fn mismatch(talker: Device, listener: Device) -> Text? {
+  (sent, heard) = (talker.setup.line, listener.setup.line)
+  var differences = List<Str>()
+  if sent.baud != heard.baud { differences.push("speed") }
+  if sent.format.data_bits != heard.format.data_bits { differences.push("character size") }
+  if sent.format.parity != heard.format.parity { differences.push("parity") }
+  if differences.is_empty() { return none }
+  "the {talker.end.name} sends at {sent} and the {listener.end.name} listens at {heard}, "
+    + "which differ in {differences.join(" and ")}"
+}
+
+fn why_garbled(cable: Cable, listener: Device) -> Text {
+  if source(cable, listener.pin(:rxd)) is some(talker)
+      and mismatch(talker, listener) is some(text) {
+    "That's because {text}"
+  } else {
+    "The cable was plugged in, unplugged or rewired in the middle of a character"
+  }
+}
+
+fn why_slow(listener: Device) -> Text {
+  if listener.is_paused { return "it has paused" }
+  if listener.outbox.is_backed_up() { return "it isn't reading its connection" }
+  pace = listener.setup.pace else return "it has only just resumed"
+  "it takes only {pace.with_noun("character", "characters")} a second"
+}
+
+fn why_no_stop(cable: Cable, listener: Device) -> Text {
+  handshake = listener.setup.handshake
+  if handshake is :off { return "It uses no handshake, so it couldn't ask for a stop" }
+
+  stop_pin = listener.pin(handshake.output else :txd)
+  request = if handshake is :xon_xoff {
+    "It sent XOFF on {stop_pin}"
+  } else {
+    "It dropped {stop_pin}"
+  }
+
+  talker = source(cable, listener.pin(:rxd)) else return "{request}, but the cable has just changed"
+  "{request}, but {why_stop_is_ignored(cable, stop_pin, listener, talker)}"
+}
+
+fn why_stop_is_ignored(cable: Cable, stop_pin: Pin, listener: Device, talker: Device) -> Text {
+  handshake = talker.setup.handshake
+  if handshake is :off { return "the {talker.end.name} uses no handshake" }
+
+  watched = talker.pin(handshake.input else :rxd)
+  if not cable.wiring.joins(stop_pin, watched) {
+    return "the {talker.end.name} uses {handshake.label} and watches {watched}, {wired_to(cable, watched)}"
+  }
+
+  // An XOFF is garbled on its way back. A pin gets through, but garbage can outnumber what was
+  // sent.
+  garbled = if handshake is :xon_xoff {
+    mismatch(listener, talker)
+  } else {
+    mismatch(talker, listener)
+  }
+
+  garbled else "the {talker.end.name} missed it, as the cable was plugged in or rewired since"
+}
+
+fn wired_to(cable: Cable, input: Pin) -> Text {
+  output = cable.wiring.driver(input) else return "which no output is wired to"
+  "which is wired to {output}"
+}

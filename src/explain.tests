@@ -1,0 +1,89 @@
+import ./device { Setup }
+import ./faults { FaultKind }
+import ./rig { connected, faults_in, setup, with_flow }
+import ./wiring { Wiring }
+import ./ticks
+
+// The first explanation of this kind that the sender gets.
+fn explanation(edit cable: Cable, kind: FaultKind) -> Text {
+  cable.run_for(5 * ticks.second)
+  faults_in(cable.take_notices(:sender)).first_where(fault => fault.kind == kind)?.explanation
+    else ""
+}
+
+// Sends too much to a paused machine.
+fn overrun_with(sender: Setup, machine: Setup, diagram: Str = "null-modem") -> Text {
+  var cable = connected(sender, machine)
+  cable.rewire(Wiring.parse(diagram))
+  cable.set_paused(:machine, true)
+  cable.send(:sender, "x".repeat(100))
+  explanation(edit cable, :overrun)
+}
+
+test "a parity error shows the bits, and names each setting that differs" {
+  var cable = connected(setup(9600, "8N1"), setup(9600, "7E2"))
+  cable.send(:sender, "GX")
+  expect explanation(edit cable, :parity)
+    == "The machine sampled 0 0001101 0 1 as character 2 (X), which isn't even parity. That's "
+      + "because the sender sends at 9600 8N1 and the machine listens at 9600 7E2, which differ in "
+      + "character size and parity."
+}
+
+test "a framing error with matching settings is put down to plugging in late" {
+  var cable = Cable()
+  expect cable.plug(:sender, with_flow(:off))
+  cable.send(:sender, "AB")
+
+  // The machine starts two bits late, and so takes the lowest bit of B for a stop bit.
+  cable.run_for(ticks.second * 3 / 2000)
+  expect cable.plug(:machine, with_flow(:off))
+  expect explanation(edit cable, :framing).ends_with("in the middle of a character.")
+}
+
+test "an overrun says why the buffer filled" {
+  var cable = connected(with_flow(:off), Setup { ..with_flow(:off), pace: 1 })
+  cable.send(:sender, "x".repeat(100))
+  expect explanation(edit cable, :overrun)
+    == "The machine lost character 18: its buffer of 16 was full, as it takes only 1 character a "
+      + "second. It uses no handshake, so it couldn't ask for a stop."
+}
+
+test "an overrun says why the sender didn't stop" {
+  (hardware, software) = (with_flow(:rts_cts), with_flow(:xon_xoff))
+  expect overrun_with(hardware, hardware) == ""
+  expect overrun_with(with_flow(:off), hardware)
+    .ends_with("as it has paused. It dropped machine.rts, but the sender uses no handshake.")
+  expect overrun_with(hardware, hardware, "looped")
+    .ends_with("the sender uses rts-cts and watches sender.cts, which is wired to sender.rts.")
+  expect overrun_with(with_flow(:dtr_dsr), hardware)
+    .ends_with("the sender uses dtr-dsr and watches sender.dsr, which is wired to machine.dtr.")
+  expect overrun_with(hardware, software)
+    .contains("It sent XOFF on machine.txd, but the sender uses")
+  expect overrun_with(software, software, "sender.txd-machine.rxd")
+    .ends_with("watches sender.rxd, which no output is wired to.")
+  expect overrun_with(software, Setup { ..software, line: setup(1000, "7E1").line })
+    .contains("but the machine sends at 1000 7E1 and the sender listens at 1000 8N1")
+}
+
+test "a sender that plugs in after an XOFF is told that it missed it" {
+  var cable = connected(with_flow(:xon_xoff), with_flow(:xon_xoff))
+  cable.set_paused(:machine, true)
+  cable.send(:sender, "x".repeat(100))
+  cable.run_for(ticks.second)
+  _ = cable.unplug(:sender)
+  expect cable.plug(:sender, with_flow(:xon_xoff))
+  cable.send(:sender, "x".repeat(100))
+  expect explanation(edit cable, :overrun).contains("but the sender missed it")
+}
+
+test "a sender is told when nobody can hear it" {
+  var cable = connected(with_flow(:off), with_flow(:off))
+  cable.rewire(Wiring.parse("straight"))
+  cable.send(:sender, "x")
+  expect explanation(edit cable, :unheard).ends_with("sender.txd isn't wired to machine.rxd.")
+
+  cable.rewire(Wiring.null_modem())
+  _ = cable.unplug(:machine)
+  cable.send(:sender, "x")
+  expect explanation(edit cable, :unheard).ends_with("nobody is plugged in as the machine.")
+}
