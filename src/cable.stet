@@ -121,6 +121,15 @@ fn Cable.step(edit self, now: Ticks) {
 
   @carry_signals()  // A buffer that has filled or emptied may have changed a handshake pin.
   @report(@faults.take_due(now))
+  for at in 0..@devices.size {
+    if @devices[at].check_for_stall(now) { @report_stall(@devices[at].end) }
+  }
+}
+
+fn Cable.report_stall(edit self, end: End) {
+  device = @plugged(end)
+  notice = Notice.stall(end, device.unsent_count(), explain.stall(self, device))
+  @tell_all(notice)
 }
 
 fn Cable.check_is_heard(edit self, end: End) {

@@ -189,10 +189,11 @@ test "with matching settings and a handshake, all arrives unchanged and in order
       for control in Control.all { cable.set_control(end, control, true) }
     }
 
-    while cable.next_event() != ticks.far_future
-        or cable.devices.any(port => not port.outbox.is_empty()) {
+    loop {
       cable.run_for(3600 * ticks.second)
-      for end in End.all { received[Int(end)].extend(cable.take_bytes(end)) }
+      arrived = End.all.map(end => cable.take_bytes(end))
+      if arrived.all(bytes => bytes.is_empty()) { break }
+      for at, bytes in arrived { received[at].extend(bytes) }
     }
 
     expect received == sent.reversed()

@@ -10,6 +10,11 @@ import ./wiring { End, Pin, Pins, Signal }
 
 pub const handshake_inputs: [Signal] = [:cts, :dsr, :dcd]
 
+// A port that has been held this long with characters to send has stalled. It's reported again at
+// intervals, since the cause can change.
+const stall_time: Ticks = 2 * ticks.second
+const stall_reminder_interval: Ticks = 10 * ticks.second
+
 // What a caller chooses as it plugs in.
 pub data Setup {
   line: LineSettings,
@@ -56,6 +61,7 @@ pub type Device {
   is_dtr_raised: Bool = true,
   has_sent_xoff: Bool = false,
   has_heard_xoff: Bool = false,
+  next_stall_report: Ticks? = none,
   // The cable's pins, as this port last sensed them.
   pins_on: Pins = Pins(),
 }
@@ -80,6 +86,10 @@ pub fn Device.set_control(edit self, control: Control, is_raised: Bool) {
     :rts => @is_rts_raised = is_raised
     :dtr => @is_dtr_raised = is_raised
   }
+}
+
+pub fn Device.is_raised(self, output: Signal) -> Bool {
+  (output is :rts and @is_rts_raised) or (output is :dtr and @is_dtr_raised)
 }
 
 pub fn Device.pin(self, signal: Signal) -> Pin { Pin { end: @end, signal } }
@@ -175,9 +185,22 @@ pub fn Device.deliver(edit self, now: Ticks) {
   }
 }
 
+// Times how long this port has been held. Returns true when it's time to report a stall.
+pub fn Device.check_for_stall(edit self, now: Ticks) -> Bool {
+  if @unsent.is_empty() or not @is_held() {
+    @next_stall_report = none
+    return false
+  }
+
+  due = @next_stall_report else (now + stall_time)
+  @next_stall_report = if now >= due { now + stall_reminder_interval } else { due }
+  now >= due
+}
+
 // When this port next does something by itself.
 pub fn Device.next_event(self, now: Ticks) -> Ticks {
   var next = @receiver.next_sample else ticks.far_future
+  if @next_stall_report is some(due) { next = min(next, due) }
   if @transmission is some(sending) {
     next = min(next, sending.next_edge(now))
   } else if @owes_xon_or_xoff() or @has_data_to_start() {

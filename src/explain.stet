@@ -30,6 +30,36 @@ pub fn unheard(cable: Cable, talker: Device) -> Text {
   "The {talker.end.name} is sending to nobody: {reason}."
 }
 
+pub fn stall(cable: Cable, talker: Device) -> Text {
+  input = talker.pin(talker.setup.handshake.input else :rxd)
+  awaited = if input.signal is :rxd { "an XON on {input}" } else { "{input}" }
+  "The {talker.end.name} is waiting for {awaited}, {wired_to(cable, input)}.{why_no_go(cable, input)}"
+}
+
+// Returns a sentence with a space before it, or nothing if the wiring is explanation enough.
+fn why_no_go(cable: Cable, input: Pin) -> Text {
+  output = cable.wiring.driver(input) else return ""
+  name = output.end.name
+  holder = cable.device(output.end) else return " Nobody is plugged in as the {name}."
+  is_xon_awaited = input.signal is :rxd
+  if not is_xon_awaited and not holder.is_raised(output.signal) {
+    return " The {name} has dropped that pin by hand."
+  }
+
+  if not is_xon_awaited or (holder.setup.handshake is :xon_xoff and holder.buffer.wants_stop) {
+    return " The {name} has asked for a stop with {holder.buffer.bytes.size()} characters in its "
+      + "buffer of {holder.buffer.capacity}, as {why_slow(holder)}."
+  }
+
+  if mismatch(holder, cable.plugged(input.end)) is some(text) {
+    " The XOFF may have been garbage, or the XON garbled, because {text}."
+  } else if holder.setup.handshake is :xon_xoff {
+    " The {name} wants more, so its XON was lost, or the XOFF came from an earlier caller."
+  } else {
+    " The {name} doesn't use xon-xoff, so it has to send the XON as data."
+  }
+}
+
 fn sampled(listener: Device, arrival: Arrival) -> Text {
   bits = bit_groups(listener.setup.line.format, arrival.samples)
   "The {listener.end.name} sampled {bits} as character {listener.received_count} "

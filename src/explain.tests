@@ -87,3 +87,48 @@ test "a sender is told when nobody can hear it" {
   cable.send(:sender, "x")
   expect explanation(edit cable, :unheard).ends_with("nobody is plugged in as the machine.")
 }
+
+// Sends a long text, and returns the last explanation of a stall that the sender gets.
+fn stall_of(edit cable: Cable) -> Text {
+  cable.send(:sender, "x".repeat(100))
+  cable.run_for(15 * ticks.second)
+  if cable.take_notices(:sender).last() is some(:stall(_, _, text)) { text } else { "" }
+}
+
+test "a stall on a pin says what drives the pin, and why it's off" {
+  var cable = connected(with_flow(:rts_cts), with_flow(:rts_cts))
+  expect stall_of(edit cable) == ""
+
+  cable.set_paused(:machine, true)
+  expect stall_of(edit cable)
+    == "The sender is waiting for sender.cts, which is wired to machine.rts. The machine has asked "
+      + "for a stop with 12 characters in its buffer of 16, as it has paused."
+  cable.set_control(:machine, :rts, false)
+  expect stall_of(edit cable).ends_with("The machine has dropped that pin by hand.")
+  _ = cable.unplug(:machine)
+  expect stall_of(edit cable).ends_with("Nobody is plugged in as the machine.")
+  cable.rewire(Wiring.parse("three-wire"))
+  expect stall_of(edit cable)
+    == "The sender is waiting for sender.cts, which no output is wired to."
+}
+
+test "a stall after an XOFF says why no XON has come" {
+  var cable = connected(with_flow(:xon_xoff), with_flow(:xon_xoff))
+  cable.set_paused(:machine, true)
+  expect stall_of(edit cable).starts_with(
+    "The sender is waiting for an XON on sender.rxd, which is wired to machine.txd. The machine has asked"
+  )
+
+  for (next, cause) in [
+    (with_flow(:xon_xoff), "the XOFF came from an earlier caller."),
+    (setup(9600, "8N1"), "which differ in speed."),
+    (with_flow(:off), "it has to send the XON as data."),
+  ] {
+    _ = cable.unplug(:machine)
+    expect cable.plug(:machine, next)
+    expect stall_of(edit cable).ends_with(cause)
+  }
+
+  cable.send(:machine, "\x11")
+  expect stall_of(edit cable) == ""
+}

@@ -226,3 +226,18 @@ test "mismatched settings give garbage, and both ends are told why" {
     expect send("machine", "") == "data \\x06\n{fault}data \\xfe\n"
   })
 }
+
+test "a stall is reported to both ends after two seconds and then every ten, until it's mended" {
+  with_server(() => {
+    plug_both("9600 7E2 flow=rts-cts", "9600 7E2 flow=rts-cts")
+    _ = send("sender", "wire three-wire\nsend G0 X1\n")
+    expect listen("sender", 1500ms) == ""
+
+    stall = "stall sender 5 The sender is waiting for sender.cts, which no output is wired to.\n"
+    expect listen("sender", 1s) == stall
+    expect listen("sender", 10s) == stall
+    expect send("machine", "").ends_with(stall + stall)
+    expect data_in(send("machine", "wire null-modem\n")) == "G0 X1"
+    expect not listen("sender", 1m).contains("stall")
+  })
+}

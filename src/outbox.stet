@@ -1,7 +1,7 @@
 // What a caller has yet to be told, in the order that it happened.
 import ./device { Setup }
 import ./faults { Fault }
-import ./wiring { Signal }
+import ./wiring { End, Signal }
 
 // A caller with this much waiting isn't reading its connection.
 const max_notices = 4096
@@ -16,6 +16,7 @@ pub type Notice =
   | peer(Setup?)
   | wiring(Text)
   | fault(Fault)
+  | stall(End, unsent_count: Int, explanation: Text)
 
 // Whether this notice makes the earlier one out of date.
 fn Notice.supersedes(self, earlier: Notice) -> Bool {
@@ -26,6 +27,7 @@ fn Notice.supersedes(self, earlier: Notice) -> Bool {
     :peer(_) => earlier is :peer(_)
     :wiring(_) => earlier is :wiring(_)
     :fault(fault) => earlier is :fault(other) and other.is_like(fault)
+    :stall(end, _, _) => earlier is :stall(other, _, _) and other == end
   }
 }
 

@@ -120,6 +120,7 @@ fn lines_of(notice: Notice) -> Text {
     :peer(none) => "peer gone\n"
     :wiring(diagram) => "wiring {diagram}\n"
     :fault(fault) => "fault {fault.kind.name} {fault.end.name} {fault.count} {fault.explanation}\n"
+    :stall(end, count, explanation) => "stall {end.name} {count} {explanation}\n"
   }
 }
 
