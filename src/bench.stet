@@ -9,7 +9,7 @@ import ./wiring { End }
 
 // A relay that falls further behind than this lets the cable's clock slip. So overload slows a
 // cable down, and doesn't change what arrives.
-const max_catch_up: Ticks = ticks.second / 4
+const max_catch_up: Ticks = ticks.second / 10
 
 pub shared port SharedBench = SharedState<Bench>
 

@@ -22,6 +22,6 @@ test "a cable that the relay neglects slips, instead of rushing to catch up" {
   var bench = Bench {}
   expect bench.plug(seat, setup, start)
   bench.with_cable(seat, start, cable => cable.send(:sender, "x".repeat(1000)))
-  expect bench.with_cable(seat, start + 200ms, cable => cable.plugged(:sender).sent_count) == 20
-  expect bench.with_cable(seat, start + 5s, cable => cable.plugged(:sender).sent_count) == 45
+  expect bench.with_cable(seat, start + 90ms, cable => cable.plugged(:sender).sent_count) == 9
+  expect bench.with_cable(seat, start + 5s, cable => cable.plugged(:sender).sent_count) == 19
 }

@@ -1,7 +1,8 @@
-// A queue of bytes. Every change to a cable copies its queues, and this one is copied as one block,
-// which a Deque isn't.
+// A queue of bytes. Every change to a cable works on a copy of it, so copies of a queue share their
+// bytes until one of them is added to.
 
-pub type ByteQueue { bytes: List<u8> = [], start: Size = 0 } where start <= bytes.size
+pub type ByteQueue { bytes: Frozen<List<u8>> = Frozen.of(List<u8>()), start: Size = 0 }
+  where start <= bytes.size
 
 pub fn ByteQueue.new() -> ByteQueue { ByteQueue {} }
 
@@ -14,7 +15,7 @@ pub fn ByteQueue.is_empty(self) -> Bool { @items().is_empty() }
 pub fn ByteQueue.extend(edit self, more: [u8]) {
   claim @items() == (old self).items() + more
 
-  @bytes.extend(more)
+  @bytes.edit_value(bytes => bytes.extend(more))
 }
 
 pub fn ByteQueue.pop(edit self) -> u8? {
@@ -26,6 +27,6 @@ pub fn ByteQueue.pop(edit self) -> u8? {
 
   byte = try @bytes.get(@start)
   @start += 1
-  if @start > @size() { self = ByteQueue { bytes: copy @items() } }
+  if @start > @size() { self = ByteQueue { bytes: Frozen.of(copy @items()) } }
   byte
 }

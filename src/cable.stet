@@ -113,13 +113,16 @@ fn Cable.step(edit self, now: Ticks) {
   }
 
   @carry_signals()
+  var has_handshake_changed = false
   for at in 0..@devices.size {
+    wanted_stop = @devices[at].buffer.wants_stop
     arrival = @devices[at].listen(now)
     @devices[at].deliver(now)
+    if @devices[at].buffer.wants_stop != wanted_stop { has_handshake_changed = true }
     if arrival is some(arrived) { @check_arrival(@devices[at].end, arrived) }
   }
 
-  @carry_signals()  // A buffer that has filled or emptied may have changed a handshake pin.
+  if has_handshake_changed { @carry_signals() }
   @report(@faults.take_due(now))
   for at in 0..@devices.size {
     if @devices[at].check_for_stall(now) { @report_stall(@devices[at].end) }

@@ -109,6 +109,7 @@ fn Device.signals_stop_on(self, output: Signal) -> Bool {
 
 // Takes in the cable's pins, and tells the caller of each handshake input that has changed.
 pub fn Device.sense(edit self, pins_on: Pins) {
+  if pins_on == @pins_on { return }
   for signal in handshake_inputs {
     is_on = pins_on.has(@pin(signal))
     if is_on != @is_on(signal) { @outbox.add(:pin(signal, is_on)) }

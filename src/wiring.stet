@@ -31,6 +31,8 @@ pub type Pins { mask: u16 = 0 }
 
 fn Pin.bit(self) -> u16 { u16(1) << (8 * Int(@end) + Int(@signal)) }
 
+pub Pins is Equal
+
 pub fn Pins.new() -> Pins { Pins {} }
 
 pub fn Pins.has(self, pin: Pin) -> Bool { (@mask & pin.bit()) != 0 }
