@@ -7,6 +7,12 @@ import ./outbox { Notice }
 import ./ticks { Ticks }
 import ./wiring { End }
 
+// How often a busy cable is run. A character is passed on at most about this late.
+const run_interval = 10ms
+
+// A caller's commands aren't read while it has this many bytes waiting to be sent.
+const max_unsent = 256 << 10
+
 // A relay that falls further behind than this lets the cable's clock slip. So overload slows a
 // cable down, and doesn't change what arrives.
 const max_catch_up: Ticks = ticks.second / 10
@@ -45,7 +51,35 @@ pub fn Bench.with_cable<R: Owned, E>(
 }
 
 // A seated caller's cable, as it was last left.
-pub fn Bench.cable(self, seat: Seat) -> read Cable { @cables.at(seat.cable).cable }
+fn Bench.cable(self, seat: Seat) -> read Cable { @cables.at(seat.cable).cable }
+
+// What a caller has to be told, and what its task should wait for next.
+pub data News { notices: List<Notice>, next_event: Ticks, next_run: MonotonicTime, can_queue: Bool }
+
+// This leaves a cable that has just been run where it is. Otherwise each end's task would make news
+// for the other, and the two would wake each other without a pause.
+pub fn Bench.collect_news(edit self, seat: Seat, now: MonotonicTime) -> News {
+  edit paced = @cables.at_to_edit(seat.cable)
+  if now >= paced.caught_up_at + run_interval { paced.catch_up(now) }
+
+  notices = paced.cable.take_notices(seat.end)
+  next_event = paced.cable.next_event()
+  quiet_time = ticks.to_duration(next_event - paced.cable.now)
+  News {
+    notices,
+    next_event,
+    next_run: paced.caught_up_at + max(quiet_time, run_interval),
+    can_queue: paced.cable.plugged(seat.end).unsent_count() < max_unsent,
+  }
+}
+
+// Whether a task that collected this news should stop waiting, and collect again.
+pub fn Bench.has_moved_on(self, seat: Seat, news: News) -> Bool {
+  cable = @cable(seat)
+  device = cable.plugged(seat.end)
+  has_made_room = not news.can_queue and device.unsent_count() < max_unsent
+  cable.next_event() < news.next_event or not device.outbox.is_empty() or has_made_room
+}
 
 // Returns false if the seat is taken.
 pub fn Bench.plug(edit self, seat: Seat, setup: Setup, now: MonotonicTime) -> Bool {

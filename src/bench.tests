@@ -25,3 +25,11 @@ test "a cable that the relay neglects slips, instead of rushing to catch up" {
   expect bench.with_cable(seat, start + 90ms, cable => cable.plugged(:sender).sent_count) == 9
   expect bench.with_cable(seat, start + 5s, cable => cable.plugged(:sender).sent_count) == 19
 }
+
+test "a busy cable is run at intervals, however often its news is collected" {
+  var bench = Bench {}
+  expect bench.plug(seat, setup, start)
+  bench.with_cable(seat, start, cable => cable.send(:sender, "xx"))
+  expect bench.collect_news(seat, start + 9ms).next_run == start + 10ms
+  expect bench.collect_news(seat, start + 11ms).next_run == start + 21ms
+}

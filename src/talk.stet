@@ -4,18 +4,11 @@ import net
 import shared_state
 import tasks
 import server/listener
-import ./bench { Seat, SharedBench }
+import ./bench { Bench, News, Seat, SharedBench }
 import ./cable { Cable }
 import ./device { Setup }
 import ./outbox { Notice }
 import ./protocol { Command, Operation, max_line_size }
-import ./ticks { Ticks }
-
-// How often a busy cable is run. A character is passed on at most about this late.
-const run_interval = 10ms
-
-// A caller's commands aren't read while it has this many bytes waiting to be sent.
-const max_unsent = 256 << 10
 
 const cable_changed = tasks.Notify.new()
 
@@ -33,28 +26,19 @@ fn hang_up(seat: Seat) { _ = unplug(seat) }
 
 fn changes_of(seat: Seat) -> tasks.Notify { cable_changed.derive_from_text(seat.cable) }
 
+// Makes a change at the present time, and lets the other end's task look at what came of it.
+fn change<R: Owned>(seat: Seat, action: pure fn(edit Bench, MonotonicTime) -> R) -> R {
+  shared_state.change(SharedBench, (bench, tx) => {
+    tx.wake_all(changes_of(seat))
+    action(edit bench, Clock.monotonic())
+  })
+}
+
 fn plug_in(seat: Seat, setup: Setup) -> Plug? {
-  is_seated = shared_state.change(SharedBench, (bench, tx) => {
-    tx.wake_all(changes_of(seat))
-    bench.plug(seat, setup, Clock.monotonic())
-  })
-
-  if is_seated { Plug { seat } } else { none }
+  if change(seat, (bench, now) => bench.plug(seat, setup, now)) { Plug { seat } } else { none }
 }
 
-fn unplug(seat: Seat) -> List<Notice> {
-  shared_state.change(SharedBench, (bench, tx) => {
-    tx.wake_all(changes_of(seat))
-    bench.unplug(seat, Clock.monotonic())
-  })
-}
-
-fn change_cable<R: Owned>(seat: Seat, action: pure fn(edit Cable) -> R) -> R {
-  shared_state.change(SharedBench, (bench, tx) => {
-    tx.wake_all(changes_of(seat))
-    bench.with_cable(seat, Clock.monotonic(), action)
-  })
-}
+fn unplug(seat: Seat) -> List<Notice> { change(seat, (bench, now) => bench.unplug(seat, now)) }
 
 pub fn handle_connection(edit connection: listener.Connection) fails listener.EndReason {
   loop {
@@ -79,7 +63,7 @@ pub fn handle_connection(edit connection: listener.Connection) fails listener.En
 
 fn serve_until_unplugged(edit connection: listener.Connection, seat: Seat) {
   loop {
-    news = change_cable(seat, cable => News.collect(edit cable, seat))
+    news = change(seat, (bench, now) => bench.collect_news(seat, now))
     connection.send(protocol.notice_lines(news.notices))
     if not wait_for_line(edit connection, seat, news) { continue }
 
@@ -87,32 +71,18 @@ fn serve_until_unplugged(edit connection: listener.Connection, seat: Seat) {
       :plug(_, _) => connection.send("error unplug first\n")
       :unplug => return
       :operate(operation) => {
-        reply = change_cable(seat, cable => operate(edit cable, seat, operation))
+        reply = change(seat, (bench, now) => {
+          bench.with_cable(seat, now, cable => operate(edit cable, seat, operation))
+        })
+
         connection.send("{reply}\n")
       }
     }
   }
 }
 
-// What a caller has to be told, and what its task should wait for next.
-data News { notices: List<Notice>, next_event: Ticks, quiet_time: Duration, can_queue: Bool }
-
-fn News.collect(edit cable: Cable, seat: Seat) -> News {
-  notices = cable.take_notices(seat.end)
-  next_event = cable.next_event()
-  News {
-    notices,
-    next_event,
-    quiet_time: ticks.to_duration(next_event - cable.now),
-    can_queue: cable.plugged(seat.end).unsent_count() < max_unsent,
-  }
-}
-
-fn News.is_stale(self, seat: Seat) -> Bool {
-  shared_state.read(SharedBench, bench => {
-    cable = bench.cable(seat)
-    cable.next_event() < @next_event or not cable.plugged(seat.end).outbox.is_empty()
-  })
+fn is_stale(news: News, seat: Seat) -> Bool {
+  shared_state.read(SharedBench, bench => bench.has_moved_on(seat, news))
 }
 
 // Returns true if a line can be read without waiting, or false if the cable needs attention first.
@@ -120,16 +90,16 @@ fn wait_for_line(edit connection: listener.Connection, seat: Seat, news: News) -
   connection.mark_idle()
   if listener.is_draining() { fail listener.EndReason.draining }
 
-  timeout = max(news.quiet_time, run_interval)
+  timeout = max(news.next_run - Clock.monotonic(), 1ms)
   if not news.can_queue {
     // A shutdown doesn't end this wait, so it's kept short.
     connection.flush()
-    event = connection.wait_for(changes_of(seat), min(timeout, 1s), () => news.is_stale(seat))
+    event = connection.wait_for(changes_of(seat), min(timeout, 1s), () => is_stale(news, seat))
     if event is :peer_closed { fail listener.EndReason.closed }
     return false
   }
 
-  _ = connection.wait_for_more_input_or(changes_of(seat), timeout, () => news.is_stale(seat))
+  _ = connection.wait_for_more_input_or(changes_of(seat), timeout, () => is_stale(news, seat))
   connection.buffered().has('\n') or connection.buffered_size() > max_line_size + "\r".size
 }
 
