@@ -2,7 +2,10 @@
 import exec
 import net
 import settings
+import tasks
 import unix
+
+const characters_per_second = 11_520  // at 115200 8N1
 
 fn main() {
   program = Env.get("PROGRAM") else panic("PROGRAM isn't set")
@@ -12,13 +15,55 @@ fn main() {
     else panic("the relay didn't start")
   if Exec.stream(server, :output)?.next() is none { panic("the relay didn't start") }
 
-  caller = net.connect("127.0.0.1", port)
-  caller.add("plug lathe sender 9600 8N1\n".bytes)
-  if not (caller.next() else []).starts_with("ok\n") { panic("couldn't plug in") }
+  // This is more than the relay queues, in the longest lines and at the highest speed.
+  size = 280_000
+  ideal = size * 1s / characters_per_second
+  took = transfer(port, "long", "flow=rts-cts buffer=65536", size)
+  if not (ideal - 1ms <= took <= ideal * 3 / 2) { panic("{size} characters took {took}") }
+
+  // This is more than one core can keep up with, which may slow the cables but not change a byte.
+  _ = tasks.map_index(
+    100,
+    n => transfer(port, "busy-{n}", "flow=xon-xoff buffer=16 pace=9000", 10_000),
+  )
 
   // On Windows, :term is a kill.
   stopped = exec.stop(server, :term, 10s)
   if stopped is not :exited(0) and Process.system() is not :windows {
     panic("the relay didn't stop cleanly")
   }
+}
+
+// Sends a text over a new cable, checks that it arrives whole, and returns how long that took.
+fn transfer(port: net.Port, cable: Str, options: Str, size: Size) -> Duration {
+  machine = plug(port, "{cable} machine 115200 8N1 {options}")
+  sender = plug(port, "{cable} sender 115200 8N1 {options}")
+  text = List.filled_by(size, n => u8('A' + (n + n / 100) % 26))
+
+  start = Clock.monotonic()
+  for chunk in text.chunks(4096 - "send ".size) { sender.add(concat(["send ", chunk, "\n"])) }
+  if receive(machine, size) != text { panic("the text changed on cable {cable}") }
+  Clock.monotonic() - start
+}
+
+fn plug(port: net.Port, arguments: Str) -> net.Conn {
+  caller = net.connect("127.0.0.1", port)
+  caller.add("plug {arguments}\n".bytes)
+  if not (caller.next() else []).starts_with("ok\n") { panic("couldn't plug in {arguments}") }
+  caller
+}
+
+fn receive(caller: net.Conn, size: Size) -> List<u8> {
+  var received = List<u8>(), input = List<u8>()
+  while received.size < size {
+    input.extend(caller.next() else panic("the relay hung up"))
+    while input.find('\n') is some(end) {
+      line = input[..end]
+      if line.starts_with("fault ") { panic("{line.utf8_lossy()}") }
+      if line.strip_prefix("data ") is some(bytes) { received.extend(bytes) }
+      input.remove_range(0, end + 1)
+    }
+  }
+
+  received
 }
