@@ -89,9 +89,10 @@ fn mismatch(talker: Device, listener: Device) -> Text? {
   if sent.baud != heard.baud { differences.push("speed") }
   if sent.format.data_bits != heard.format.data_bits { differences.push("character size") }
   if sent.format.parity != heard.format.parity { differences.push("parity") }
-  if differences.is_empty() { return none }
+  last = try differences.pop()
+  list = if differences.is_empty() { "{last}" } else { "{differences.join(", ")} and {last}" }
   "the {talker.end.name} sends at {sent} and the {listener.end.name} listens at {heard}, "
-    + "which differ in {differences.join(" and ")}"
+    + "which differ in {list}"
 }
 
 fn why_garbled(cable: Cable, listener: Device) -> Text {

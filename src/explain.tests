@@ -132,3 +132,9 @@ test "a stall after an XOFF says why no XON has come" {
   cable.send(:machine, "\x11")
   expect stall_of(edit cable) == ""
 }
+
+test "three differences read as a list" {
+  var cable = connected(setup(4800, "8N1"), setup(9600, "7E2"))
+  cable.send(:sender, [0])
+  expect explanation(edit cable, :framing).ends_with("differ in speed, character size and parity.")
+}
