@@ -11,3 +11,16 @@
 4. No character arrives sooner than its bits take at the chosen speed.
 5. Every overrun, framing error and stall is reported to both ends, with its cause.
 6. Nobody can take my end of a cable while I am plugged in, and it is free again once I have left.
+
+## Other rules
+- A receiver waits for the line to fall, and samples the middle of each bit up to the first stop bit. A sample that falls exactly between two bits reads the later one. A start bit that's gone by its middle is ignored.
+- A character with a framing or parity error is still delivered, but is never taken for XON or XOFF. Garbage that happens to be well formed is no fault, as on a real cable.
+- Bit times are exact at speeds that divide 792,000,000, which the standard ones from 50 to 115200 do. At others they're rounded up, by less than 0.015%.
+- A port asks for a stop when its buffer is three quarters full, and for more at a quarter. A character that's already on the wire is finished. An overrun loses the newest character.
+- XON and XOFF are sent once, ahead of any data. A sender that plugs in after an XOFF misses it, and one that has heard an XOFF waits for an XON even if the machine is replaced. Both are explained as faults, since the handshake isn't working then.
+- An input that nothing drives is off, or for RXD, idle. So a sender with a hardware handshake waits for the machine to plug in, and any other sends to nobody.
+- A diagram is refused if it names a pin twice, has a wire with one pin, joins a data pin to a handshake pin, or joins two outputs to an input.
+- A cable and its wiring are forgotten when its last caller leaves. Unplugging also drops what's in your buffer, and closing just the sending side of a connection counts as hanging up.
+- While a caller has 256 KiB waiting to be sent, the relay reads no more of its commands, and may not notice a hang-up until it next writes to that caller.
+- A caller that stops reading its connection is treated as paused once 65,536 characters or 4,096 notices are waiting in the relay. Later notices on one subject then replace each other, and fault counts add up. It's disconnected if a write to it is blocked for a minute.
+- A caller may be silent for a minute when it isn't plugged in or is partway through a line, and otherwise for as long as it likes.
