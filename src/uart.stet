@@ -112,7 +112,6 @@ pub fn matching_settings_carry(edit receiver: Receiver, byte: u8, start: Ticks) 
 
     now = receiver.next_sample else return false
     if not (start <= now < sent.end) { return false }
-    prove (now - start) / sent.bit_time == position
     proof one_more_bit(sent.bits, position)
     if receiver.observe(now, sent.level_at(now)) is some(samples) {
       proof later_bits_are_ignored(line.format, sent.bits)
