@@ -1,31 +1,12 @@
-import ./framing { Format }
 import ./handshake { Handshake }
-import ./rig { connected, faults_in, setup, with_flow }
-import ./sampling_model { PortModel }
-import ./uart { Baud, LineSettings }
+import ./rig {
+  SlowPace, SmallCapacity, bytes_in, connected, fault_count, faults_in, fitted, setup, with_flow,
+}
+import ./uart { LineSettings }
 
 const millisecond: Ticks = ticks.second / 1000
 
-fn bytes_in(notices: [Notice]) -> List<u8> {
-  var bytes = List<u8>()
-  for notice in notices {
-    if notice is :received(some_bytes) { bytes.extend(some_bytes) }
-  }
-
-  bytes
-}
-
 fn Cable.take_bytes(edit self, end: End) -> List<u8> { bytes_in(@take_notices(end)) }
-
-fn fault_count(notices: [Notice], kind: FaultKind, end: End) -> Int {
-  faults_in(notices)
-    .filter(fault => fault.kind == kind and fault.end == end)
-    .sum(fault => fault.count)
-}
-
-fn fitted(bytes: [u8], format: Format) -> List<u8> {
-  bytes.map(byte => u8(Int(byte) % (1 << format.data_bits)))
-}
 
 test "a character arrives in the middle of its stop bit, and is sent at the end of it" {
   var cable = connected(setup(1000, "8N1"), setup(1000, "8N1"))
@@ -57,40 +38,6 @@ test "pulling the plug cuts a character short" {
   _ = cable.unplug(:sender)
   cable.run_for(ticks.second)
   expect cable.take_bytes(:machine) == [0xF0]
-}
-
-// The standard speeds, and some near 9600 whose bit times are exact too.
-const speeds: [Baud] = [50, 110, 300, 2400, 4800, 8800, 9000, 9600, 9900, 10_000, 19_200, 115_200]
-type SpeedIndex = Int where 0 <= it < 12
-
-fn model_of(line: LineSettings) -> PortModel {
-  Format { data_bits, parity, stop_bits } = line.format
-  PortModel { baud: line.baud, data_bits, parity: parity.letter, stop_bits }
-}
-
-test "each end receives what sampling the other's bits gives, however time is sliced" (
-  ports: [(SpeedIndex, Format, List<u8>); 2],
-  slices: List<u32>,
-) {
-  lines = ports.map(port => LineSettings { baud: speeds[port.0], format: port.1 })
-  texts = ports.map(port => fitted(port.2, port.1))
-  var cable = connected(Setup { line: lines[0] }, Setup { line: lines[1] })
-  for at, end in End.all { cable.send(end, texts[at]) }
-  for slice in slices { cable.run_for(slice) }
-  cable.run_for(3600 * ticks.second)
-
-  heard = End.all.map(end => cable.take_notices(end))
-  for at, end in End.all {
-    expected = sampling_model.sample(model_of(lines[at]), texts[at], model_of(lines[1 - at]))
-    notices = heard[1 - at]
-    expect bytes_in(notices) == expected.map(character => character.byte)
-
-    // Both ends are told of each bad character.
-    for told in heard {
-      expect fault_count(told, :framing, end.other()) == expected.count(one => one.is_stop_wrong)
-      expect fault_count(told, :parity, end.other()) == expected.count(one => one.is_parity_wrong)
-    }
-  }
 }
 
 type WireIndex = Int where 0 <= it < 4
@@ -148,8 +95,6 @@ test "a slow machine takes characters at its own pace" {
 }
 
 const working_handshakes: [Handshake] = [:rts_cts, :dtr_dsr, :xon_xoff]
-type SmallCapacity = Int where 16 <= it <= 40
-type SlowPace = Int where 1 <= it <= 20_000
 
 type Step =
   | send(End, first_byte: u8, count: u8)

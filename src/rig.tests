@@ -1,12 +1,16 @@
 // Helpers for tests that run a cable directly.
 import ./cable { Cable }
 import ./device { Setup }
-import ./faults { Fault }
+import ./faults { Fault, FaultKind }
 import ./framing { Format }
 import ./handshake { Handshake }
 import ./outbox { Notice }
 import ./receive_buffer { Capacity }
 import ./uart { Baud, LineSettings }
+import ./wiring { End }
+
+pub type SmallCapacity = Int where 16 <= it <= 40
+pub type SlowPace = Int where 1 <= it <= 20_000
 
 pub fn setup(baud: Baud, format: Str) -> Setup {
   Setup { line: LineSettings { baud, format: Format.parse(format) else panic("not a format") } }
@@ -25,4 +29,23 @@ pub fn connected(sender: Setup, machine: Setup) -> Cable {
 
 pub fn faults_in(notices: [Notice]) -> List<Fault> {
   notices.filter_map(notice => if notice is :fault(fault) { some(fault) } else { none })
+}
+
+pub fn bytes_in(notices: [Notice]) -> List<u8> {
+  var bytes = List<u8>()
+  for notice in notices {
+    if notice is :received(some_bytes) { bytes.extend(some_bytes) }
+  }
+
+  bytes
+}
+
+pub fn fault_count(notices: [Notice], kind: FaultKind, end: End) -> Int {
+  faults_in(notices)
+    .filter(fault => fault.kind == kind and fault.end == end)
+    .sum(fault => fault.count)
+}
+
+pub fn fitted(bytes: [u8], format: Format) -> List<u8> {
+  bytes.map(byte => u8(Int(byte) % (1 << format.data_bits)))
 }

@@ -1,9 +1,10 @@
 // A slow, plain account of what a receiver gets, which shares no code with the relay. Bits are
-// written out as text, and time is counted in exact fractions.
+// written out as text, and time is counted in whatever unit the caller chooses.
 
 // `parity` is one of N, E, O, M and S.
 pub data PortModel { baud: Int, data_bits: Int, parity: Text, stop_bits: Int }
-pub data Sampled { byte: u8, is_parity_wrong: Bool, is_stop_wrong: Bool }
+pub data Sent { start: Int, byte: u8 }
+pub data Sampled { time: Int, byte: u8, is_parity_wrong: Bool, is_stop_wrong: Bool }
 
 fn parity_text(port: PortModel, data_text: Str) -> Str {
   has_odd_ones = data_text.count("1") % 2 == 1
@@ -16,31 +17,55 @@ fn parity_text(port: PortModel, data_text: Str) -> Str {
   }
 }
 
-fn wire_text(port: PortModel, bytes: [u8]) -> Text {
-  var wire = ""
-  for byte in bytes {
-    data_text = List.filled_by(port.data_bits, at => "{(Int(byte) >> at) % 2}").join("")
-    wire.add("0{data_text}{parity_text(port, data_text)}{"1".repeat(port.stop_bits)}")
-  }
-
-  wire
+fn character_text(port: PortModel, byte: u8) -> Text {
+  data_text = List.filled_by(port.data_bits, at => "{(Int(byte) >> at) % 2}").join("")
+  "0{data_text}{parity_text(port, data_text)}{"1".repeat(port.stop_bits)}"
 }
 
-// What `listener` gets when `talker` sends these bytes without a gap. The unit of time is
-// 1 / (2 * talker.baud * listener.baud) seconds.
+// In ticks, by the rule in NOTES.md.
+fn half_bit(port: PortModel) -> Int { (792_000_000 + port.baud - 1) / port.baud }
+
+// In ticks.
+pub fn character_time(port: PortModel) -> Int { 2 * half_bit(port) * character_text(port, 0).size }
+
+// What `listener` gets when `talker` sends these bytes without a gap. Nothing is rounded, as the
+// unit of time is 1 / (2 * talker.baud * listener.baud) seconds.
 pub fn sample(talker: PortModel, bytes: [u8], listener: PortModel) -> List<Sampled> {
-  wire = wire_text(talker, bytes)
-  (sent_bit, half_read_bit) = (2 * listener.baud, talker.baud)
+  sent_bit = 2 * listener.baud
+  length = sent_bit * character_text(talker, 0).size
+  sent = List.filled_by(bytes.size, at => Sent { start: at * length, byte: bytes[at] })
+  sample_wire(wire_of(talker, sent, sent_bit), listener, talker.baud)
+}
+
+// What `listener` gets when `talker` starts each character at the given tick.
+pub fn sample_in_ticks(talker: PortModel, sent: [Sent], listener: PortModel) -> List<Sampled> {
+  sample_wire(wire_of(talker, sent, 2 * half_bit(talker)), listener, half_bit(listener))
+}
+
+// The line stays at `level` until the next bit starts, so a stop bit lasts through any gap.
+data Bit { start: Int, level: u8 }
+
+fn wire_of(talker: PortModel, sent: [Sent], bit_time: Int) -> List<Bit> {
+  sent.flat_map(character => {
+    text = character_text(talker, character.byte)
+    List.filled_by(text.size, at => Bit { start: character.start + at * bit_time, level: text[at] })
+  })
+}
+
+fn level_at(wire: [Bit], time: Int) -> u8 {
+  wire.get(wire.partition_point(bit => bit.start <= time) - 1)?.level else '1'
+}
+
+fn sample_wire(wire: [Bit], listener: PortModel, half_read_bit: Int) -> List<Sampled> {
   sample_count = 2 + listener.data_bits + if listener.parity == "N" { 0 } else { 1 }
 
   var characters = List<Sampled>(), busy_until = -1
-  for at in 0..wire.size {
-    edge = at * sent_bit
-    is_falling = wire[at] == '0' and (at == 0 or wire[at - 1] == '1')
-    if not is_falling or edge <= busy_until { continue }
+  for bit in wire {
+    is_falling = bit.level == '0' and level_at(wire, bit.start - 1) == '1'
+    if not is_falling or bit.start <= busy_until { continue }
 
-    times = List.filled_by(sample_count, n => edge + (2 * n + 1) * half_read_bit)
-    seen = times.map(time => "{Char(wire.get(time / sent_bit) else '1')}").join("")
+    times = List.filled_by(sample_count, n => bit.start + (2 * n + 1) * half_read_bit)
+    seen = times.map(time => "{Char(level_at(wire, time))}").join("")
     if seen.starts_with("1") {
       busy_until = times[0]
       continue
@@ -49,6 +74,7 @@ pub fn sample(talker: PortModel, bytes: [u8], listener: PortModel) -> List<Sampl
     busy_until = times[sample_count - 1]
     data_text = seen[1..1 + listener.data_bits]
     characters.push(Sampled {
+      time: busy_until,
       byte: u8(data_text.bytes.reversed().parse_digits(2) else panic("not binary")),
       is_parity_wrong: seen[1 + listener.data_bits..seen.size - 1]
         != parity_text(listener, data_text),
@@ -57,4 +83,16 @@ pub fn sample(talker: PortModel, bytes: [u8], listener: PortModel) -> List<Sampl
   }
 
   characters
+}
+
+// The characters that find room in a buffer, which gives one up every `gap` ticks at most.
+pub fn buffered(arrived: [Sampled], capacity: Int, gap: Int) -> List<u8> {
+  var kept = List<u8>(), taken_at = List<Int>()
+  for character in arrived {
+    if taken_at.count(time => time >= character.time) == capacity { continue }
+    kept.push(character.byte)
+    taken_at.push(max(character.time, taken_at.last().map(time => time + gap) else 0))
+  }
+
+  kept
 }

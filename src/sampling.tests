@@ -1,0 +1,160 @@
+// Compares the running cable with the plain model in sampling_model.tests.
+import ./cable { Cable }
+import ./device { Control, Setup }
+import ./framing { Format }
+import ./handshake { Handshake }
+import ./rig { SlowPace, SmallCapacity, bytes_in, connected, fault_count, fitted }
+import ./sampling_model { PortModel, Sent }
+import ./ticks { Ticks }
+import ./uart { Baud, LineSettings }
+import ./wiring { End }
+
+// The standard speeds, and some near 9600 whose bit times are exact too.
+const speeds: [Baud] = [50, 110, 300, 2400, 4800, 8800, 9000, 9600, 9900, 10_000, 19_200, 115_200]
+type SpeedIndex = Int where 0 <= it < 12
+
+fn model_of(line: LineSettings) -> PortModel {
+  Format { data_bits, parity, stop_bits } = line.format
+  PortModel { baud: line.baud, data_bits, parity: parity.letter, stop_bits }
+}
+
+test "each end receives what sampling the other's bits gives, however time is sliced" (
+  ports: [(SpeedIndex, Format, List<u8>); 2],
+  slices: List<u32>,
+) {
+  lines = ports.map(port => LineSettings { baud: speeds[port.0], format: port.1 })
+  texts = ports.map(port => fitted(port.2, port.1))
+  var cable = connected(Setup { line: lines[0] }, Setup { line: lines[1] })
+  for at, end in End.all { cable.send(end, texts[at]) }
+  for slice in slices { cable.run_for(slice) }
+  cable.run_for(3600 * ticks.second)
+
+  heard = End.all.map(end => cable.take_notices(end))
+  for at, end in End.all {
+    expected = sampling_model.sample(model_of(lines[at]), texts[at], model_of(lines[1 - at]))
+    notices = heard[1 - at]
+    expect bytes_in(notices) == expected.map(character => character.byte)
+
+    // Both ends are told of each bad character.
+    for told in heard {
+      expect fault_count(told, :framing, end.other()) == expected.count(one => one.is_stop_wrong)
+      expect fault_count(told, :parity, end.other()) == expected.count(one => one.is_parity_wrong)
+    }
+  }
+}
+
+// Watches when each of the sender's characters starts, and when each arrives at the machine.
+type Probe {
+  cable: Cable,
+  queued: List<u8> = [],
+  sent: List<Sent> = [],
+  arrivals: List<Ticks> = [],
+}
+
+fn Probe.look(edit self) {
+  if @sent.size < @queued.size - @cable.plugged(:sender).unsent_count() {
+    @sent.push(Sent { start: @cable.now, byte: @queued[@sent.size] })
+  }
+
+  if @arrivals.size < @cable.plugged(:machine).received_count { @arrivals.push(@cable.now) }
+}
+
+fn Probe.run_for(edit self, time: Ticks) {
+  until = @cable.now + time
+  while @cable.now < until {
+    @cable.run_for(min(@cable.next_event(), until) - @cable.now)
+    @look()
+  }
+}
+
+type Burst = Int where 1 <= it <= 40
+type Percent = Int where 40 <= it <= 250
+
+// A wait is in the sender's half bits, and a few ticks more to try the edges of a tie.
+type Step =
+  | send(first_byte: u8, Burst)
+  | wait(half_bits: u8, extra: u8)
+  | set_control(Control, Bool)
+
+fn is_xon_or_xoff(handshake: Handshake, byte: u8) -> Bool {
+  handshake is :xon_xoff and byte is 0x11 | 0x13
+}
+
+fn Probe.take_step(edit self, step: Step) {
+  Setup { line, handshake, .. } = @cable.plugged(:sender).setup
+  match step {
+    :send(first_byte, count) => {
+      bytes = fitted(List.filled_by(count, n => u8.wrap(first_byte + 37 * n)), line.format)
+      text = bytes.filter(byte => not is_xon_or_xoff(handshake, byte))
+      @cable.send(:sender, text)
+      @queued.extend(text)
+    }
+    :wait(half_bits, extra) => @run_for(half_bits * line.half_bit() + extra)
+    :set_control(control, is_raised) => @cable.set_control(:machine, control, is_raised)
+  }
+
+  @look()
+}
+
+fn check_against_model(line: LineSettings, machine: Setup, steps: [Step]) {
+  var probe = Probe { cable: connected(Setup { line, handshake: machine.handshake }, machine) }
+  for step in steps { probe.take_step(step) }
+  for control in Control.all { probe.take_step(:set_control(control, true)) }
+  probe.run_for(3600 * ticks.second)
+
+  // Only a garbled XON or XOFF can leave the sender waiting.
+  if machine.handshake is not :xon_xoff { expect probe.sent.size == probe.queued.size }
+  length = sampling_model.character_time(model_of(line))
+  for at in 1..probe.sent.size {
+    expect probe.sent[at].start - probe.sent[at - 1].start >= length
+  }
+
+  sampled = sampling_model.sample_in_ticks(model_of(line), probe.sent, model_of(machine.line))
+  expected = sampled.filter(one => {
+    one.is_stop_wrong or one.is_parity_wrong or not is_xon_or_xoff(machine.handshake, one.byte)
+  })
+
+  gap = machine.pace.map(pace => ticks.second.ceil_div(pace)) else 0
+  kept = sampling_model.buffered(expected, machine.buffer_size, gap)
+  heard = End.all.map(end => probe.cable.take_notices(end))
+  expect probe.arrivals == expected.map(one => one.time)
+  expect bytes_in(heard[Int(End.machine)]) == kept
+  for told in heard {
+    expect fault_count(told, :framing, :machine) == expected.count(one => one.is_stop_wrong)
+    expect fault_count(told, :parity, :machine) == expected.count(one => one.is_parity_wrong)
+    expect fault_count(told, :overrun, :machine) == expected.size - kept.size
+  }
+}
+
+test "at any two speeds, and with gaps on the line, what arrives and when follows from sampling" (
+  line: LineSettings,
+  listening: LineSettings,
+  buffer_size: SmallCapacity,
+  pace: SlowPace?,
+  steps: List<Step>,
+) {
+  for handshake in Handshake.all {
+    check_against_model(line, Setup { line: listening, handshake, buffer_size, pace }, steps)
+  }
+}
+
+// Two speeds that are drawn apart are seldom close enough for a bit's rounding to matter.
+test "so it does at speeds that are close, with a machine that can't keep up" (
+  line: LineSettings,
+  percent: Percent,
+  format: Format,
+  steps: List<Step>,
+) {
+  baud: Baud = (line.baud * percent / 100).clamp(50, 115_200)
+  slow = Setup { line: LineSettings { baud, format }, buffer_size: 16, pace: baud / 40 }
+  for handshake in Handshake.all {
+    check_against_model(line, Setup { ..slow, handshake }, steps)
+  }
+}
+
+test "so it does when a handshake stops a long text again and again" {
+  format = Format { data_bits: 7, parity: :even, stop_bits: 1 }
+  listening = LineSettings { baud: each(9601, 9973, 10_241, 19_211), format }
+  machine = Setup { line: listening, handshake: each(Handshake.all), buffer_size: 16, pace: 170 }
+  check_against_model(LineSettings { baud: 9601, format }, machine, List.filled(5, :send('G', 40)))
+}
