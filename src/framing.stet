@@ -40,9 +40,47 @@ pub fn Format.stop_position(self) -> Int {
   1 + @data_bits + if @parity is :off { 0 } else { 1 }
 }
 
-pub fn Format.bit_count(self) -> Int { @stop_position() + @stop_bits }
+pub fn Format.bit_count(self) -> Int {
+  claim result == @layout(0).size
 
-pub fn Format.can_hold(self, byte: u8) -> Bool { (u16(byte) >> @data_bits) == 0 }
+  @stop_position() + @stop_bits
+}
+
+pub fn Format.can_hold(self, byte: u8) -> Bool {
+  claim result == (byte < (1 << @data_bits))
+
+  (u16(byte) >> @data_bits) == 0
+}
+
+// The levels of the line during a character, in the order that they're sent.
+pub spec fn Format.layout(self, byte: u8) -> [Bool] {
+  [false] + bits_of(byte)[..@data_bits] + parity_bits(@parity, byte) + [true, true][..@stop_bits]
+}
+
+pub spec fn bits_of(byte: u8) -> [Bool] {
+  [
+    (byte & 1) != 0,
+    (byte & 2) != 0,
+    (byte & 4) != 0,
+    (byte & 8) != 0,
+    (byte & 16) != 0,
+    (byte & 32) != 0,
+    (byte & 64) != 0,
+    (byte & 128) != 0,
+  ]
+}
+
+// Even parity makes the number of 1s even, counting the parity bit itself.
+spec fn parity_bits(parity: Parity, byte: u8) -> [Bool] {
+  ones = bits_of(byte).count(bit => bit)
+  match parity {
+    :off => []
+    :even => [(ones + 1) % 2 == 0]
+    :odd => [(ones + 1) % 2 == 1]
+    :mark => [true]
+    :space => [false]
+  }
+}
 
 pub fn is_set(bits: Bits, position: Int) -> Bool {
   require 0 <= position < 16
@@ -53,6 +91,10 @@ pub fn is_set(bits: Bits, position: Int) -> Bool {
 // The bits after the last stop bit are 1, like the idle line.
 pub fn Format.encode(self, byte: u8) -> Bits {
   require @can_hold(byte)
+  claim every position in 0..16 {
+    is_set(result, position) == (@layout(byte).get(position) else true)
+  }
+
   claim not is_set(result, 0)
   claim @decode(result) == Character { byte }
 
@@ -62,6 +104,14 @@ pub fn Format.encode(self, byte: u8) -> Bits {
 
 // A character with an error still has its data bits, as in a real receiver.
 pub fn Format.decode(self, bits: Bits) -> Character {
+  claim every at in 0..8 {
+    bits_of(result.byte)[at] == (at < @data_bits and is_set(bits, 1 + at))
+  }
+
+  claim result.has_parity_error
+    == (parity_bits(@parity, result.byte) is [bit] and bit != is_set(bits, 1 + @data_bits))
+  claim result.has_framing_error == not is_set(bits, @layout(0).size - @stop_bits)
+
   byte = u8.wrap((bits >> 1) & ((Bits(1) << @data_bits) - 1))
   Character {
     byte,
@@ -72,6 +122,8 @@ pub fn Format.decode(self, bits: Bits) -> Character {
 }
 
 fn parity_bit(parity: Parity, byte: u8) -> Bool? {
+  claim parity_bits(parity, byte) == if result is some(bit) { [bit] } else { [] }
+
   match parity {
     :off => none
     :even => byte.count_ones() % 2 == 1
