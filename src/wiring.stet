@@ -66,11 +66,39 @@ spec fn first_pin(mask: u16) -> Pin {
 }
 
 fn Pins.list(self) -> List<Pin> {
+  claim every pin: Pin { result.has(pin) == @has(pin) }
+
   End.all.flat_map(end => Signal.all.map(signal => Pin { end, signal })).filter(pin => @has(pin))
 }
 
 // Each wire is the set of pins that it joins. `diagram` is how the caller wrote them.
 pub type Wiring { wires: List<Pins>, pub readonly diagram: Text }
+  // No pin is on two wires, so a signal can't get from one to another.
+  claim are_apart(@wires)
+  claim every wire in @wires { is_sound(wire) }
+
+spec fn are_apart(wires: [Pins]) -> Bool {
+  every later in 0..wires.size {
+    every earlier in 0..later { (wires[earlier].mask & wires[later].mask) == 0 }
+  }
+}
+
+// No input has two outputs, and data never meets a handshake.
+spec fn is_sound(wire: Pins) -> Bool {
+  every one: Pin {
+    every other: Pin {
+      if wire.has(one) and wire.has(other) {
+        one.signal.is_data == other.signal.is_data
+          and (one == other
+            or not one.signal.is_output
+            or not other.signal.is_output
+            or every pin: Pin {
+              if wire.has(pin) { pin.signal.is_output }
+            })
+      }
+    }
+  }
+}
 
 // Returns the pins that are on, when the callers drive these ones.
 pub fn Wiring.carry(self, driven: Pins) -> Pins {
@@ -78,6 +106,9 @@ pub fn Wiring.carry(self, driven: Pins) -> Pins {
   claim every pin: Pin {
     result.has(pin) == any wire in @wires { wire.has(pin) and wire.overlaps(driven) }
   }
+
+  // So an input follows the output on its wire, whatever the other outputs do.
+  claim if driven.are_outputs() { @connects(driven, result) }
 
   var reached = Pins {}
   for at, wire in @wires {
@@ -91,7 +122,32 @@ pub fn Wiring.carry(self, driven: Pins) -> Pins {
   reached
 }
 
+pub spec fn Pins.are_outputs(self) -> Bool {
+  every pin: Pin {
+    if @has(pin) { pin.signal.is_output }
+  }
+}
+
+// Whether this output is the one that drives this input.
+pub spec fn Wiring.feeds(self, output: Pin, input: Pin) -> Bool {
+  output.signal.is_output and not input.signal.is_output and @joins(output, input)
+}
+
+// Whether each input is as its output is, or is off if it has none.
+pub spec fn Wiring.connects(self, driven: Pins, reached: Pins) -> Bool {
+  every input: Pin {
+    (every output: Pin {
+      if @feeds(output, input) { reached.has(input) == driven.has(output) }
+    })
+      and if reached.has(input) and not input.signal.is_output {
+        any output: Pin { @feeds(output, input) }
+      }
+  }
+}
+
 pub fn Wiring.joins(self, one: Pin, other: Pin) -> Bool {
+  claim result == any wire in @wires { wire.has(one) and wire.has(other) }
+
   @wires.any(wire => wire.has(one) and wire.has(other))
 }
 
@@ -126,9 +182,22 @@ pub fn Wiring.null_modem() -> Wiring {
 
 // Reads a diagram's name, or wires such as `sender.txd-machine.rxd` with spaces between them.
 pub fn Wiring.parse(text: Str) -> Wiring fails BadWiring {
+  // Each word is one wire, which has just the pins that the word lists.
+  claim if succeeds {
+    are_listed(result.wires, (named_diagram(text) else text).word_list())
+  }
+
   diagram: Text = named_diagram(text) else text
   var used = Pins {}, wires = List<Pins>()
-  for word in diagram.words() { wires.push(parse_wire(word, edit used)) }
+  spec words = diagram.word_list()
+  for word in diagram.words() {
+    invariant wires.size <= words.size and _rest.remaining() == words[wires.size..]
+    invariant are_listed(wires, words[..wires.size]) and are_apart(wires)
+    invariant every wire in wires { is_sound(wire) and (wire.mask & used.mask) == wire.mask }
+
+    wires.push(parse_wire(word, edit used))
+  }
+
   if wires.is_empty() {
     fail BadWiring { reason: "name a diagram, or list its wires" }
   }
@@ -136,9 +205,29 @@ pub fn Wiring.parse(text: Str) -> Wiring fails BadWiring {
   Wiring { wires, diagram: text }
 }
 
+spec fn are_listed(wires: [Pins], words: [[u8]]) -> Bool {
+  wires.size == words.size
+    and every at in 0..words.size { is_listed(wires[at], words[at].parts('-')) }
+}
+
+spec fn is_listed(wire: Pins, names: [[u8]]) -> Bool {
+  every pin: Pin { wire.has(pin) == names.has(name_of(pin)) }
+}
+
+spec fn name_of(pin: Pin) -> [u8] { pin.end.name.bytes + ['.'] + pin.signal.name.bytes }
+
 fn parse_wire(text: Str, edit used: Pins) -> Pins fails BadWiring {
+  claim if succeeds { is_listed(result, text.parts('-')) and is_sound(result) }
+  claim if succeeds {
+    (result.mask & old used.mask) == 0 and used.mask == (old used.mask | result.mask)
+  }
+
   var wire = Pins {}
+  spec names = text.parts('-')
   for name in text.split('-') {
+    invariant is_listed(wire, names[..names.size - _rest.remaining().size])
+    invariant (wire.mask & old used.mask) == 0 and used.mask == (old used.mask | wire.mask)
+
     pin = parse_pin(name) else fail BadWiring {
       reason: "a diagram is null-modem, three-wire, looped, straight or wires like {crossed_data}",
     }
@@ -153,6 +242,18 @@ fn parse_wire(text: Str, edit used: Pins) -> Pins fails BadWiring {
 }
 
 fn wire_problem(pins: [Pin]) -> Str? {
+  claim if result is none {
+    every one in pins {
+      every other in pins {
+        one.signal.is_data == other.signal.is_data
+          and (one == other
+            or not one.signal.is_output
+            or not other.signal.is_output
+            or every pin in pins { pin.signal.is_output })
+      }
+    }
+  }
+
   outputs = pins.count(pin => pin.signal.is_output)
   data_pins = pins.count(pin => pin.signal.is_data)
   if pins.size < 2 { return "has only one pin" }
@@ -162,6 +263,8 @@ fn wire_problem(pins: [Pin]) -> Str? {
 }
 
 fn parse_pin(text: Str) -> Pin? {
+  claim every pin: Pin { (result == pin) == (text == name_of(pin)) }
+
   (end, signal) = text.cut('.')
   Pin { end: try End.from_name(end), signal: try Signal.from_name(try signal) }
 }
