@@ -19,53 +19,146 @@ pub fn LineSettings.half_bit(self) -> Ticks {
   ticks.second.ceil_div(2 * @baud)
 }
 
+pub spec fn LineSettings.character_time(self) -> Int { @format.bit_count() * (2 * @half_bit()) }
+
 // One character on its way out.
-pub type Transmission { start: Ticks, bit_time: Ticks, bits: Bits, pub readonly end: Ticks }
+pub type Transmission {
+  pub readonly start: Ticks,
+  bit_time: Ticks,
+  bits: Bits,
+  pub readonly end: Ticks,
+  pub readonly line: ProofOnly<LineSettings>,
+  pub readonly byte: ProofOnly<u8>,
+}
+  claim @line.format.can_hold(@byte) and @bits == @line.format.encode(@byte)
+  claim @bit_time == 2 * @line.half_bit() and @end == @start + @line.character_time()
+  claim @start < @arrival() < @end
+
+// The middle of the first stop bit, when a receiver with the same settings has the character.
+pub spec fn Transmission.arrival(self) -> Int {
+  @start + @line.half_bit() + @line.format.stop_position() * @bit_time
+}
 
 pub fn Transmission.new(line: LineSettings, byte: u8, start: Ticks) -> Transmission {
   require line.format.can_hold(byte)
+  claim result.line == line and result.byte == byte and result.start == start
 
   // A character is never sent faster than its speed allows.
   claim (result.end - start) * line.baud >= line.format.bit_count() * ticks.second
 
   bit_time = 2 * line.half_bit()
-  end = start + line.format.bit_count() * bit_time
-  Transmission { start, bit_time, bits: line.format.encode(byte), end }
+  Transmission {
+    start,
+    bit_time,
+    bits: line.format.encode(byte),
+    end: start + line.format.bit_count() * bit_time,
+    line: proof_only(line),
+    byte: proof_only(byte),
+  }
 }
 
-// At the instant between two bits, the line has the level of the later one.
+// Each bit of the character's layout lasts for one bit time. At the instant between two bits, the
+// line has the level of the later one.
+pub spec fn Transmission.level(self, now: Int) -> Bool {
+  opaque
+  @line.format.layout(@byte).get((now - @start) / (2 * @line.half_bit())) else true
+}
+
 pub fn Transmission.level_at(self, now: Ticks) -> Bool {
   require @start <= now < @end
+  claim result == @level(now)
 
+  proof level_is_a_bit(self, now)
   is_set(@bits, (now - @start) / @bit_time)
 }
 
 // When the level next changes, or else when the character ends.
 pub fn Transmission.next_edge(self, now: Ticks) -> Ticks {
   require @start <= now < @end
+  claim now < result <= @end
+  claim every time in now..result { @level(time) == @level(now) }
 
   var position = (now - @start) / @bit_time
+  spec first = position
   level = is_set(@bits, position)
-  while @start + position * @bit_time < @end and is_set(@bits, position) == level { position += 1 }
+  while @start + position * @bit_time < @end and is_set(@bits, position) == level {
+    invariant 0 <= first <= position <= @line.format.bit_count()
+    invariant every passed in first..position { is_set(@bits, passed) == level }
+
+    position += 1
+  }
+
+  prove every time in now..@start + position * @bit_time { @level(time) == @level(now) } by {
+    level_is_a_bit(self, now)
+    level_is_a_bit(self, time)
+    prove first <= (time - @start) / @bit_time < position
+  }
+
   @start + position * @bit_time
+}
+
+proof fn level_is_a_bit(sent: Transmission, now: Int) {
+  require sent.start <= now < sent.end
+  claim 0 <= (now - sent.start) / sent.bit_time < sent.line.format.bit_count()
+  claim sent.level(now) == is_set(sent.bits, (now - sent.start) / sent.bit_time)
 }
 
 // Waits for the line to fall, and then samples it in the middle of each bit, from the start bit to
 // the first stop bit.
 pub type Receiver {
-  line: LineSettings,
+  pub readonly line: LineSettings,
   // This starts as false, so that a line that's already low isn't taken for a start bit.
-  last_level: Bool = false,
+  pub readonly last_level: Bool = false,
   pub readonly next_sample: Ticks? = none,
   samples: Bits = 0,
   sample_count: Int = 0,
+  fell_at: ProofOnly<Ticks> = proof_only(0),
 }
+  // Each sample is due in the middle of its bit, counting from when the line fell.
+  claim if @next_sample is some(due) {
+    0 <= @sample_count <= @line.format.stop_position()
+      and due == @fell_at + @line.half_bit() + @sample_count * (2 * @line.half_bit())
+  }
 
 pub fn Receiver.new(line: LineSettings) -> Receiver { Receiver { line } }
+
+// The rule of sampling: how a receiver changes when the line is at `level`. The type's claim says
+// when each sample is due.
+pub spec fn Receiver.has_observed(self, before: Receiver, now: Ticks, level: Bool) -> Bool {
+  if @line != before.line or @last_level != level { return false }
+  due = before.next_sample else {
+    if level or not before.last_level { return @next_sample is none }
+    return @next_sample is not none and @fell_at == now and @sample_count == 0 and @samples == 0
+  }
+
+  if now < due { return self == Receiver { ..before, last_level: level } }
+  is_false_start = before.sample_count == 0 and level
+  if is_false_start or before.completed(now, level) is not none { return @next_sample is none }
+  @next_sample is not none
+    and @fell_at == before.fell_at
+    and @sample_count == before.sample_count + 1
+    and @samples == with_bit(before.samples, before.sample_count, level)
+}
+
+// The samples of a character, if the one that's due is of its first stop bit.
+pub spec fn Receiver.completed(self, now: Ticks, level: Bool) -> Bits? {
+  is_last = @sample_count == @line.format.stop_position()
+  if is_last and @next_sample is some(due) and now >= due {
+    with_bit(@samples, @sample_count, level)
+  } else {
+    none
+  }
+}
+
+spec fn with_bit(bits: Bits, position: Int, level: Bool) -> Bits {
+  if level and 0 <= position < 16 { bits | (Bits(1) << position) } else { bits }
+}
 
 // Call this whenever the line's level changes, and at `next_sample`. Returns the samples of a
 // character, once they're complete.
 pub fn Receiver.observe(edit self, now: Ticks, level: Bool) -> Bits? {
+  claim @has_observed(old self, now, level) and result == (old self).completed(now, level)
+
   // What the line does between two samples has no effect on the character.
   claim if old @next_sample is some(due) and now < due {
     result is none and self == Receiver { ..old self, last_level: level }
@@ -91,6 +184,7 @@ fn Receiver.begin_character(edit self, now: Ticks) {
   @next_sample = now + @line.half_bit()
   @samples = 0
   @sample_count = 0
+  @fell_at = proof_only(now)
 }
 
 // Nothing calls this, which is here for its claim: a waiting receiver with the sender's settings
