@@ -1,6 +1,6 @@
 // What a caller has yet to be told, in the order that it happened.
 import ./device { Setup }
-import ./faults { Fault }
+import ./faults { Fault, FaultKind }
 import ./wiring { End, Signal }
 
 // A caller with this much waiting isn't reading its connection.
@@ -31,7 +31,35 @@ fn Notice.supersedes(self, earlier: Notice) -> Bool {
   }
 }
 
-pub type Outbox { notices: List<Notice> = [], byte_count: Int = 0 }
+// The characters that these notices pass on.
+pub spec fn data_in(notices: [Notice]) -> [u8] {
+  notices.flat_map(notice => if notice is :received(bytes) { bytes } else { [] })
+}
+
+// How many characters these notices say went wrong in this way, at this end.
+pub spec fn Notice.fault_count(self, kind: FaultKind, end: End) -> Int {
+  if self is :fault(fault) { fault.count_of(kind, end) } else { 0 }
+}
+
+pub type Outbox { pub readonly notices: List<Notice> = [], byte_count: Int = 0 }
+
+pub spec fn Outbox.data(self) -> [u8] { data_in(@notices) }
+
+pub spec fn Outbox.fault_count(self, kind: FaultKind, end: End) -> Int {
+  @notices.sum(notice => notice.fault_count(kind, end))
+}
+
+pub spec fn Outbox.has_stall(self, end: End) -> Bool {
+  any notice in @notices { notice is :stall(stalled, _, _) and stalled == end }
+}
+
+// Whether it has the same faults as before, and still tells of each stall.
+pub spec fn Outbox.keeps_reports(self, before: Outbox) -> Bool {
+  every end: End {
+    (every kind: FaultKind { @fault_count(kind, end) == before.fault_count(kind, end) })
+      and if before.has_stall(end) { @has_stall(end) }
+  }
+}
 
 pub fn Outbox.new() -> Outbox { Outbox {} }
 
@@ -42,6 +70,8 @@ pub fn Outbox.is_backed_up(self) -> Bool {
 }
 
 pub fn Outbox.add_byte(edit self, byte: u8) {
+  claim @data() == (old self).data() + [byte] and @keeps_reports(old self)
+
   @byte_count += 1
   if edit @notices.last() is some(:received(bytes)) {
     bytes.push(byte)
@@ -53,6 +83,17 @@ pub fn Outbox.add_byte(edit self, byte: u8) {
 // Once the outbox is backed up, a notice replaces the last one on its subject. So the other end
 // can't make it grow without limit, and the caller still learns how things ended up.
 pub fn Outbox.add(edit self, take notice: Notice) {
+  // Replacing a notice loses no character, no fault and no word of a stall.
+  claim if notice is not :received(_) { @data() == (old self).data() }
+  claim every end: End {
+    (every kind: FaultKind {
+      @fault_count(kind, end) == (old self).fault_count(kind, end) + notice.fault_count(kind, end)
+    })
+      and if (old self).has_stall(end) or (notice is :stall(stalled, _, _) and stalled == end) {
+        @has_stall(end)
+      }
+  }
+
   if @is_backed_up() and @notices.find_last_where(other => notice.supersedes(other)) is some(at) {
     if @notices.remove(at) is :fault(first) and notice is :fault(later) {
       return @notices.push(:fault(Fault { ..first, count: first.count + later.count }))
@@ -63,6 +104,8 @@ pub fn Outbox.add(edit self, take notice: Notice) {
 }
 
 pub fn Outbox.take_all(edit self) -> List<Notice> {
+  claim result == old @notices and @notices.is_empty() and not @is_backed_up()
+
   @byte_count = 0
   replace(edit @notices, [])
 }
