@@ -1,5 +1,8 @@
 // The serial port that the relay simulates for one caller. It sees only its own pins.
+part device_rules
+
 import ./byte_queue { ByteQueue }
+import ./faults { FaultKind }
 import ./framing { Bits, Character }
 import ./handshake { Handshake, xoff, xon }
 import ./outbox { Outbox }
@@ -46,25 +49,44 @@ pub type Device {
   pub outbox: Outbox = Outbox(),
 
   unsent: ByteQueue = ByteQueue(),
-  transmission: Transmission? = none,
+  pub readonly transmission: Transmission? = none,
   // Whether `transmission` is the caller's own character, and not an XON or an XOFF.
   is_sending_data: Bool = false,
   pub readonly sent_count: Int = 0,
 
-  receiver: Receiver,
+  pub readonly receiver: Receiver,
   pub readonly received_count: Int = 0,
   pub readonly buffer: ReceiveBuffer,
   pub is_paused: Bool = false,
   next_delivery: Ticks = 0,
+  errors: ProofOnly<Errors> = proof_only(Errors {}),
 
   is_rts_raised: Bool = true,
   is_dtr_raised: Bool = true,
   has_sent_xoff: Bool = false,
   has_heard_xoff: Bool = false,
-  next_stall_report: Ticks? = none,
-  // The cable's pins, as this port last sensed them.
-  pins_on: Pins = Pins(),
+  pub readonly next_stall_report: Ticks? = none,
+  // The inputs that were on when this port last sensed them.
+  pub readonly pins_on: Pins = Pins(),
 }
+  // It knows of no pins but its own inputs.
+  claim every pin: Pin {
+    if @pins_on.has(pin) { pin.end == @end and not pin.signal.is_output }
+  }
+  claim @receiver.line == @setup.line and @buffer.capacity == @setup.buffer_size
+  claim every byte in @unsent.items() { @setup.can_send(byte) }
+  claim @setup.handshake is :xon_xoff or not (@has_sent_xoff or @has_heard_xoff)
+  // All that it sends is its caller's data, or its latest XON or XOFF.
+  claim if @transmission is some(sending) {
+    sending.line == @setup.line
+      and if @is_sending_data {
+        @setup.can_send(sending.byte)
+      } else {
+        @setup.handshake is :xon_xoff and sending.byte == if @has_sent_xoff { xoff } else { xon }
+      }
+  } else {
+    not @is_sending_data
+  }
 
 pub fn Device.new(end: End, setup: Setup) -> Device {
   Device { end, setup, receiver: Receiver(setup.line), buffer: ReceiveBuffer(setup.buffer_size) }
@@ -74,6 +96,9 @@ pub fn Device.unsent_count(self) -> Size { @unsent.size() }
 
 // Queues all of the bytes, or none of them.
 pub fn Device.queue(edit self, bytes: [u8]) fails Unsendable {
+  claim succeeds == every byte in bytes { @setup.can_send(byte) }
+  claim @unsent.items() == (old @unsent).items() + if succeeds { bytes } else { [] }
+
   if bytes.find_where(byte => not @setup.can_send(byte)) is some(position) {
     fail Unsendable { position, byte: bytes[position] }
   }
@@ -98,6 +123,11 @@ pub fn Device.is_on(self, signal: Signal) -> Bool { @pins_on.has(@pin(signal)) }
 
 // Adds the outputs that this port has on.
 pub fn Device.drive(self, now: Ticks, edit driven: Pins) {
+  // It touches no pins but its own outputs.
+  claim every pin: Pin {
+    driven.has(pin) == ((old driven).has(pin) or (pin.end == @end and @drives(pin.signal, now)))
+  }
+
   if @transmission is some(sending) and not sending.level_at(now) { driven.add(@pin(:txd)) }
   if @is_rts_raised and not @signals_stop_on(:rts) { driven.add(@pin(:rts)) }
   if @is_dtr_raised and not @signals_stop_on(:dtr) { driven.add(@pin(:dtr)) }
@@ -108,7 +138,14 @@ fn Device.signals_stop_on(self, output: Signal) -> Bool {
 }
 
 // Takes in the cable's pins, and tells the caller of each handshake input that has changed.
-pub fn Device.sense(edit self, pins_on: Pins) {
+pub fn Device.sense(edit self, cable_pins: Pins) {
+  claim every signal: Signal {
+    @is_on(signal) == (not signal.is_output and cable_pins.has(@pin(signal)))
+  }
+
+  claim @outbox.data() == (old @outbox).data() and @outbox.keeps_reports(old @outbox)
+
+  pins_on = cable_pins.inputs_at(@end)
   if pins_on == @pins_on { return }
   for signal in handshake_inputs {
     is_on = pins_on.has(@pin(signal))
@@ -120,6 +157,13 @@ pub fn Device.sense(edit self, pins_on: Pins) {
 
 // Whether the handshake says not to send.
 pub fn Device.is_held(self) -> Bool {
+  claim result == match @setup.handshake {
+    :off => false
+    :rts_cts => not @is_on(:cts)
+    :dtr_dsr => not @is_on(:dsr)
+    :xon_xoff => @has_heard_xoff
+  }
+
   if @setup.handshake.input is some(input) { not @is_on(input) } else { @has_heard_xoff }
 }
 
@@ -133,6 +177,9 @@ fn Device.has_data_to_start(self) -> Bool { not @unsent.is_empty() and not @is_h
 // ahead of the data, and goes even while this port is held, or two full ports would wait forever.
 // Returns whether it started one of the caller's characters.
 pub fn Device.transmit(edit self, now: Ticks) -> Bool {
+  claim @has_transmitted(old self, now)
+  claim @outbox.data() == (old @outbox).data() and @outbox.keeps_reports(old @outbox)
+
   // A port that has been told to stop starts none of its data.
   claim if (old self).is_held() { not result and @unsent == old @unsent }
 
@@ -162,6 +209,14 @@ fn Device.finish_character(edit self) {
 }
 
 pub fn Device.listen(edit self, now: Ticks) -> Arrival? {
+  claim @has_received(old self, now) and @receiver.last_level == not @is_on(:rxd)
+  claim @errors
+    == if result is some(arrival) {
+      (old @errors).after(arrival.character, arrival.is_lost)
+    } else {
+      old @errors
+    }
+
   samples = try @receiver.observe(now, not @is_on(:rxd))
   character = @setup.line.format.decode(samples)
   if @setup.handshake.reserves(character.byte) and character.is_sound() {
@@ -170,7 +225,9 @@ pub fn Device.listen(edit self, now: Ticks) -> Arrival? {
   }
 
   @received_count += 1
-  Arrival { samples, character, is_lost: not @buffer.put(character.byte) }
+  is_lost = not @buffer.put(character.byte)
+  @errors = proof_only(@errors.after(character, is_lost))
+  Arrival { samples, character, is_lost }
 }
 
 // A caller that isn't reading its connection is treated like one that has paused.
@@ -180,6 +237,9 @@ fn Device.can_deliver(self) -> Bool {
 
 // Passes buffered characters on to the caller, at its pace.
 pub fn Device.deliver(edit self, now: Ticks) {
+  claim @has_kept(old self, []) and @outbox.keeps_reports(old @outbox)
+  claim not @can_deliver() or now < @next_delivery
+
   while @can_deliver() and now >= @next_delivery and @buffer.take_first() is some(byte) {
     @outbox.add_byte(byte)
     if @setup.pace is some(pace) { @next_delivery = now + ticks.second.ceil_div(pace) }
@@ -188,6 +248,9 @@ pub fn Device.deliver(edit self, now: Ticks) {
 
 // Times how long this port has been held. Returns true when it's time to report a stall.
 pub fn Device.check_for_stall(edit self, now: Ticks) -> Bool {
+  claim @has_timed_stall(old self, now)
+  claim result == (@is_waiting() and (old self).is_stall_due(now))
+
   if @unsent.is_empty() or not @is_held() {
     @next_stall_report = none
     return false
@@ -200,6 +263,10 @@ pub fn Device.check_for_stall(edit self, now: Ticks) -> Bool {
 
 // When this port next does something by itself.
 pub fn Device.next_event(self, now: Ticks) -> Ticks {
+  claim if @is_up_to_date(now) {
+    @can_wait(now, result) and (now < result or result == ticks.far_future)
+  }
+
   var next = @receiver.next_sample else ticks.far_future
   if @next_stall_report is some(due) { next = min(next, due) }
   if @transmission is some(sending) {

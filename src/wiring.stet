@@ -31,6 +31,9 @@ pub type Pins { mask: u16 = 0 }
 
 fn Pin.bit(self) -> u16 { u16(1) << (8 * Int(@end) + Int(@signal)) }
 
+// RXD, CTS, DSR and DCD.
+const input_bits: u16 = 0b0110_1010
+
 pub Pins is Equal
 
 pub fn Pins.new() -> Pins { Pins {} }
@@ -41,6 +44,14 @@ pub fn Pins.add(edit self, pin: Pin) {
   claim every other: Pin { @has(other) == (other == pin or (old self).has(other)) }
 
   @mask |= pin.bit()
+}
+
+pub fn Pins.inputs_at(self, end: End) -> Pins {
+  claim every pin: Pin {
+    result.has(pin) == (@has(pin) and pin.end == end and not pin.signal.is_output)
+  }
+
+  Pins { mask: @mask & (input_bits << (8 * Int(end))) }
 }
 
 fn Pins.overlaps(self, other: Pins) -> Bool {
