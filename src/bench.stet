@@ -33,7 +33,7 @@ pub fn new() -> SharedState<Bench> { shared_state.new(Bench {}, Bench.visit_tabl
 
 fn PacedCable.catch_up(edit self, now: MonotonicTime) {
   elapsed = ticks.from_duration(now - @caught_up_at)
-  quiet = @cable.next_event() - @cable.now
+  quiet = @cable.next_event() - @cable.now()
   @cable.run_for(if elapsed - max_catch_up > quiet { quiet + max_catch_up } else { elapsed })
   @caught_up_at = now
 }
@@ -64,7 +64,7 @@ pub fn Bench.collect_news(edit self, seat: Seat, now: MonotonicTime) -> News {
 
   notices = paced.cable.take_notices(seat.end)
   next_event = paced.cable.next_event()
-  quiet_time = ticks.to_duration(next_event - paced.cable.now)
+  quiet_time = ticks.to_duration(next_event - paced.cable.now())
   News {
     notices,
     next_event,

@@ -1,27 +1,27 @@
 // Works out why something went wrong on a cable, and says so in a technician's words.
-import ./cable { Cable }
+import ./circuit { Circuit }
 import ./device { Arrival, Device }
 import ./escapes
 import ./framing { Bits, Format, is_set }
 import ./wiring { Pin }
 
-pub fn framing_error(cable: Cable, listener: Device, arrival: Arrival) -> Text {
-  "{sampled(listener, arrival)}, but a stop bit has to be 1. {why_garbled(cable, listener)}."
+pub fn framing_error(circuit: Circuit, listener: Device, arrival: Arrival) -> Text {
+  "{sampled(listener, arrival)}, but a stop bit has to be 1. {why_garbled(circuit, listener)}."
 }
 
-pub fn parity_error(cable: Cable, listener: Device, arrival: Arrival) -> Text {
+pub fn parity_error(circuit: Circuit, listener: Device, arrival: Arrival) -> Text {
   parity = listener.setup.line.format.parity.name
-  "{sampled(listener, arrival)}, which isn't {parity} parity. {why_garbled(cable, listener)}."
+  "{sampled(listener, arrival)}, which isn't {parity} parity. {why_garbled(circuit, listener)}."
 }
 
-pub fn overrun(cable: Cable, listener: Device) -> Text {
+pub fn overrun(circuit: Circuit, listener: Device) -> Text {
   "The {listener.end.name} lost character {listener.received_count}: its buffer of "
-    + "{listener.buffer.capacity} was full, as {why_slow(listener)}. {why_no_stop(cable, listener)}."
+    + "{listener.buffer.capacity} was full, as {why_slow(listener)}. {why_no_stop(circuit, listener)}."
 }
 
-pub fn unheard(cable: Cable, talker: Device) -> Text {
+pub fn unheard(circuit: Circuit, talker: Device) -> Text {
   (output, far_end) = (talker.pin(:txd), talker.end.other())
-  reason = if cable.wiring.joins(output, Pin { end: far_end, signal: :rxd }) {
+  reason = if circuit.wiring.joins(output, Pin { end: far_end, signal: :rxd }) {
     "nobody is plugged in as the {far_end.name}"
   } else {
     "{output} isn't wired to {far_end.name}.rxd"
@@ -30,17 +30,17 @@ pub fn unheard(cable: Cable, talker: Device) -> Text {
   "The {talker.end.name} is sending to nobody: {reason}."
 }
 
-pub fn stall(cable: Cable, talker: Device) -> Text {
+pub fn stall(circuit: Circuit, talker: Device) -> Text {
   input = talker.pin(talker.setup.handshake.input else :rxd)
   awaited = if input.signal is :rxd { "an XON on {input}" } else { "{input}" }
-  "The {talker.end.name} is waiting for {awaited}, {wired_to(cable, input)}.{why_no_go(cable, input)}"
+  "The {talker.end.name} is waiting for {awaited}, {wired_to(circuit, input)}.{why_no_go(circuit, input)}"
 }
 
 // Returns a sentence with a space before it, or nothing if the wiring is explanation enough.
-fn why_no_go(cable: Cable, input: Pin) -> Text {
-  output = cable.wiring.driver(input) else return ""
+fn why_no_go(circuit: Circuit, input: Pin) -> Text {
+  output = circuit.wiring.driver(input) else return ""
   name = output.end.name
-  holder = cable.device(output.end) else return " Nobody is plugged in as the {name}."
+  holder = circuit.device(output.end) else return " Nobody is plugged in as the {name}."
   is_xon_awaited = input.signal is :rxd
   if not is_xon_awaited and not holder.is_raised(output.signal) {
     return " The {name} has dropped that pin by hand."
@@ -51,7 +51,7 @@ fn why_no_go(cable: Cable, input: Pin) -> Text {
       + "buffer of {holder.buffer.capacity}, as {why_slow(holder)}."
   }
 
-  if mismatch(holder, cable.plugged(input.end)) is some(text) {
+  if mismatch(holder, circuit.plugged(input.end)) is some(text) {
     " The XOFF may have been garbage, or the XON garbled, because {text}."
   } else if holder.setup.handshake is :xon_xoff {
     " The {name} wants more, so its XON was lost, or the XOFF came from an earlier caller."
@@ -78,8 +78,8 @@ fn bit_groups(format: Format, bits: Bits) -> Text {
 }
 
 // The port whose output is wired to this input.
-fn source(cable: Cable, input: Pin) -> read Device? {
-  cable.device((try cable.wiring.driver(input)).end)
+fn source(circuit: Circuit, input: Pin) -> read Device? {
+  circuit.device((try circuit.wiring.driver(input)).end)
 }
 
 // Stop bits are left out, since a receiver only samples the first.
@@ -95,8 +95,8 @@ fn mismatch(talker: Device, listener: Device) -> Text? {
     + "which differ in {list}"
 }
 
-fn why_garbled(cable: Cable, listener: Device) -> Text {
-  if source(cable, listener.pin(:rxd)) is some(talker)
+fn why_garbled(circuit: Circuit, listener: Device) -> Text {
+  if source(circuit, listener.pin(:rxd)) is some(talker)
       and mismatch(talker, listener) is some(text) {
     "That's because {text}"
   } else {
@@ -111,7 +111,7 @@ fn why_slow(listener: Device) -> Text {
   "it takes only {pace.with_noun("character", "characters")} a second"
 }
 
-fn why_no_stop(cable: Cable, listener: Device) -> Text {
+fn why_no_stop(circuit: Circuit, listener: Device) -> Text {
   handshake = listener.setup.handshake
   if handshake is :off { return "It uses no handshake, so it couldn't ask for a stop" }
 
@@ -122,17 +122,18 @@ fn why_no_stop(cable: Cable, listener: Device) -> Text {
     "It dropped {stop_pin}"
   }
 
-  talker = source(cable, listener.pin(:rxd)) else return "{request}, but the cable has just changed"
-  "{request}, but {why_stop_is_ignored(cable, stop_pin, listener, talker)}"
+  talker =
+    source(circuit, listener.pin(:rxd)) else return "{request}, but the cable has just changed"
+  "{request}, but {why_stop_is_ignored(circuit, stop_pin, listener, talker)}"
 }
 
-fn why_stop_is_ignored(cable: Cable, stop_pin: Pin, listener: Device, talker: Device) -> Text {
+fn why_stop_is_ignored(circuit: Circuit, stop_pin: Pin, listener: Device, talker: Device) -> Text {
   handshake = talker.setup.handshake
   if handshake is :off { return "the {talker.end.name} uses no handshake" }
 
   watched = talker.pin(handshake.input else :rxd)
-  if not cable.wiring.joins(stop_pin, watched) {
-    return "the {talker.end.name} uses {handshake.label} and watches {watched}, {wired_to(cable, watched)}"
+  if not circuit.wiring.joins(stop_pin, watched) {
+    return "the {talker.end.name} uses {handshake.label} and watches {watched}, {wired_to(circuit, watched)}"
   }
 
   // An XOFF is garbled on its way back. A pin gets through, but garbage can outnumber what was
@@ -146,7 +147,7 @@ fn why_stop_is_ignored(cable: Cable, stop_pin: Pin, listener: Device, talker: De
   garbled else "the {talker.end.name} missed it, as the cable was plugged in or rewired since"
 }
 
-fn wired_to(cable: Cable, input: Pin) -> Text {
-  output = cable.wiring.driver(input) else return "which no output is wired to"
+fn wired_to(circuit: Circuit, input: Pin) -> Text {
+  output = circuit.wiring.driver(input) else return "which no output is wired to"
   "which is wired to {output}"
 }

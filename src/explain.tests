@@ -1,3 +1,4 @@
+import ./cable { Cable }
 import ./device { Setup }
 import ./faults { FaultKind }
 import ./rig { connected, faults_in, setup, with_flow }

@@ -53,16 +53,16 @@ type Probe {
 
 fn Probe.look(edit self) {
   if @sent.size < @queued.size - @cable.plugged(:sender).unsent_count() {
-    @sent.push(Sent { start: @cable.now, byte: @queued[@sent.size] })
+    @sent.push(Sent { start: @cable.now(), byte: @queued[@sent.size] })
   }
 
-  if @arrivals.size < @cable.plugged(:machine).received_count { @arrivals.push(@cable.now) }
+  if @arrivals.size < @cable.plugged(:machine).received_count { @arrivals.push(@cable.now()) }
 }
 
 fn Probe.run_for(edit self, time: Ticks) {
-  until = @cable.now + time
-  while @cable.now < until {
-    @cable.run_for(min(@cable.next_event(), until) - @cable.now)
+  until = @cable.now() + time
+  while @cable.now() < until {
+    @cable.run_for(min(@cable.next_event(), until) - @cable.now())
     @look()
   }
 }

@@ -60,10 +60,10 @@ fn Watcher.check(edit self) {
     if waiting == 0 or not @is_held(end) {
       @watches[at].due = none
     } else if @watches[at].due is none {
-      @watches[at].due = @cable.now + 2 * ticks.second
-    } else if @watches[at].due == @cable.now {
+      @watches[at].due = @cable.now() + 2 * ticks.second
+    } else if @watches[at].due == @cable.now() {
       expected.push((end, waiting))
-      @watches[at].due = @cable.now + 10 * ticks.second
+      @watches[at].due = @cable.now() + 10 * ticks.second
     }
   }
 
@@ -73,10 +73,10 @@ fn Watcher.check(edit self) {
 
 // This stops when a report is due, whether or not the cable means to.
 fn Watcher.run_for(edit self, time: Ticks) {
-  until = @cable.now + time
-  while @cable.now < until {
+  until = @cable.now() + time
+  while @cable.now() < until {
     stops = @watches.filter_map(watch => watch.due) + [@cable.next_event(), until]
-    @cable.run_for((stops.min() else until) - @cable.now)
+    @cable.run_for((stops.min() else until) - @cable.now())
     @check()
   }
 }
