@@ -7,6 +7,11 @@ import ./ticks { Ticks }
 import ./wiring { End, Wiring }
 
 pub type Cable { circuit: Circuit }
+  claim @circuit.has_one_port_at_each_end()
+  // At every tick, an input is on just when an output that's wired to it is.
+  claim @circuit.are_signals_carried()
+  // No edge, sample or report is overdue.
+  claim @circuit.is_up_to_date()
 
 pub fn Cable.new() -> Cable { Cable { circuit: Circuit { wiring: Wiring.null_modem() } } }
 
@@ -73,14 +78,17 @@ pub fn Cable.take_notices(edit self, end: End) -> List<Notice> {
 pub fn Cable.next_event(self) -> Ticks { @circuit.next_event() }
 
 pub fn Cable.run_for(edit self, time: Ticks) {
-  require time >= 0
+  require time >= 0 and @now() + time < ticks.far_future
 
   until = @circuit.now + time
   loop {
+    invariant @circuit.has_one_port_at_each_end() and @circuit.now <= until
+    invariant @circuit.are_signals_carried() and @circuit.is_up_to_date()
+
     next = @circuit.next_event()
     if next > until { break }
     @circuit.step(next)
   }
 
-  @circuit.now = until
+  @circuit.skip_to(until)
 }

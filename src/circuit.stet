@@ -1,10 +1,12 @@
 // What a cable is made of, and what happens in it at one instant.
+part circuit_rules
+
 import ./device { Arrival, Device }
 import ./explain
 import ./faults { Fault, FaultKind, FaultLog }
 import ./outbox { Notice }
 import ./ticks { Ticks }
-import ./wiring { End, Pins, Wiring }
+import ./wiring { End, Pin, Pins, Signal, Wiring }
 
 pub data Circuit {
   now: Ticks = 0,
@@ -22,37 +24,100 @@ pub fn Circuit.plugged(self, end: End) -> edit Device {
 }
 
 pub fn Circuit.tell_all(edit self, notice: Notice) {
-  for edit device in @devices { device.outbox.add(notice) }
+  proved require notice is not :received(_)
+  claim @works_like(old self)
+
+  for edit device in @devices {
+    invariant @works_like(old self)
+
+    device.outbox.add(notice)
+  }
 }
 
 fn Circuit.report(edit self, take faults: List<Fault>) {
-  for fault in take faults { @tell_all(:fault(fault)) }
+  claim @works_like(old self)
+
+  for fault in take faults {
+    invariant @works_like(old self)
+
+    @tell_all(:fault(fault))
+  }
 }
 
 // Reports the faults that aren't due yet too.
-pub fn Circuit.report_all(edit self) { @report(@faults.take_all()) }
+pub fn Circuit.report_all(edit self) {
+  claim @works_like(old self)
+
+  @report(@faults.take_all())
+}
 
 // When something next happens by itself, or `ticks.far_future`.
 pub fn Circuit.next_event(self) -> Ticks {
+  claim if @is_up_to_date() {
+    @can_wait(result) and (@now < result or result == ticks.far_future)
+  }
+
+  claim result <= @faults.next_report()
+
   var earliest = @faults.next_report()
   for device in @devices { earliest = min(earliest, device.next_event(@now)) }
   earliest
 }
 
+// Moves on to a time that's before the next event.
+pub fn Circuit.skip_to(edit self, now: Ticks) {
+  proved require @now <= now < @faults.next_report() and @can_wait(now + 1)
+  proved require @is_up_to_date() and @are_signals_carried()
+  claim @now == now and @is_up_to_date() and @are_signals_carried()
+
+  @now = now
+}
+
 // A caller's change takes effect at the next tick, since this one's samples have been taken.
-pub fn Circuit.react(edit self) { @step(@now + 1) }
+pub fn Circuit.react(edit self) {
+  proved require every device in @devices { device.is_up_to_date(@now) }
+  claim @now == old @now + 1 and @has_stepped(old self)
+  claim @are_signals_carried() and @is_up_to_date()
+
+  @step(@now + 1)
+}
 
 // Bits change before they're sampled.
 pub fn Circuit.step(edit self, now: Ticks) {
+  // No caller may skip an edge or a sample.
+  proved require @now < now and @can_wait(now)
+  claim @now == now and @has_stepped(old self)
+  claim @are_signals_carried() and @is_up_to_date()
+
   @now = now
   @transmit()
   @carry_signals()
-  if @receive() { @carry_signals() }
+  spec sensed = self
+  has_handshake_changed = @receive()
+  proof if not has_handshake_changed { same_outputs_drive_the_same_inputs(sensed, self) }
+  if has_handshake_changed { @carry_signals() }
+  prove @are_signals_carried()
+  proof data_comes_from_data(sensed, self)
+  prove every device in @devices { device.receiver.last_level == not device.is_on(:rxd) }
+  spec carried = self
   @report(@faults.take_due(now))
   @check_for_stalls()
+  proof same_outputs_drive_the_same_inputs(carried, self)
+  prove @has_ports_of(old self)
+  prove every at, device in @devices { device.has_transmitted(old @devices[at], now) }
+  prove every at, device in @devices { device.has_received(old @devices[at], now) }
+  prove every at, device in @devices { device.has_timed_stall(old @devices[at], now) }
 }
 
 fn Circuit.transmit(edit self) {
+  claim @has_ports_of(old self)
+  claim every at, device in @devices {
+    was = old @devices[at]
+    device.has_transmitted(was, @now)
+      and device.receives_like(was)
+      and device.next_stall_report == was.next_stall_report
+  }
+
   for at in 0..@devices.size {
     if @devices[at].transmit(@now) { @check_is_heard(@devices[at].end) }
   }
@@ -60,6 +125,17 @@ fn Circuit.transmit(edit self) {
 
 // Returns whether a port has asked for a stop, or for more.
 fn Circuit.receive(edit self) -> Bool {
+  claim @has_ports_of(old self)
+  claim every at, device in @devices {
+    was = old @devices[at]
+    device.has_received(was, @now)
+      and device.receiver.last_level == not was.is_on(:rxd)
+      and (result or device.buffer.wants_stop == was.buffer.wants_stop)
+      and device.sends_like(was)
+      and device.pins_on == was.pins_on
+      and device.next_stall_report == was.next_stall_report
+  }
+
   var has_handshake_changed = false
   for at in 0..@devices.size {
     wanted_stop = @devices[at].buffer.wants_stop
@@ -73,12 +149,36 @@ fn Circuit.receive(edit self) -> Bool {
 }
 
 fn Circuit.check_for_stalls(edit self) {
+  claim @has_ports_of(old self)
+  claim every at, device in @devices {
+    was = old @devices[at]
+    device.has_timed_stall(was, @now)
+      and device.sends_like(was)
+      and device.receives_like(was)
+      and device.pins_on == was.pins_on
+  }
+
   for at in 0..@devices.size {
+    invariant @has_ports_of(old self)
+    invariant every i, device in @devices {
+      was = old @devices[i]
+      device.sends_like(was)
+        and device.receives_like(was)
+        and device.pins_on == was.pins_on
+        and if i < at {
+          device.has_timed_stall(was, @now)
+        } else {
+          device.next_stall_report == was.next_stall_report
+        }
+    }
+
     if @devices[at].check_for_stall(@now) { @report_stall(@devices[at].end) }
   }
 }
 
 fn Circuit.report_stall(edit self, end: End) {
+  claim @works_like(old self)
+
   device = @plugged(end)
   notice = Notice.stall(end, device.unsent_count(), explain.stall(self, device))
   @tell_all(notice)
@@ -111,8 +211,48 @@ fn Circuit.record(edit self, kind: FaultKind, end: End, describe: fn(Circuit, De
 
 // This is the only way in which one port affects the other.
 fn Circuit.carry_signals(edit self) {
+  claim @are_signals_carried() and @has_ports_of(old self)
+  claim every at, device in @devices {
+    was = old @devices[at]
+    device.sends_like(was)
+      and device.receives_like(was)
+      and device.next_stall_report == was.next_stall_report
+  }
+
   var driven = Pins()
-  for device in @devices { device.drive(@now, edit driven) }
+  for at, device in @devices {
+    invariant every pin: Pin {
+      driven.has(pin) == any driver in @devices[..at] {
+        pin.end == driver.end and driver.drives(pin.signal, @now)
+      }
+    }
+
+    device.drive(@now, edit driven)
+  }
+
   pins_on = @wiring.carry(driven)
-  for edit device in @devices { device.sense(pins_on) }
+  prove driven.are_outputs()
+  prove every input: Pin {
+    (pins_on.has(input) and not input.signal.is_output) == @is_driven(input)
+  }
+
+  for at, edit device in @devices {
+    invariant @has_ports_of(old self)
+    invariant every i, each_device in @devices {
+      was = old @devices[i]
+      each_device.sends_like(was)
+        and each_device.receives_like(was)
+        and each_device.next_stall_report == was.next_stall_report
+        and if i < at {
+          every signal: Signal {
+            each_device.is_on(signal)
+              == (not signal.is_output and pins_on.has(each_device.pin(signal)))
+          }
+        }
+    }
+
+    device.sense(pins_on)
+  }
+
+  proof same_outputs_drive_the_same_inputs(old self, self)
 }

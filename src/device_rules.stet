@@ -155,3 +155,12 @@ pub spec fn Device.receives_like(self, other: Device) -> Bool {
     and @errors == other.errors
     and @outbox.data() == other.outbox.data()
 }
+
+// Whether the two differ only in the notices that their callers have waiting.
+pub spec fn Device.works_like(self, other: Device) -> Bool {
+  @is_set_like(other)
+    and @sends_like(other)
+    and @receives_like(other)
+    and @pins_on == other.pins_on
+    and @next_stall_report == other.next_stall_report
+}

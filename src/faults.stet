@@ -18,7 +18,7 @@ type Tally { unreported: Fault? = none, quiet_until: Ticks = 0 }
 
 pub type FaultLog { tallies: Map<(FaultKind, End), Tally> = Map() }
   claim every key, tally in @tallies {
-    if tally.unreported is some(fault) { key == (fault.kind, fault.end) }
+    if tally.unreported is some(fault) { key == (fault.kind, fault.end) and fault.count > 0 }
   }
 
 // How many characters a report says went wrong in this way, at this end.
@@ -41,6 +41,13 @@ pub spec fn FaultLog.unreported(self, kind: FaultKind, end: End) -> Int {
 
 // When they may be.
 pub spec fn FaultLog.due(self, kind: FaultKind, end: End) -> Int { @tally(kind, end).quiet_until }
+
+// Whether each fault that's still unreported is due later than this.
+pub spec fn FaultLog.is_up_to_date(self, now: Ticks) -> Bool {
+  every kind: FaultKind {
+    every end: End { @unreported(kind, end) == 0 or now < @due(kind, end) }
+  }
+}
 
 // Whether the log is as it was, but for one more of these faults.
 pub spec fn FaultLog.has_one_more(self, before: FaultLog, kind: FaultKind, end: End) -> Bool {
@@ -71,9 +78,8 @@ pub fn FaultLog.add_to_report(edit self, kind: FaultKind, end: End) -> Bool {
 }
 
 pub fn FaultLog.begin_report(edit self, take fault: Fault) {
-  claim if fault.count == 1 and (old self).unreported(fault.kind, fault.end) == 0 {
-    @has_one_more(old self, fault.kind, fault.end)
-  }
+  proved require fault.count == 1 and @unreported(fault.kind, fault.end) == 0
+  claim @has_one_more(old self, fault.kind, fault.end)
 
   @tallies.get_or_insert((fault.kind, fault.end), Tally {}).unreported = fault
 }
@@ -83,8 +89,16 @@ pub fn FaultLog.next_report(self) -> Ticks {
     every end: End { @unreported(kind, end) == 0 or result <= @due(kind, end) }
   }
 
+  claim every now: Ticks {
+    if @is_up_to_date(now) { now < result or result == ticks.far_future }
+  }
+
   var earliest = ticks.far_future
   for _, tally in @tallies {
+    invariant every now: Ticks {
+      if @is_up_to_date(now) { now < earliest or earliest == ticks.far_future }
+    }
+
     invariant every key, seen in @tallies {
       _rest.has(key) or seen.unreported is none or earliest <= seen.quiet_until
     }

@@ -141,6 +141,8 @@ pub spec fn Pins.are_outputs(self) -> Bool {
 
 // Whether this output is the one that drives this input.
 pub spec fn Wiring.feeds(self, output: Pin, input: Pin) -> Bool {
+  claim if result { output.signal.is_data == input.signal.is_data }
+
   output.signal.is_output and not input.signal.is_output and @joins(output, input)
 }
 
