@@ -2,6 +2,7 @@
 // what arrives doesn't depend on when the relay gets around to running it.
 import ./circuit { Circuit }
 import ./device { Control, Device, Setup, Unsendable }
+import ./faults { FaultKind }
 import ./outbox { Notice }
 import ./ticks { Ticks }
 import ./wiring { End, Wiring }
@@ -12,6 +13,10 @@ pub type Cable { circuit: Circuit }
   claim @circuit.are_signals_carried()
   // No edge, sample or report is overdue.
   claim @circuit.is_up_to_date()
+  // Both callers are told of every framing error, parity error and overrun.
+  claim every method except [plug, unplug, take_notices] {
+    @circuit.has_reported_since(old @circuit)
+  }
 
 pub fn Cable.new() -> Cable { Cable { circuit: Circuit { wiring: Wiring.null_modem() } } }
 
@@ -25,6 +30,10 @@ pub fn Cable.is_unused(self) -> Bool { @circuit.devices.is_empty() }
 
 // Returns false if the end is taken.
 pub fn Cable.plug(edit self, end: End, setup: Setup) -> Bool {
+  claim result == ((old self).device(end) is none)
+  claim if result { @device(end)?.setup == setup } else { identical(self, old self) }
+  claim @device(end.other())?.setup == (old self).device(end.other())?.setup
+
   if @device(end) is not none { return false }
   edit circuit = @circuit
   circuit.report_all()
@@ -40,9 +49,25 @@ pub fn Cable.plug(edit self, end: End, setup: Setup) -> Bool {
 // Whatever the port hadn't sent is lost, along with the rest of a character that it was sending.
 // Returns the caller's last notices.
 pub fn Cable.unplug(edit self, end: End) -> List<Notice> {
+  claim @device(end) is none
+  claim @device(end.other())?.setup == (old self).device(end.other())?.setup
+
+  // They include the faults that weren't due yet.
+  claim if (old self).device(end) is some(leaver) {
+    every kind: FaultKind {
+      every at: End {
+        outbox.count_in(result, kind, at) == (old @circuit).reported(leaver, kind, at)
+      }
+    }
+  }
+
   @circuit.report_all()
   notices = @circuit.plugged(end).outbox.take_all()
+  spec before = @circuit.devices
+  prove every at, device in before { device.is_set_like(old @circuit.devices[at]) }
   @circuit.devices.retain(device => device.end != end)
+  prove @circuit.devices
+    == if before.size == 1 { [] } else if before[0].end == end { [before[1]] } else { [before[0]] }
   @circuit.tell_all(:peer(none))
   @circuit.react()
   notices
@@ -84,6 +109,7 @@ pub fn Cable.run_for(edit self, time: Ticks) {
   loop {
     invariant @circuit.has_one_port_at_each_end() and @circuit.now <= until
     invariant @circuit.are_signals_carried() and @circuit.is_up_to_date()
+    invariant @circuit.has_reported_since(old @circuit)
 
     next = @circuit.next_event()
     if next > until { break }

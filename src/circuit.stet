@@ -25,20 +25,32 @@ pub fn Circuit.plugged(self, end: End) -> edit Device {
 
 pub fn Circuit.tell_all(edit self, notice: Notice) {
   proved require notice is not :received(_)
-  claim @works_like(old self)
+  claim @works_like(old self) and @has_told(old self, notice.faults())
+  claim if notice is not :fault(_) { @has_reported_since(old self) }
+  claim if notice is :stall(end, _, _) {
+    every device in @devices { device.outbox.has_stall(end) }
+  }
 
-  for edit device in @devices {
+  for at, edit device in @devices {
     invariant @works_like(old self)
+    invariant every i, told in @devices {
+      if i < at {
+        told.outbox.has_gained(old @devices[i].outbox, notice.faults())
+          and if notice is :stall(end, _, _) { told.outbox.has_stall(end) }
+      } else {
+        told.outbox == old @devices[i].outbox
+      }
+    }
 
     device.outbox.add(notice)
   }
 }
 
 fn Circuit.report(edit self, take faults: List<Fault>) {
-  claim @works_like(old self)
+  claim @works_like(old self) and @has_told(old self, old faults)
 
-  for fault in take faults {
-    invariant @works_like(old self)
+  for at, fault in take faults {
+    invariant @works_like(old self) and @has_told(old self, (old faults)[..at])
 
     @tell_all(:fault(fault))
   }
@@ -46,7 +58,16 @@ fn Circuit.report(edit self, take faults: List<Fault>) {
 
 // Reports the faults that aren't due yet too.
 pub fn Circuit.report_all(edit self) {
-  claim @works_like(old self)
+  claim @works_like(old self) and @has_reported_since(old self)
+  claim every at, told in @devices {
+    every kind: FaultKind {
+      every end: End {
+        told.outbox.fault_count(kind, end) == (old self).reported(old @devices[at], kind, end)
+          and @faults.unreported(kind, end) == 0
+          and @faults.due(kind, end) == 0
+      }
+    }
+  }
 
   @report(@faults.take_all())
 }
@@ -75,21 +96,46 @@ pub fn Circuit.skip_to(edit self, now: Ticks) {
 
 // A caller's change takes effect at the next tick, since this one's samples have been taken.
 pub fn Circuit.react(edit self) {
-  proved require every device in @devices { device.is_up_to_date(@now) }
+  proved require @has_one_port_at_each_end() and @can_wait(@now + 1)
   claim @now == old @now + 1 and @has_stepped(old self)
-  claim @are_signals_carried() and @is_up_to_date()
+  claim @are_signals_carried() and @is_up_to_date() and @has_reported_since(old self)
 
   @step(@now + 1)
 }
 
-// Bits change before they're sampled.
 pub fn Circuit.step(edit self, now: Ticks) {
   // No caller may skip an edge or a sample.
-  proved require @now < now and @can_wait(now)
+  proved require @now < now and @can_wait(now) and @has_one_port_at_each_end()
   claim @now == now and @has_stepped(old self)
   claim @are_signals_carried() and @is_up_to_date()
+  claim @has_reported_since(old self) and @faults.is_on_schedule(old @faults)
+  claim @has_reported_stalls(old self)
 
   @now = now
+  @exchange()
+  spec exchanged = self
+  @report_due()
+  proof same_outputs_drive_the_same_inputs(exchanged, self)
+  prove @has_ports_of(old self)
+  prove every at, device in @devices { device.has_transmitted(old @devices[at], now) }
+  prove every at, device in @devices { device.has_received(old @devices[at], now) }
+  prove every at, device in @devices { device.has_timed_stall(old @devices[at], now) }
+  prove every device in @devices { device.is_up_to_date(now) }
+}
+
+// Bits change before they're sampled.
+fn Circuit.exchange(edit self) {
+  proved require @has_one_port_at_each_end()
+  claim @has_ports_of(old self) and @are_signals_carried()
+  claim @has_reported_since(old self) and @faults.has_same_times(old @faults)
+  claim every at, device in @devices {
+    was = old @devices[at]
+    device.has_transmitted(was, @now)
+      and device.has_received(was, @now)
+      and device.receiver.last_level == not device.is_on(:rxd)
+      and device.next_stall_report == was.next_stall_report
+  }
+
   @transmit()
   @carry_signals()
   spec sensed = self
@@ -99,18 +145,35 @@ pub fn Circuit.step(edit self, now: Ticks) {
   prove @are_signals_carried()
   proof data_comes_from_data(sensed, self)
   prove every device in @devices { device.receiver.last_level == not device.is_on(:rxd) }
-  spec carried = self
-  @report(@faults.take_due(now))
+  prove every at, device in @devices { device.has_transmitted(old @devices[at], @now) }
+  prove every at, device in @devices { device.has_received(old @devices[at], @now) }
+}
+
+fn Circuit.report_due(edit self) {
+  claim @has_ports_of(old self) and @has_reported_since(old self) and @has_reported_stalls(old self)
+  claim @faults.is_on_schedule(old @faults)
+  claim if every kind: FaultKind {
+    every end: End { (old @faults).due(kind, end) <= @now + ticks.second }
+  } {
+    @faults.is_up_to_date(@now)
+  }
+
+  claim every at, device in @devices {
+    was = old @devices[at]
+    device.has_timed_stall(was, @now)
+      and device.sends_like(was)
+      and device.receives_like(was)
+      and device.pins_on == was.pins_on
+  }
+
+  @report(@faults.take_due(@now))
   @check_for_stalls()
-  proof same_outputs_drive_the_same_inputs(carried, self)
-  prove @has_ports_of(old self)
-  prove every at, device in @devices { device.has_transmitted(old @devices[at], now) }
-  prove every at, device in @devices { device.has_received(old @devices[at], now) }
-  prove every at, device in @devices { device.has_timed_stall(old @devices[at], now) }
 }
 
 fn Circuit.transmit(edit self) {
   claim @has_ports_of(old self)
+    and @has_reported_since(old self)
+    and @faults.has_same_times(old @faults)
   claim every at, device in @devices {
     was = old @devices[at]
     device.has_transmitted(was, @now)
@@ -125,7 +188,10 @@ fn Circuit.transmit(edit self) {
 
 // Returns whether a port has asked for a stop, or for more.
 fn Circuit.receive(edit self) -> Bool {
+  proved require @has_one_port_at_each_end()
   claim @has_ports_of(old self)
+    and @has_reported_since(old self)
+    and @faults.has_same_times(old @faults)
   claim every at, device in @devices {
     was = old @devices[at]
     device.has_received(was, @now)
@@ -149,7 +215,7 @@ fn Circuit.receive(edit self) -> Bool {
 }
 
 fn Circuit.check_for_stalls(edit self) {
-  claim @has_ports_of(old self)
+  claim @has_ports_of(old self) and @has_told(old self, []) and @has_reported_stalls(old self)
   claim every at, device in @devices {
     was = old @devices[at]
     device.has_timed_stall(was, @now)
@@ -159,7 +225,13 @@ fn Circuit.check_for_stalls(edit self) {
   }
 
   for at in 0..@devices.size {
-    invariant @has_ports_of(old self)
+    invariant @has_ports_of(old self) and @has_told(old self, [])
+    invariant every i in 0..at {
+      if @devices[i].is_waiting() and (old @devices[i]).is_stall_due(@now) {
+        every told in @devices { told.outbox.has_stall(@devices[i].end) }
+      }
+    }
+
     invariant every i, device in @devices {
       was = old @devices[i]
       device.sends_like(was)
@@ -177,7 +249,8 @@ fn Circuit.check_for_stalls(edit self) {
 }
 
 fn Circuit.report_stall(edit self, end: End) {
-  claim @works_like(old self)
+  claim @works_like(old self) and @has_told(old self, [])
+  claim every told in @devices { told.outbox.has_stall(end) }
 
   device = @plugged(end)
   notice = Notice.stall(end, device.unsent_count(), explain.stall(self, device))
@@ -185,6 +258,8 @@ fn Circuit.report_stall(edit self, end: End) {
 }
 
 fn Circuit.check_is_heard(edit self, end: End) {
+  claim identical(@faults, old @faults) or @faults.has_one_more(old @faults, :unheard, end)
+
   output = @plugged(end).pin(:txd)
   if not @devices.any(device => @wiring.joins(output, device.pin(:rxd))) {
     @record(:unheard, end, explain.unheard)
@@ -192,6 +267,15 @@ fn Circuit.check_is_heard(edit self, end: End) {
 }
 
 fn Circuit.check_arrival(edit self, end: End, arrival: Arrival) {
+  claim @faults.has_same_times(old @faults)
+  claim every kind: FaultKind {
+    every at: End {
+      @faults.unreported(kind, at)
+        == (old @faults).unreported(kind, at)
+          + if at == end and arrival.has_fault(kind) { 1 } else { 0 }
+    }
+  }
+
   if arrival.character.has_framing_error {
     @record(:framing, end, (circuit, device) => explain.framing_error(circuit, device, arrival))
   }
@@ -204,6 +288,8 @@ fn Circuit.check_arrival(edit self, end: End, arrival: Arrival) {
 }
 
 fn Circuit.record(edit self, kind: FaultKind, end: End, describe: fn(Circuit, Device) -> Text) {
+  claim @faults.has_one_more(old @faults, kind, end)
+
   if @faults.add_to_report(kind, end) { return }
   explanation = describe(self, @plugged(end))
   @faults.begin_report(Fault { kind, end, explanation })
@@ -211,7 +297,7 @@ fn Circuit.record(edit self, kind: FaultKind, end: End, describe: fn(Circuit, De
 
 // This is the only way in which one port affects the other.
 fn Circuit.carry_signals(edit self) {
-  claim @are_signals_carried() and @has_ports_of(old self)
+  claim @are_signals_carried() and @has_ports_of(old self) and @has_reported_since(old self)
   claim every at, device in @devices {
     was = old @devices[at]
     device.sends_like(was)
@@ -237,7 +323,7 @@ fn Circuit.carry_signals(edit self) {
   }
 
   for at, edit device in @devices {
-    invariant @has_ports_of(old self)
+    invariant @has_ports_of(old self) and @has_told(old self, [])
     invariant every i, each_device in @devices {
       was = old @devices[i]
       each_device.sends_like(was)

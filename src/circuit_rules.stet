@@ -26,7 +26,7 @@ pub spec fn Circuit.are_signals_carried(self) -> Bool {
 
 // Whether each port has done all that was due by now, and has seen its line as it is.
 pub spec fn Circuit.is_up_to_date(self) -> Bool {
-  @faults.is_up_to_date(@now) and every device in @devices {
+  @now >= 0 and @faults.is_up_to_date(@now) and every device in @devices {
     device.is_up_to_date(@now)
       and device.receiver.last_level == not device.is_on(:rxd)
       and device.is_waiting() == (device.next_stall_report is not none)
@@ -35,7 +35,9 @@ pub spec fn Circuit.is_up_to_date(self) -> Bool {
 
 // Whether no port has anything to do before this time.
 pub spec fn Circuit.can_wait(self, until: Int) -> Bool {
-  every device in @devices { device.is_up_to_date(@now) and device.can_wait(@now, until) }
+  @now >= 0
+    and @faults.is_up_to_date(@now)
+    and every device in @devices { device.is_up_to_date(@now) and device.can_wait(@now, until) }
 }
 
 // Whether each port has taken one step from how it was before.
@@ -56,6 +58,48 @@ spec fn Circuit.has_ports_of(self, before: Circuit) -> Bool {
 pub spec fn Circuit.works_like(self, before: Circuit) -> Bool {
   @devices.size == before.devices.size
     and every at, device in @devices { device.works_like(before.devices[at]) }
+}
+
+// ---- Reports
+
+// How many of these faults a caller has waiting, or will be told of when they're due.
+pub spec fn Circuit.reported(self, told: Device, kind: FaultKind, end: End) -> Int {
+  told.outbox.fault_count(kind, end) + @faults.unreported(kind, end)
+}
+
+// Whether each framing error, parity error and overrun since then, at either port, has been counted
+// just once for each caller.
+pub spec fn Circuit.has_reported_since(self, before: Circuit) -> Bool {
+  @devices.size == before.devices.size and every told in 0..@devices.size {
+    every at in 0..@devices.size {
+      every kind: FaultKind {
+        kind is :unheard or @untold(told, kind, at) == before.untold(told, kind, at)
+      }
+    }
+  }
+}
+
+// How many of one port's faults a caller doesn't have coming, as it has collected them already or
+// wasn't there. `told` and `at` are positions in `devices`.
+pub spec fn Circuit.untold(self, told: Int, kind: FaultKind, at: Int) -> Int {
+  device = @devices.get(at) else return 0
+  caller = @devices.get(told) else return 0
+  device.error_count(kind) - @reported(caller, kind, device.end)
+}
+
+// Whether each caller has been told of each stall that has come due.
+spec fn Circuit.has_reported_stalls(self, before: Circuit) -> Bool {
+  @devices.size == before.devices.size and every at, device in @devices {
+    if device.is_waiting() and before.devices[at].is_stall_due(@now) {
+      every told in @devices { told.outbox.has_stall(device.end) }
+    }
+  }
+}
+
+// Whether each caller has been told of just these faults since then.
+spec fn Circuit.has_told(self, before: Circuit, added: [Fault]) -> Bool {
+  @devices.size == before.devices.size
+    and every at, device in @devices { device.outbox.has_gained(before.devices[at].outbox, added) }
 }
 
 proof fn same_outputs_drive_the_same_inputs(one: Circuit, other: Circuit) {

@@ -51,6 +51,15 @@ spec fn Errors.after(self, character: Character, is_lost: Bool) -> Errors {
   }
 }
 
+pub spec fn Arrival.has_fault(self, kind: FaultKind) -> Bool {
+  match kind {
+    :framing => @character.has_framing_error
+    :parity => @character.has_parity_error
+    :overrun => @is_lost
+    :unheard => false
+  }
+}
+
 pub spec fn Device.error_count(self, kind: FaultKind) -> Int {
   match kind {
     :framing => @errors.framing

@@ -42,10 +42,28 @@ pub spec fn FaultLog.unreported(self, kind: FaultKind, end: End) -> Int {
 // When they may be.
 pub spec fn FaultLog.due(self, kind: FaultKind, end: End) -> Int { @tally(kind, end).quiet_until }
 
-// Whether each fault that's still unreported is due later than this.
+// Whether each fault that's still unreported is due in the coming second.
 pub spec fn FaultLog.is_up_to_date(self, now: Ticks) -> Bool {
   every kind: FaultKind {
-    every end: End { @unreported(kind, end) == 0 or now < @due(kind, end) }
+    every end: End {
+      @due(kind, end) <= now + ticks.second
+        and (@unreported(kind, end) == 0 or now < @due(kind, end))
+    }
+  }
+}
+
+pub spec fn FaultLog.has_same_times(self, before: FaultLog) -> Bool {
+  every kind: FaultKind {
+    every end: End { @due(kind, end) == before.due(kind, end) }
+  }
+}
+
+// Whether no fault that's still unreported has been put off.
+pub spec fn FaultLog.is_on_schedule(self, before: FaultLog) -> Bool {
+  every kind: FaultKind {
+    every end: End {
+      @unreported(kind, end) == 0 or @due(kind, end) == before.due(kind, end)
+    }
   }
 }
 

@@ -36,9 +36,13 @@ pub spec fn data_in(notices: [Notice]) -> [u8] {
   notices.flat_map(notice => if notice is :received(bytes) { bytes } else { [] })
 }
 
+pub spec fn Notice.faults(self) -> [Fault] {
+  if self is :fault(fault) { [fault] } else { [] }
+}
+
 // How many characters these notices say went wrong in this way, at this end.
-pub spec fn Notice.fault_count(self, kind: FaultKind, end: End) -> Int {
-  if self is :fault(fault) { fault.count_of(kind, end) } else { 0 }
+pub spec fn count_in(notices: [Notice], kind: FaultKind, end: End) -> Int {
+  notices.sum(notice => if notice is :fault(fault) { fault.count_of(kind, end) } else { 0 })
 }
 
 pub type Outbox { pub readonly notices: List<Notice> = [], byte_count: Int = 0 }
@@ -46,20 +50,23 @@ pub type Outbox { pub readonly notices: List<Notice> = [], byte_count: Int = 0 }
 pub spec fn Outbox.data(self) -> [u8] { data_in(@notices) }
 
 pub spec fn Outbox.fault_count(self, kind: FaultKind, end: End) -> Int {
-  @notices.sum(notice => notice.fault_count(kind, end))
+  count_in(@notices, kind, end)
 }
 
 pub spec fn Outbox.has_stall(self, end: End) -> Bool {
   any notice in @notices { notice is :stall(stalled, _, _) and stalled == end }
 }
 
-// Whether it has the same faults as before, and still tells of each stall.
-pub spec fn Outbox.keeps_reports(self, before: Outbox) -> Bool {
+// Whether it has these faults more than before, and still tells of each stall.
+pub spec fn Outbox.has_gained(self, before: Outbox, added: [Fault]) -> Bool {
   every end: End {
-    (every kind: FaultKind { @fault_count(kind, end) == before.fault_count(kind, end) })
-      and if before.has_stall(end) { @has_stall(end) }
+    (every kind: FaultKind {
+      @fault_count(kind, end) == before.fault_count(kind, end) + faults.total(added, kind, end)
+    }) and if before.has_stall(end) { @has_stall(end) }
   }
 }
+
+pub spec fn Outbox.keeps_reports(self, before: Outbox) -> Bool { @has_gained(before, []) }
 
 pub fn Outbox.new() -> Outbox { Outbox {} }
 
@@ -85,14 +92,8 @@ pub fn Outbox.add_byte(edit self, byte: u8) {
 pub fn Outbox.add(edit self, take notice: Notice) {
   // Replacing a notice loses no character, no fault and no word of a stall.
   claim if notice is not :received(_) { @data() == (old self).data() }
-  claim every end: End {
-    (every kind: FaultKind {
-      @fault_count(kind, end) == (old self).fault_count(kind, end) + notice.fault_count(kind, end)
-    })
-      and if (old self).has_stall(end) or (notice is :stall(stalled, _, _) and stalled == end) {
-        @has_stall(end)
-      }
-  }
+  claim @has_gained(old self, notice.faults())
+  claim if notice is :stall(end, _, _) { @has_stall(end) }
 
   if @is_backed_up() and @notices.find_last_where(other => notice.supersedes(other)) is some(at) {
     if @notices.remove(at) is :fault(first) and notice is :fault(later) {
