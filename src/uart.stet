@@ -187,40 +187,82 @@ fn Receiver.begin_character(edit self, now: Ticks) {
   @fell_at = proof_only(now)
 }
 
-// Nothing calls this, which is here for its claim: a waiting receiver with the sender's settings
-// gets exactly the byte that was sent, with no error. It's waiting again before the character ends,
-// so the same holds for the next one.
-pub fn matching_settings_carry(edit receiver: Receiver, byte: u8, start: Ticks) -> Bool {
-  require receiver.last_level and receiver.next_sample is none
-  require receiver.line.format.can_hold(byte)
-  claim result
+// Whether a receiver that has looked at the line at `now` is in step with the sender. It has the
+// bits so far of the character that's on its way, or else it's waiting for the next.
+pub spec fn Receiver.is_following(self, sending: Transmission?, now: Int) -> Bool {
+  opaque
 
-  line = receiver.line
-  sent = Transmission(line, byte, start)
-  if receiver.observe(start, sent.level_at(start)) is not none { return false }
-
-  for position in 0..=line.format.stop_position() {
-    invariant receiver.line == line and receiver.sample_count == position
-    invariant receiver.next_sample == start + line.half_bit() + position * sent.bit_time
-    invariant receiver.samples == first_bits(sent.bits, position)
-
-    now = receiver.next_sample else return false
-    if not (start <= now < sent.end) { return false }
-    proof one_more_bit(sent.bits, position)
-    if receiver.observe(now, sent.level_at(now)) is some(samples) {
-      proof later_bits_are_ignored(line.format, sent.bits)
-      is_waiting = receiver.last_level and receiver.next_sample is none
-      return is_waiting and line.format.decode(samples) == Character { byte }
-    }
+  claim if result and sending is some(sent) and now < sent.arrival() {
+    @next_sample is some(due) and due <= sent.arrival()
   }
 
-  false
+  if sending is some(sent) and now < sent.arrival() {
+    @next_sample is some(due)
+      and now < due <= sent.arrival()
+      and @fell_at == sent.start
+      and @samples == first_bits(sent.bits, @sample_count)
+  } else {
+    @next_sample is none and @last_level
+  }
 }
 
-fn first_bits(bits: Bits, count: Int) -> Bits {
-  require 0 <= count < 16
+// A receiver with the sender's settings stays in step, if it takes each sample when it's due. It
+// gets each byte as it was sent, with no error, and gets nothing else.
+pub proof fn matching_settings_carry(
+  before: Receiver,
+  was: Transmission?,
+  then: Ticks,
+  after: Receiver,
+  sending: Transmission?,
+  now: Ticks,
+) {
+  require before.is_following(was, then) and then < now <= (before.next_sample else now)
+  require if was is some(sent) { sent.line == before.line and sent.start <= then }
+  require if was is some(sent) and now < sent.end {
+    sending == was
+  } else {
+    if sending is some(next) { next.line == before.line and next.start == now }
+  }
 
-  bits & ((Bits(1) << count) - 1)
+  require after.has_observed(before, now, after.last_level)
+  require after.last_level == if sending is some(sent) { sent.level(now) } else { true }
+
+  claim after.is_following(sending, now)
+  claim if was is some(sent) and now == sent.arrival() {
+    before.completed(now, after.last_level) is some(samples)
+      and before.line.format.decode(samples) == Character { byte: sent.byte }
+  } else {
+    before.completed(now, after.last_level) is none
+  }
+
+  if sending is some(sent) {
+    level_is_a_bit(sent, now)
+    if before.next_sample == now {
+      prove (now - sent.start) / sent.bit_time == before.sample_count
+      one_more_bit(sent.bits, before.sample_count)
+      later_bits_are_ignored(sent.line.format, sent.bits)
+    } else if sent.start == now {
+      prove not after.last_level
+    } else if then >= sent.arrival() {
+      prove sent.line.format.stop_position() <= (now - sent.start) / sent.bit_time
+      prove after.last_level
+    }
+  }
+}
+
+// Waiting changes nothing, until a sample is due.
+pub proof fn follows_while_waiting(
+  receiver: Receiver,
+  sending: Transmission?,
+  then: Ticks,
+  now: Ticks,
+) {
+  require receiver.is_following(sending, then) and then <= now < (receiver.next_sample else now + 1)
+  claim receiver.is_following(sending, now)
+}
+
+spec fn first_bits(bits: Bits, count: Int) -> Bits {
+  if 0 <= count < 16 { bits & ((Bits(1) << count) - 1) } else { bits }
 }
 
 proof fn one_more_bit(bits: Bits, count: Int) {
