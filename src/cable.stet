@@ -17,8 +17,52 @@ pub type Cable { circuit: Circuit }
   claim every method except [plug, unplug, take_notices] {
     @circuit.has_reported_since(old @circuit)
   }
+  // On a working link, no character is lost, changed, repeated or overtaken. It stays a working
+  // link until it's unplugged or rewired. `send` and `take_notices` say what they add and remove.
+  claim every method except [plug, unplug, rewire, send, take_notices] {
+    @circuit.keeps_links(old @circuit)
+  }
+  // So a link that's set up before anything is sent is a working one, by the next lemma.
+  claim every method except [send] {
+    if (old @circuit).is_empty() { @circuit.is_empty() }
+  }
 
-pub fn Cable.new() -> Cable { Cable { circuit: Circuit { wiring: Wiring.null_modem() } } }
+// Matching settings and a working handshake make a working link, if both ports are quiet.
+pub proof fn a_quiet_cable_links(cable: Cable, from: End) {
+  require cable.circuit.is_fit(from)
+  require every port in cable.circuit.devices { port.is_quiet() }
+
+  claim cable.circuit.is_linked(from)
+
+  circuit.fit_ports_are_connected(cable.circuit, from)
+  if cable.device(from) is some(talker) and cable.device(from.other()) is some(listener) {
+    device.quiet_ports_are_in_step(talker, listener, cable.now())
+  }
+}
+
+// While its listener is accepting, a working link has something to do until all has been passed on.
+pub proof fn a_link_never_jams(cable: Cable, from: End) {
+  require cable.circuit.is_linked(from)
+
+  claim cable.device(from) is some(talker)
+    and cable.device(from.other()) is some(listener)
+    and if listener.is_accepting() and not talker.is_busy() and not listener.is_busy() {
+      cable.circuit.en_route(from) == listener.outbox.data()
+    }
+
+  circuit.fit_ports_are_connected(cable.circuit, from)
+  if cable.device(from) is some(talker)
+      and cable.device(from.other()) is some(listener)
+      and listener.is_accepting() {
+    device.link_never_jams(talker, listener, cable.now())
+  }
+}
+
+pub fn Cable.new() -> Cable {
+  claim result.circuit.is_empty()
+
+  Cable { circuit: Circuit { wiring: Wiring.null_modem() } }
+}
 
 pub fn Cable.now(self) -> Ticks { @circuit.now }
 
@@ -74,17 +118,27 @@ pub fn Cable.unplug(edit self, end: End) -> List<Notice> {
 }
 
 pub fn Cable.send(edit self, end: End, bytes: [u8]) fails Unsendable {
+  claim if (old @circuit).is_linked(end) {
+    @circuit.is_linked(end)
+      and @circuit.en_route(end) == (old @circuit).en_route(end) + if succeeds { bytes } else { [] }
+  }
+
+  claim @circuit.keeps_link(old @circuit, end.other())
+
   @circuit.plugged(end).queue(bytes)
+  proof circuit.command_keeps_links(old @circuit, @circuit, end, bytes)
   @circuit.react()
 }
 
 pub fn Cable.set_control(edit self, end: End, control: Control, is_raised: Bool) {
   @circuit.plugged(end).set_control(control, is_raised)
+  proof circuit.command_keeps_links(old @circuit, @circuit, end, [])
   @circuit.react()
 }
 
 pub fn Cable.set_paused(edit self, end: End, is_paused: Bool) {
   @circuit.plugged(end).is_paused = is_paused
+  proof circuit.command_keeps_links(old @circuit, @circuit, end, [])
   @circuit.react()
 }
 
@@ -96,6 +150,14 @@ pub fn Cable.rewire(edit self, take wiring: Wiring) {
 }
 
 pub fn Cable.take_notices(edit self, end: End) -> List<Notice> {
+  claim if (old @circuit).is_linked(end.other()) {
+    @circuit.is_linked(end.other())
+      and (old @circuit).en_route(end.other())
+        == outbox.data_in(result) + @circuit.en_route(end.other())
+  }
+
+  claim @circuit.keeps_link(old @circuit, end)
+
   @circuit.plugged(end).outbox.take_all()
 }
 
@@ -109,7 +171,8 @@ pub fn Cable.run_for(edit self, time: Ticks) {
   loop {
     invariant @circuit.has_one_port_at_each_end() and @circuit.now <= until
     invariant @circuit.are_signals_carried() and @circuit.is_up_to_date()
-    invariant @circuit.has_reported_since(old @circuit)
+    invariant @circuit.has_reported_since(old @circuit) and @circuit.keeps_links(old @circuit)
+    invariant if (old @circuit).is_empty() { @circuit.is_empty() }
 
     next = @circuit.next_event()
     if next > until { break }

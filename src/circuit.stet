@@ -1,7 +1,7 @@
 // What a cable is made of, and what happens in it at one instant.
-part circuit_rules
+part circuit_rules, circuit_link
 
-import ./device { Arrival, Device }
+import ./device as ports { Arrival, Device }
 import ./explain
 import ./faults { Fault, FaultKind, FaultLog }
 import ./outbox { Notice }
@@ -90,7 +90,10 @@ pub fn Circuit.skip_to(edit self, now: Ticks) {
   proved require @now <= now < @faults.next_report() and @can_wait(now + 1)
   proved require @is_up_to_date() and @are_signals_carried()
   claim @now == now and @is_up_to_date() and @are_signals_carried()
+  claim @keeps_links(old self)
 
+  proof waiting_keeps_link(self, now, :sender)
+  proof waiting_keeps_link(self, now, :machine)
   @now = now
 }
 
@@ -99,6 +102,7 @@ pub fn Circuit.react(edit self) {
   proved require @has_one_port_at_each_end() and @can_wait(@now + 1)
   claim @now == old @now + 1 and @has_stepped(old self)
   claim @are_signals_carried() and @is_up_to_date() and @has_reported_since(old self)
+  claim @keeps_links(old self) and if (old self).is_empty() { @is_empty() }
 
   @step(@now + 1)
 }
@@ -110,6 +114,12 @@ pub fn Circuit.step(edit self, now: Ticks) {
   claim @are_signals_carried() and @is_up_to_date()
   claim @has_reported_since(old self) and @faults.is_on_schedule(old @faults)
   claim @has_reported_stalls(old self)
+  claim @keeps_links(old self) by {
+    step_keeps_link(old self, self, :sender)
+    step_keeps_link(old self, self, :machine)
+  }
+
+  claim if (old self).is_empty() { @is_empty() } by { step_keeps_it_empty(old self, self) }
 
   @now = now
   @exchange()

@@ -1,5 +1,5 @@
 // The serial port that the relay simulates for one caller. It sees only its own pins.
-part device_rules
+part device_rules, link
 
 import ./byte_queue { ByteQueue }
 import ./faults { FaultKind }

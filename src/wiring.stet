@@ -146,6 +146,14 @@ pub spec fn Wiring.feeds(self, output: Pin, input: Pin) -> Bool {
   output.signal.is_output and not input.signal.is_output and @joins(output, input)
 }
 
+pub proof fn an_input_has_one_output(wiring: Wiring, input: Pin) {
+  claim every one: Pin {
+    every other: Pin {
+      if wiring.feeds(one, input) and wiring.feeds(other, input) { one == other }
+    }
+  }
+}
+
 // Whether each input is as its output is, or is off if it has none.
 pub spec fn Wiring.connects(self, driven: Pins, reached: Pins) -> Bool {
   every input: Pin {
