@@ -21,6 +21,13 @@ pub shared port SharedBench = SharedState<Bench>
 
 pub type Bench { cables: Table<Text, PacedCable> = Table() }
 
+// Whether every cable but the seat's own is as it was.
+spec fn Bench.keeps_others(self, before: Bench, seat: Seat) -> Bool {
+  every name: Text {
+    name == seat.cable or identical(@cables.get(name), before.cables.get(name))
+  }
+}
+
 // One end of one cable.
 pub data Seat { cable: Text, end: End }
 
@@ -32,6 +39,11 @@ fn Bench.visit_tables(edit self, edit visitor: Visitor) { @cables.visit(edit vis
 pub fn new() -> SharedState<Bench> { shared_state.new(Bench {}, Bench.visit_tables) }
 
 fn PacedCable.catch_up(edit self, now: MonotonicTime) {
+  // A cable's clock never gains on the real one.
+  claim @caught_up_at == now
+  claim (@cable.now() - (old @cable).now()) * 1_000_000
+    <= (now - old @caught_up_at).micros() * ticks.second
+
   elapsed = ticks.from_duration(now - @caught_up_at)
   quiet = @cable.next_event() - @cable.now()
   @cable.run_for(if elapsed - max_catch_up > quiet { quiet + max_catch_up } else { elapsed })
@@ -45,6 +57,8 @@ pub fn Bench.with_cable<R: Owned, E>(
   now: MonotonicTime,
   action: fn(edit Cable) -> R fails E,
 ) -> R fails E {
+  claim @keeps_others(old self, seat)
+
   edit paced = @cables.at_to_edit(seat.cable)
   paced.catch_up(now)
   action(edit paced.cable)
@@ -59,6 +73,8 @@ pub data News { notices: List<Notice>, next_event: Ticks, next_run: MonotonicTim
 // This leaves a cable that has just been run where it is. Otherwise each end's task would make news
 // for the other, and the two would wake each other without a pause.
 pub fn Bench.collect_news(edit self, seat: Seat, now: MonotonicTime) -> News {
+  claim @keeps_others(old self, seat)
+
   edit paced = @cables.at_to_edit(seat.cable)
   if now >= paced.caught_up_at + run_interval { paced.catch_up(now) }
 
@@ -83,6 +99,8 @@ pub fn Bench.has_moved_on(self, seat: Seat, news: News) -> Bool {
 
 // Returns false if the seat is taken.
 pub fn Bench.plug(edit self, seat: Seat, setup: Setup, now: MonotonicTime) -> Bool {
+  claim @keeps_others(old self, seat)
+
   if not @cables.has(seat.cable) {
     @cables.put(seat.cable, PacedCable { cable: Cable(), caught_up_at: now })
   }
@@ -92,6 +110,8 @@ pub fn Bench.plug(edit self, seat: Seat, setup: Setup, now: MonotonicTime) -> Bo
 
 // Returns the caller's last notices.
 pub fn Bench.unplug(edit self, seat: Seat, now: MonotonicTime) -> List<Notice> {
+  claim @keeps_others(old self, seat)
+
   notices = @with_cable(seat, now, cable => cable.unplug(seat.end))
   if @cable(seat).is_unused() { @cables.remove(seat.cable) }
   notices

@@ -166,6 +166,7 @@ pub fn Cable.next_event(self) -> Ticks { @circuit.next_event() }
 
 pub fn Cable.run_for(edit self, time: Ticks) {
   require time >= 0 and @now() + time < ticks.far_future
+  claim @now() == (old self).now() + time
 
   until = @circuit.now + time
   loop {
