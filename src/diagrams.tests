@@ -1,8 +1,7 @@
 // Draws diagrams, and checks what a cable that's wired by one does.
 import ./cable { Cable }
 import ./device { Control }
-import ./rig { bytes_in, connected, fault_count, setup }
-import ./ticks
+import ./rig { bytes_in, connected, fault_count, run_to_the_end, setup }
 import ./wiring { End, Pin, Signal, Wiring }
 
 fn text_of(wires: [List<Pin>]) -> Text {
@@ -93,8 +92,7 @@ fn check_signals(sources: [(Pin, Pin)], steps: [Step]) {
     }
   }
 
-  cable.run_for(3600 * ticks.second)
-  heard = End.all.map(end => cable.take_notices(end))
+  heard = run_to_the_end(edit cable)
   for at, end in End.all {
     source = sources.first_where(pair => pair.0 == Pin { end, signal: :rxd })
     expect bytes_in(heard[at]) == (source.map(pair => sent[Int(pair.1.end)]) else [])

@@ -6,6 +6,7 @@ import ./framing { Format }
 import ./handshake { Handshake }
 import ./outbox { Notice }
 import ./receive_buffer { Capacity }
+import ./ticks
 import ./uart { Baud, LineSettings }
 import ./wiring { End }
 
@@ -48,4 +49,17 @@ pub fn fault_count(notices: [Notice], kind: FaultKind, end: End) -> Int {
 
 pub fn fitted(bytes: [u8], format: Format) -> List<u8> {
   bytes.map(byte => u8(Int(byte) % (1 << format.data_bits)))
+}
+
+// Runs a cable for each of these times, and then until it has nothing left to do. Returns what each
+// end is told. They read as it goes, since a caller that doesn't is treated as paused.
+pub fn run_to_the_end(edit cable: Cable, slices: [u32] = []) -> List<List<Notice>> {
+  var heard = List.filled(2, List<Notice>()), count = 0
+  while count == 0 or count < slices.size or cable.next_event() < ticks.far_future {
+    cable.run_for(if slices.get(count) is some(slice) { slice } else { ticks.second })
+    for at, end in End.all { heard[at].append(cable.take_notices(end)) }
+    count += 1
+  }
+
+  heard
 }

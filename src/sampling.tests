@@ -3,7 +3,10 @@ import ./cable { Cable }
 import ./device { Control, Setup }
 import ./framing { Format }
 import ./handshake { Handshake }
-import ./rig { SlowPace, SmallCapacity, bytes_in, connected, fault_count, fitted }
+import ./outbox { Notice }
+import ./rig {
+  SlowPace, SmallCapacity, bytes_in, connected, fault_count, fitted, run_to_the_end, setup,
+}
 import ./sampling_model { PortModel, Sent }
 import ./ticks { Ticks }
 import ./uart { Baud, LineSettings }
@@ -18,18 +21,12 @@ fn model_of(line: LineSettings) -> PortModel {
   PortModel { baud: line.baud, data_bits, parity: parity.letter, stop_bits }
 }
 
-test "each end receives what sampling the other's bits gives, however time is sliced" (
-  ports: [(SpeedIndex, Format, List<u8>); 2],
-  slices: List<u32>,
-) {
+fn check_both_ways(ports: [(SpeedIndex, Format, List<u8>)], slices: [u32]) {
   lines = ports.map(port => LineSettings { baud: speeds[port.0], format: port.1 })
   texts = ports.map(port => fitted(port.2, port.1))
   var cable = connected(Setup { line: lines[0] }, Setup { line: lines[1] })
   for at, end in End.all { cable.send(end, texts[at]) }
-  for slice in slices { cable.run_for(slice) }
-  cable.run_for(3600 * ticks.second)
-
-  heard = End.all.map(end => cable.take_notices(end))
+  heard = run_to_the_end(edit cable, slices)
   for at, end in End.all {
     expected = sampling_model.sample(model_of(lines[at]), texts[at], model_of(lines[1 - at]))
     notices = heard[1 - at]
@@ -43,12 +40,28 @@ test "each end receives what sampling the other's bits gives, however time is sl
   }
 }
 
+test "each end receives what sampling the other's bits gives, however time is sliced" (
+  ports: [(SpeedIndex, Format, List<u8>); 2],
+  slices: List<u32>,
+) {
+  check_both_ways(ports, slices)
+}
+
+test "so it does for a text with more faults than an outbox would hold" {
+  text = List.filled_by(8000, n => u8.wrap(n * n / 7))
+  check_both_ways(
+    [(0, setup(50, "6E1").line.format, []), (0, setup(50, "8O2").line.format, text)],
+    [],
+  )
+}
+
 // Watches when each of the sender's characters starts, and when each arrives at the machine.
 type Probe {
   cable: Cable,
   queued: List<u8> = [],
   sent: List<Sent> = [],
   arrivals: List<Ticks> = [],
+  heard: List<List<Notice>> = [[], []],
 }
 
 fn Probe.look(edit self) {
@@ -57,6 +70,9 @@ fn Probe.look(edit self) {
   }
 
   if @arrivals.size < @cable.plugged(:machine).received_count { @arrivals.push(@cable.now()) }
+
+  // A caller that left its notices unread would be treated as paused.
+  for at, end in End.all { @heard[at].append(@cable.take_notices(end)) }
 }
 
 fn Probe.run_for(edit self, time: Ticks) {
@@ -64,6 +80,17 @@ fn Probe.run_for(edit self, time: Ticks) {
   while @cable.now() < until {
     @cable.run_for(min(@cable.next_event(), until) - @cable.now())
     @look()
+  }
+}
+
+// A sender that's stalled for good is reminded of it for ever, so this can't wait for silence.
+fn Probe.run_until_done(edit self) {
+  loop {
+    count = @sent.size
+    @run_for(60 * ticks.second)
+    if @sent.size == count and @cable.plugged(:machine).buffer.bytes.is_empty() {
+      return @run_for(ticks.second)
+    }
   }
 }
 
@@ -100,7 +127,7 @@ fn check_against_model(line: LineSettings, machine: Setup, steps: [Step]) {
   var probe = Probe { cable: connected(Setup { line, handshake: machine.handshake }, machine) }
   for step in steps { probe.take_step(step) }
   for control in Control.all { probe.take_step(:set_control(control, true)) }
-  probe.run_for(3600 * ticks.second)
+  probe.run_until_done()
 
   // Only a garbled XON or XOFF can leave the sender waiting.
   if machine.handshake is not :xon_xoff { expect probe.sent.size == probe.queued.size }
@@ -116,10 +143,9 @@ fn check_against_model(line: LineSettings, machine: Setup, steps: [Step]) {
 
   gap = machine.pace.map(pace => ticks.second.ceil_div(pace)) else 0
   kept = sampling_model.buffered(expected, machine.buffer_size, gap)
-  heard = End.all.map(end => probe.cable.take_notices(end))
   expect probe.arrivals == expected.map(one => one.time)
-  expect bytes_in(heard[Int(End.machine)]) == kept
-  for told in heard {
+  expect bytes_in(probe.heard[Int(End.machine)]) == kept
+  for told in probe.heard {
     expect fault_count(told, :framing, :machine) == expected.count(one => one.is_stop_wrong)
     expect fault_count(told, :parity, :machine) == expected.count(one => one.is_parity_wrong)
     expect fault_count(told, :overrun, :machine) == expected.size - kept.size
@@ -157,4 +183,9 @@ test "so it does when a handshake stops a long text again and again" {
   listening = LineSettings { baud: each(9601, 9973, 10_241, 19_211), format }
   machine = Setup { line: listening, handshake: each(Handshake.all), buffer_size: 16, pace: 170 }
   check_against_model(LineSettings { baud: 9601, format }, machine, List.filled(5, :send('G', 40)))
+}
+
+test "so it does through a run of faults that's longer than an outbox would hold" {
+  machine = Setup { ..setup(115_199, "6M2"), buffer_size: 16 }
+  check_against_model(setup(50, "6E1").line, machine, List.filled(209, :send(2, 38)))
 }

@@ -89,7 +89,8 @@ fn sample_wire(wire: [Bit], listener: PortModel, half_read_bit: Int) -> List<Sam
 pub fn buffered(arrived: [Sampled], capacity: Int, gap: Int) -> List<u8> {
   var kept = List<u8>(), taken_at = List<Int>()
   for character in arrived {
-    if taken_at.count(time => time >= character.time) == capacity { continue }
+    is_full = taken_at.get(taken_at.size - capacity) is some(time) and time >= character.time
+    if is_full { continue }
     kept.push(character.byte)
     taken_at.push(max(character.time, taken_at.last().map(time => time + gap) else 0))
   }
