@@ -241,3 +241,54 @@ test "a stall is reported to both ends after two seconds and then every ten, unt
     expect not listen("sender", 1m).contains("stall")
   })
 }
+
+test "every byte gets from a send to a data line, in both directions at once" {
+  with_server(() => {
+    plug_both("115200 8O2 flow=dtr-dsr", "115200 8O2 flow=rts-cts")
+    wires =
+      "sender.txd-machine.rxd machine.txd-sender.rxd machine.rts-sender.dsr sender.dtr-machine.cts"
+    expect send("sender", "wire {wires}\n").starts_with("ok\n")
+    texts = [1, 255].map(step => List.filled_by(3000, n => u8.wrap(n * step)))
+    replies = simulate(only: [], () => tasks.map_index(2, at => {
+      lines = texts[at].chunks(1000).map(chunk => "send {escapes.escape(chunk)}\n")
+      name = ["sender", "machine"][at]
+      send(name, lines.join("")) + listen(name, 1s)
+    }))
+
+    expect data_in(replies[0]) == texts[1] and data_in(replies[1]) == texts[0]
+  })
+}
+
+test "a full buffer of bytes that need escapes comes in lines that aren't too long" {
+  with_server(() => {
+    plug_both("115200 8N1", "115200 8N1 buffer=4096")
+    _ = send("machine", "pause\n")
+    for _ in 0..3 { _ = send("sender", "send {`\xff`.repeat(1000)}\n") }
+    lines = send("machine", "resume\n")
+    expect data_in(lines) == List.filled(3000, u8(0xFF))
+    expect lines.lines().all(line => line.size <= 4096)
+  })
+}
+
+test "both ends get the same account of an overrun, even if one leaves before it's due" {
+  with_server(() => {
+    plug_both("9600 8N1", "9600 8N1 buffer=16")
+    _ = send("machine", "pause\n")
+    cause = "its buffer of 16 was full, as it has paused. It uses no handshake, so it couldn't ask for a stop.\n"
+    first = "fault overrun machine 1 The machine lost character 17: {cause}"
+    rest = "fault overrun machine 9 The machine lost character 18: {cause}"
+    expect send("sender", "send abcdefghijklmnopqrstuvwxyz\n") == "ok\n{first}sent 26\n"
+    expect send("machine", "unplug\n") == "{first}{rest}ok\n"
+    expect send("sender", "").starts_with("{rest}peer gone\n")
+  })
+}
+
+test "a minute of silence ends a caller that has no cable or is partway through a line" {
+  with_server(() => {
+    _ = send("ann", "plug lathe sender 9600 8N1\nsend G")
+    _ = send("bob", "plug lathe sender 9600 8N1\n")
+    expect listen("bob", 2m) == "bye you were silent for too long\n"
+    expect send("ann", "") == "bye you were silent for too long\n"
+    expect send("cy", "plug lathe sender 9600 8N1\n") == plugged_alone
+  })
+}
