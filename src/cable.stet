@@ -170,10 +170,8 @@ pub fn Cable.run_for(edit self, time: Ticks) {
 
   until = @circuit.now + time
   loop {
-    invariant @circuit.has_one_port_at_each_end() and @circuit.now <= until
-    invariant @circuit.are_signals_carried() and @circuit.is_up_to_date()
+    // What one step keeps, any number of them do.
     invariant @circuit.has_reported_since(old @circuit) and @circuit.keeps_links(old @circuit)
-    invariant if (old @circuit).is_empty() { @circuit.is_empty() }
 
     next = @circuit.next_event()
     if next > until { break }

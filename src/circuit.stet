@@ -31,19 +31,7 @@ pub fn Circuit.tell_all(edit self, notice: Notice) {
     every device in @devices { device.outbox.has_stall(end) }
   }
 
-  for at, edit device in @devices {
-    invariant @works_like(old self)
-    invariant every i, told in @devices {
-      if i < at {
-        told.outbox.has_gained(old @devices[i].outbox, notice.faults())
-          and if notice is :stall(end, _, _) { told.outbox.has_stall(end) }
-      } else {
-        told.outbox == old @devices[i].outbox
-      }
-    }
-
-    device.outbox.add(notice)
-  }
+  for edit device in @devices { device.outbox.add(notice) }
 }
 
 fn Circuit.report(edit self, take faults: List<Fault>) {

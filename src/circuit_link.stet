@@ -50,6 +50,7 @@ pub proof fn fit_ports_are_connected(circuit: Circuit, from: End) {
     and ports.are_connected(talker, listener, circuit.now)
 
   if circuit.device(from) is some(talker) and circuit.device(from.other()) is some(listener) {
+    // The data goes one way, and the stop comes back the other.
     input_follows_output(circuit, talker, :txd, listener, :rxd)
     input_follows_output(
       circuit,
@@ -93,7 +94,6 @@ proof fn step_keeps_link(before: Circuit, after: Circuit, from: End) {
       and before.device(from.other()) == before.devices[1 - at]
     prove after.device(from) == after.devices[at]
       and after.device(from.other()) == after.devices[1 - at]
-    prove after.is_fit(from)
     fit_ports_are_connected(after, from)
     ports.step_keeps_link(
       before.devices[at],

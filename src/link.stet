@@ -172,11 +172,6 @@ pub proof fn waiting_keeps_link(talker: Device, listener: Device, then: Ticks, n
 
   claim are_in_step(talker, listener, now)
   claim en_route(talker, listener, now) == en_route(talker, listener, then)
-
-  uart.follows_while_waiting(listener.receiver, talker.transmission, then, now)
-  if talker.setup.handshake is :xon_xoff {
-    uart.follows_while_waiting(talker.receiver, listener.transmission, then, now)
-  }
 }
 
 // Whether all that its caller has changed is what it has queued, paused or holds by hand.

@@ -68,7 +68,6 @@ pub fn Transmission.level_at(self, now: Ticks) -> Bool {
   require @start <= now < @end
   claim result == @level(now)
 
-  proof level_is_a_bit(self, now)
   is_set(@bits, (now - @start) / @bit_time)
 }
 
@@ -83,7 +82,6 @@ pub fn Transmission.next_edge(self, now: Ticks) -> Ticks {
   level = is_set(@bits, position)
   while @start + position * @bit_time < @end and is_set(@bits, position) == level {
     invariant 0 <= first <= position <= @line.format.bit_count()
-    invariant every passed in first..position { is_set(@bits, passed) == level }
 
     position += 1
   }
@@ -248,17 +246,6 @@ pub proof fn matching_settings_carry(
       prove after.last_level
     }
   }
-}
-
-// Waiting changes nothing, until a sample is due.
-pub proof fn follows_while_waiting(
-  receiver: Receiver,
-  sending: Transmission?,
-  then: Ticks,
-  now: Ticks,
-) {
-  require receiver.is_following(sending, then) and then <= now < (receiver.next_sample else now + 1)
-  claim receiver.is_following(sending, now)
 }
 
 spec fn first_bits(bits: Bits, count: Int) -> Bits {
