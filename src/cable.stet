@@ -11,6 +11,7 @@ pub type Cable { circuit: Circuit }
   claim @circuit.has_one_port_at_each_end()
   // At every tick, an input is on just when an output that's wired to it is.
   claim @circuit.are_signals_carried()
+  claim every method except [rewire] { @circuit.wiring == old @circuit.wiring }
   // No edge, sample or report is overdue.
   claim @circuit.is_up_to_date()
   // Both callers are told of every framing error, parity error and overrun.
@@ -118,6 +119,10 @@ pub fn Cable.unplug(edit self, end: End) -> List<Notice> {
 }
 
 pub fn Cable.send(edit self, end: End, bytes: [u8]) fails Unsendable {
+  claim if (old self).device(end) is some(port) {
+    succeeds == every byte in bytes { port.setup.can_send(byte) }
+  }
+
   claim if (old @circuit).is_linked(end) {
     @circuit.is_linked(end)
       and @circuit.en_route(end) == (old @circuit).en_route(end) + if succeeds { bytes } else { [] }
@@ -143,6 +148,8 @@ pub fn Cable.set_paused(edit self, end: End, is_paused: Bool) {
 }
 
 pub fn Cable.rewire(edit self, take wiring: Wiring) {
+  claim @circuit.wiring == old wiring
+
   @circuit.report_all()
   @circuit.tell_all(:wiring(wiring.diagram))
   @circuit.wiring = wiring

@@ -27,7 +27,11 @@ pub data Setup {
   pace: Pace? = none,
 }
 
-fn Setup.can_send(self, byte: u8) -> Bool {
+pub fn Setup.can_send(self, byte: u8) -> Bool {
+  claim result
+    == (byte < (1 << @line.format.data_bits)
+      and not (@handshake is :xon_xoff and byte is 0x11 | 0x13))
+
   @line.format.can_hold(byte) and not @handshake.reserves(byte)
 }
 
