@@ -41,6 +41,18 @@ pub proof fn a_quiet_cable_links(cable: Cable, from: End) {
   }
 }
 
+// The wiring of a new cable works both ways, for each handshake that both ends choose.
+pub proof fn a_null_modem_is_fit(cable: Cable, from: End) {
+  require cable.circuit.wiring.is_crossed()
+  require cable.device(:sender) is some(sender)
+    and cable.device(:machine) is some(machine)
+    and sender.setup.line == machine.setup.line
+    and sender.setup.handshake == machine.setup.handshake
+    and sender.setup.handshake is not :off
+
+  claim cable.circuit.is_fit(from)
+}
+
 // While its listener is accepting, a working link has something to do until all has been passed on.
 pub proof fn a_link_never_jams(cable: Cable, from: End) {
   require cable.circuit.is_linked(from)
@@ -60,7 +72,7 @@ pub proof fn a_link_never_jams(cable: Cable, from: End) {
 }
 
 pub fn Cable.new() -> Cable {
-  claim result.circuit.is_empty()
+  claim result.circuit.is_empty() and result.circuit.wiring.is_crossed()
 
   Cable { circuit: Circuit { wiring: Wiring.null_modem() } }
 }

@@ -197,8 +197,23 @@ fn named_diagram(name: Str) -> Text? {
   }
 }
 
+const null_modem: Wiring = Wiring.parse("null-modem") catch _ {
+  panic("the null-modem diagram is invalid")
+}
+
 pub fn Wiring.null_modem() -> Wiring {
-  Wiring.parse("null-modem") catch _ { panic("the null-modem diagram is invalid") }
+  claim result.is_crossed()
+
+  null_modem
+}
+
+// Whether each end's data and both of its handshakes reach the other end.
+pub spec fn Wiring.is_crossed(self) -> Bool {
+  every end: End {
+    @feeds(Pin { end, signal: :txd }, Pin { end: end.other(), signal: :rxd })
+      and @feeds(Pin { end, signal: :rts }, Pin { end: end.other(), signal: :cts })
+      and @feeds(Pin { end, signal: :dtr }, Pin { end: end.other(), signal: :dsr })
+  }
 }
 
 // Reads a diagram's name, or wires such as `sender.txd-machine.rxd` with spaces between them.
