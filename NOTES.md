@@ -2,6 +2,7 @@
 
 ## Open questions about the spec
 - **What happens to a byte that is no character of the sender's settings?** Real hardware drops the top bit of `\xe9` at 7 bits, and takes `\x11` and `\x13` in a program for XON and XOFF. Either would change a character although the settings match, so the relay refuses that whole `send` instead.
+- **When has a character arrived, for rule 4?** A receiver has it in the middle of its first stop bit, as real hardware does. That's half a bit before the character ends, or a bit and a half with two stop bits. The line is still taken for the full time, so the rate is never too high.
 - **Who may use a cable?** The spec has no accounts. Anyone who can reach the relay and knows a cable's name may take a free end, and either end may rewire it.
 
 ## Rules that must always hold
