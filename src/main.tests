@@ -292,3 +292,15 @@ test "a minute of silence ends a caller that has no cable or is partway through 
     expect send("cy", "plug lathe sender 9600 8N1\n") == plugged_alone
   })
 }
+
+// In Latin-1, these are Fräse and Fröse.
+test "two names that aren't UTF-8 are two cables" {
+  with_server(() => {
+    plug = concat(["plug Fr", [0xE4], "se sender 9600 8N1\n"])
+    expect write_bytes("ann", plug, 200ms).bytes() == plugged_alone
+    other_plug = concat(["plug Fr", [0xF6], "se machine 9600 8N1\n"])
+    expect write_bytes("bob", other_plug, 200ms).bytes() == plugged_alone
+    _ = send("ann", "send G0 X1\n")
+    expect send("bob", "") == ""
+  })
+}
