@@ -21,6 +21,7 @@
 - XON and XOFF are sent once, ahead of any data. A sender that plugs in after an XOFF misses it, and one that has heard an XOFF waits for an XON even if the machine is replaced. Both are explained as faults, since the handshake isn't working then.
 - An input that nothing drives is off, or for RXD, idle. So a sender with a hardware handshake waits for the machine to plug in, and any other sends to nobody.
 - A diagram is refused if it names a pin twice, has a wire with one pin, joins a data pin to a handshake pin, or joins two outputs to an input.
+- A cable's name is any bytes but white space, in any encoding. Two names are one cable only if their bytes are the same.
 - A cable and its wiring are forgotten when its last caller leaves. Unplugging also drops what's in your buffer, and closing just the sending side of a connection counts as hanging up.
 - While a caller has 256 KiB waiting to be sent, the relay reads no more of its commands, and may not notice a hang-up until it next writes to that caller.
 - A caller that stops reading its connection is treated as paused once 65,536 characters or 4,096 notices are waiting in the relay. Later notices on one subject then replace each other, and fault counts add up. It's disconnected if a write to it is blocked for a minute.

@@ -30,7 +30,8 @@ pub fn parse_command(line: [u8]) -> Command fails BadLine {
   // Spaces count in the text of a `send`, and it needn't be UTF-8.
   if line.strip_prefix("send ") is some(text) { return :operate(:send(parse_text(text))) }
 
-  words = line.utf8_lossy().words().map(word => copy word)
+  // Nor need a cable's name. Escaping makes text of any word, and keeps different words apart.
+  words = line.words().map(word => escapes.escape(word))
   match words {
     ["plug", cable, end, baud, format, ..] =>
       :plug(parse_seat(cable, end), parse_setup(baud, format, words[5..]))
@@ -88,8 +89,7 @@ fn apply_option(edit setup: Setup, option: Str) fails BadLine {
 }
 
 fn parse_number(text: Str) -> Int fails BadLine {
-  text.to_int()
-    else fail BadLine.invalid("{escapes.escape(text.first_bytes(40))} isn't a whole number")
+  text.to_int() else fail BadLine.invalid("{text.first_bytes(40)} isn't a whole number")
 }
 
 // In the form that `plug` takes.
