@@ -304,3 +304,14 @@ test "two names that aren't UTF-8 are two cables" {
     expect send("bob", "") == ""
   })
 }
+
+test "a machine that leaves its connection unread for an hour still gets the whole program" {
+  with_server(() => {
+    plug_both("115200 8N1 flow=rts-cts", "115200 8N1 flow=rts-cts")
+    block = List.filled_by(1000, n => u8(0x80 + n % 128))
+    for _ in 0..30 { _ = send("sender", "send {escapes.escape(block)}\n") }
+    wait(1h)
+    expect not listen("sender", 1s).contains("peer gone")
+    expect data_in(listen("machine", 10s)) == List.filled(30, block).join([])
+  })
+}
