@@ -2,6 +2,7 @@
 import tasks
 import server/scenarios { checkpoint, close, send_sigterm, wait, write_bytes, write_bytes_until }
 import ./escapes
+import ./wiring { End }
 
 with scenarios
 
@@ -313,5 +314,30 @@ test "a machine that leaves its connection unread for an hour still gets the who
     wait(1h)
     expect not listen("sender", 1s).contains("peer gone")
     expect data_in(listen("machine", 10s)) == List.filled(30, block).join([])
+  })
+}
+
+type Flow = rts_cts | dtr_dsr | xon_xoff
+type Minutes = Int where 0 <= it <= 10
+type Blocks = Int where 0 <= it <= 24
+
+// A block takes 4 KB to write, so 17 of them are more than a scene's connection holds.
+test "however long a caller goes without reading, a handshake loses nothing" (
+  reader: End,
+  flow: Flow,
+  rounds: [(Blocks, Minutes); 2],
+) {
+  with_server(() => {
+    settings = "115200 8N1 flow={flow.name.replace("_", "-")}"
+    plug_both(settings, settings)
+    for (count, minutes) in rounds {
+      blocks = List.filled_by(count, at => List.filled_by(1000, n => u8(0x80 + (at + n) % 128)))
+      for block in blocks {
+        _ = send(reader.other().name, "send {escapes.escape(block)}\n")
+      }
+
+      wait(minutes * 1m)
+      expect data_in(listen(reader.name, 3s)) == blocks.join([])
+    }
   })
 }
