@@ -24,5 +24,5 @@
 - A cable's name is any bytes but white space, in any encoding. Two names are one cable only if their bytes are the same.
 - A cable and its wiring are forgotten when its last caller leaves. Unplugging also drops what's in your buffer, and closing just the sending side of a connection counts as hanging up.
 - While a caller has 256 KiB waiting to be sent, the relay reads no more of its commands, and may not notice a hang-up until it next writes to that caller.
-- A caller that stops reading its connection is treated as paused once 65,536 characters or 4,096 notices are waiting in the relay. Later notices on one subject then replace each other, and fault counts add up. It's disconnected if a write to it is blocked for a minute.
+- A caller that stops reading its connection is treated as paused once 65,536 characters or 4,096 notices are waiting in the relay. Later notices on one subject then replace each other, and fault counts add up. It keeps its end for as long as it stays connected, but its commands aren't read while a write to it is blocked. So a caller has to read while it sends a long program.
 - A caller may be silent for a minute when it isn't plugged in or is partway through a line, and otherwise for as long as it likes.

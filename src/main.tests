@@ -341,3 +341,30 @@ test "however long a caller goes without reading, a handshake loses nothing" (
     }
   })
 }
+
+// Sends the machine more than its connection holds, so that the relay's write to it is blocked.
+fn block_the_machine() {
+  plug_both("115200 8N1", "115200 8N1")
+  for _ in 0..20 { _ = send("sender", "send {`\xff`.repeat(1000)}\n") }
+  wait(5m)
+}
+
+test "a caller that isn't reading frees its end by hanging up" {
+  with_server(() => {
+    block_the_machine()
+    expect send("next", "plug lathe machine 9600 8N1\n") == "error that end is taken\n"
+    close("machine")
+    wait(10ms)
+    expect send("next", "plug lathe machine 9600 8N1\n").starts_with("ok\n")
+  })
+}
+
+test "a caller that isn't reading doesn't hold up a shutdown for long" {
+  with_server(() => {
+    block_the_machine()
+    since = checkpoint()
+    send_sigterm()
+    expect since.exit_codes() == [0]
+    expect checkpoint().at - since.at <= 4000
+  })
+}

@@ -13,6 +13,9 @@ import ./protocol { Command, Operation, max_line_size }
 const cable_changed = tasks.Notify.new()
 
 pub const options: listener.Options = listener.Options {
+  // A machine may read as slowly as it likes. Its outbox is bounded, and its handshake holds the
+  // sender.
+  write_timeout: forever,
   shutdown_timeout: 4s,
   files_per_connection: 0,
   memory_per_connection: 1 << 20,
