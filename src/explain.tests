@@ -139,3 +139,15 @@ test "three differences read as a list" {
   cable.send(:sender, [0])
   expect explanation(edit cable, :framing).ends_with("differ in speed, character size and parity.")
 }
+
+// The machine is still sampling its last character when the sender is told `sent`.
+test "a speed that differs is still the cause when the sender has finished and left" {
+  var cable = connected(setup(9600, "7E1"), setup(300, "7E1"))
+  cable.send(:sender, "N10 G0 X0 Y0\r\n".repeat(5))
+  cable.run_for(ticks.second * 75 / 1000)
+  expect cable.unplug(:sender).has(:sent(70))
+  cable.run_for(ticks.second)
+  last = faults_in(cable.take_notices(:machine)).last()?.explanation else ""
+  expect last.starts_with("The machine sampled 0 0111111 1 1 as character 3 (~)")
+  expect last.ends_with("which differ in speed.")
+}
