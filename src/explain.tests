@@ -1,7 +1,8 @@
 import ./cable { Cable }
 import ./device { Setup }
 import ./faults { FaultKind }
-import ./rig { connected, faults_in, setup, with_flow }
+import ./rig { connected, faults_in, fitted, setup, with_flow }
+import ./uart { LineSettings }
 import ./wiring { Wiring }
 import ./ticks
 
@@ -150,4 +151,48 @@ test "a speed that differs is still the cause when the sender has finished and l
   last = faults_in(cable.take_notices(:machine)).last()?.explanation else ""
   expect last.starts_with("The machine sampled 0 0111111 1 1 as character 3 (~)")
   expect last.ends_with("which differ in speed.")
+}
+
+type Change = unplug | replace(LineSettings) | cut_the_wire
+type HalfBits = Int where 0 <= it <= 600
+
+// Nothing more is sent after the change, so whoever comes next can't be to blame.
+test "a fault is put down to the sender of that character, whatever has changed since" (
+  line: LineSettings,
+  listening: LineSettings,
+  wait: HalfBits,
+  change: Change,
+) {
+  for heard in [listening, line, LineSettings { ..listening, baud: line.baud }] {
+    var cable = connected(Setup { line }, Setup { ..with_flow(:rts_cts), line: heard })
+    cable.set_paused(:machine, true)
+    cable.send(:sender, fitted(List.filled_by(40, n => u8.wrap(37 * n)), line.format))
+    cable.run_for(wait * heard.half_bit())
+    if change is :cut_the_wire {
+      cable.rewire(Wiring.parse("straight"))
+    } else {
+      _ = cable.unplug(:sender)
+    }
+
+    if change is :replace(next) {
+      expect cable.plug(:sender, Setup { line: next, handshake: :rts_cts })
+    }
+
+    cable.run_for(2 * ticks.second)
+    is_matched = heard == LineSettings {
+      ..line,
+      format: Format { ..line.format, stop_bits: heard.format.stop_bits },
+    }
+
+    for fault in faults_in(cable.take_notices(:machine)) {
+      cause: Text = match fault.kind {
+        :framing | :parity if is_matched => "in the middle of a character"
+        :framing | :parity => "the sender sends at {line} and the machine listens at {heard}"
+        :overrun => "but the sender uses no handshake"
+        :unheard => "sender.txd isn't wired to machine.rxd"
+      }
+
+      expect fault.explanation.contains(cause)
+    }
+  }
 }
