@@ -1,7 +1,7 @@
 // What a cable is made of, and what happens in it at one instant.
 part circuit_rules, circuit_link
 
-import ./device as ports { Arrival, Device }
+import ./device as ports { Arrival, Caller, Device }
 import ./explain
 import ./faults { Fault, FaultKind, FaultLog }
 import ./outbox { Notice }
@@ -13,6 +13,9 @@ pub data Circuit {
   wiring: Wiring,
   devices: List<Device> = [],
   faults: FaultLog = FaultLog(),
+  // For each end, who made its line fall for its latest character. They may have left by the time
+  // that it's complete, and a fault in it has to be explained.
+  talkers: [Caller?; 2] = [none, none],
 }
 
 pub fn Circuit.device(self, end: End) -> read Device? {
@@ -21,6 +24,11 @@ pub fn Circuit.device(self, end: End) -> read Device? {
 
 pub fn Circuit.plugged(self, end: End) -> edit Device {
   @devices.first_where(device => device.end == end) else panic("nobody is plugged in there")
+}
+
+// Who sent the character that this end has just received.
+pub fn Circuit.talker(self, end: End) -> Caller {
+  @talkers[Int(end)] else panic("nothing has been received there")
 }
 
 pub fn Circuit.tell_all(edit self, notice: Notice) {
@@ -203,13 +211,22 @@ fn Circuit.receive(edit self) -> Bool {
   var has_handshake_changed = false
   for at in 0..@devices.size {
     wanted_stop = @devices[at].buffer.wants_stop
+    was_idle = @devices[at].receiver.next_sample is none
     arrival = @devices[at].listen(@now)
+    if was_idle and @devices[at].receiver.next_sample is not none { @note_talker(@devices[at].end) }
     @devices[at].deliver(@now)
     if @devices[at].buffer.wants_stop != wanted_stop { has_handshake_changed = true }
     if arrival is some(arrived) { @check_arrival(@devices[at].end, arrived) }
   }
 
   has_handshake_changed
+}
+
+fn Circuit.note_talker(edit self, end: End) {
+  input = Pin { end, signal: :rxd }
+  talker = @devices.first_where(device => @wiring.joins(device.pin(:txd), input))
+    else panic("a line fell that nothing drives")
+  @talkers[Int(end)] = talker.caller()
 }
 
 fn Circuit.check_for_stalls(edit self) {

@@ -35,6 +35,9 @@ pub fn Setup.can_send(self, byte: u8) -> Bool {
   @line.format.can_hold(byte) and not @handshake.reserves(byte)
 }
 
+// Who is at a port, or was.
+pub data Caller { end: End, setup: Setup }
+
 // Characters a second.
 pub type Pace = Int where it > 0
 
@@ -95,6 +98,8 @@ pub type Device {
 pub fn Device.new(end: End, setup: Setup) -> Device {
   Device { end, setup, receiver: Receiver(setup.line), buffer: ReceiveBuffer(setup.buffer_size) }
 }
+
+pub fn Device.caller(self) -> Caller { Caller { end: @end, setup: @setup } }
 
 pub fn Device.unsent_count(self) -> Size { @unsent.size() }
 

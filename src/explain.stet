@@ -1,6 +1,6 @@
 // Works out why something went wrong on a cable, and says so in a technician's words.
 import ./circuit { Circuit }
-import ./device { Arrival, Device }
+import ./device { Arrival, Caller, Device }
 import ./escapes
 import ./framing { Bits, Format, is_set }
 import ./wiring { Pin }
@@ -51,7 +51,7 @@ fn why_no_go(circuit: Circuit, input: Pin) -> Text {
       + "buffer of {holder.buffer.capacity}, as {why_slow(holder)}."
   }
 
-  if mismatch(holder, circuit.plugged(input.end)) is some(text) {
+  if mismatch(holder.caller(), circuit.plugged(input.end).caller()) is some(text) {
     " The XOFF may have been garbage, or the XON garbled, because {text}."
   } else if holder.setup.handshake is :xon_xoff {
     " The {name} wants more, so its XON was lost, or the XOFF came from an earlier caller."
@@ -77,13 +77,8 @@ fn bit_groups(format: Format, bits: Bits) -> Text {
   text
 }
 
-// The port whose output is wired to this input.
-fn source(circuit: Circuit, input: Pin) -> read Device? {
-  circuit.device((try circuit.wiring.driver(input)).end)
-}
-
 // Stop bits are left out, since a receiver only samples the first.
-fn mismatch(talker: Device, listener: Device) -> Text? {
+fn mismatch(talker: Caller, listener: Caller) -> Text? {
   (sent, heard) = (talker.setup.line, listener.setup.line)
   var differences = List<Str>()
   if sent.baud != heard.baud { differences.push("speed") }
@@ -96,8 +91,7 @@ fn mismatch(talker: Device, listener: Device) -> Text? {
 }
 
 fn why_garbled(circuit: Circuit, listener: Device) -> Text {
-  if source(circuit, listener.pin(:rxd)) is some(talker)
-      and mismatch(talker, listener) is some(text) {
+  if mismatch(circuit.talker(listener.end), listener.caller()) is some(text) {
     "That's because {text}"
   } else {
     "The cable was plugged in, unplugged or rewired in the middle of a character"
@@ -122,16 +116,15 @@ fn why_no_stop(circuit: Circuit, listener: Device) -> Text {
     "It dropped {stop_pin}"
   }
 
-  talker =
-    source(circuit, listener.pin(:rxd)) else return "{request}, but the cable has just changed"
-  "{request}, but {why_stop_is_ignored(circuit, stop_pin, listener, talker)}"
+  "{request}, but {why_stop_is_ignored(circuit, stop_pin, listener.caller())}"
 }
 
-fn why_stop_is_ignored(circuit: Circuit, stop_pin: Pin, listener: Device, talker: Device) -> Text {
+fn why_stop_is_ignored(circuit: Circuit, stop_pin: Pin, listener: Caller) -> Text {
+  talker = circuit.talker(listener.end)
   handshake = talker.setup.handshake
   if handshake is :off { return "the {talker.end.name} uses no handshake" }
 
-  watched = talker.pin(handshake.input else :rxd)
+  watched = Pin { end: talker.end, signal: handshake.input else :rxd }
   if not circuit.wiring.joins(stop_pin, watched) {
     return "the {talker.end.name} uses {handshake.label} and watches {watched}, {wired_to(circuit, watched)}"
   }
