@@ -28,8 +28,15 @@ spec fn Bench.keeps_others(self, before: Bench, seat: Seat) -> Bool {
   }
 }
 
+// The setup of whoever has this seat.
+spec fn Bench.setup_at(self, seat: Seat) -> Setup? {
+  (try @cables.get(seat.cable)).cable.setup_at(seat.end)
+}
+
 // One end of one cable.
 pub data Seat { cable: Text, end: End }
+
+spec fn Seat.opposite(self) -> Seat { Seat { ..self, end: @end.other() } }
 
 // `cable` has been run up to the real time `caught_up_at`.
 type PacedCable { cable: Cable, caught_up_at: MonotonicTime }
@@ -43,6 +50,7 @@ fn PacedCable.catch_up(edit self, now: MonotonicTime) {
   claim @caught_up_at == now
   claim (@cable.now() - (old @cable).now()) * 1_000_000
     <= (now - old @caught_up_at).micros() * ticks.second
+  claim every end: End { @cable.setup_at(end) == (old @cable).setup_at(end) }
 
   elapsed = ticks.from_duration(now - @caught_up_at)
   quiet = @cable.next_event() - @cable.now()
@@ -74,6 +82,8 @@ pub data News { notices: List<Notice>, next_event: Ticks, next_run: MonotonicTim
 // for the other, and the two would wake each other without a pause.
 pub fn Bench.collect_news(edit self, seat: Seat, now: MonotonicTime) -> News {
   claim @keeps_others(old self, seat)
+  claim Cable.take_notices(end: seat.end) returned result.notices
+  claim Cable.take_notices.calls.size == 1
 
   edit paced = @cables.at_to_edit(seat.cable)
   if now >= paced.caught_up_at + run_interval { paced.catch_up(now) }
@@ -100,6 +110,9 @@ pub fn Bench.has_moved_on(self, seat: Seat, news: News) -> Bool {
 // Returns false if the seat is taken.
 pub fn Bench.plug(edit self, seat: Seat, setup: Setup, now: MonotonicTime) -> Bool {
   claim @keeps_others(old self, seat)
+  claim result == ((old self).setup_at(seat) is none)
+  claim @setup_at(seat) == ((old self).setup_at(seat) else setup)
+  claim @setup_at(seat.opposite()) == (old self).setup_at(seat.opposite())
 
   if not @cables.has(seat.cable) {
     @cables.put(seat.cable, PacedCable { cable: Cable(), caught_up_at: now })
@@ -111,6 +124,9 @@ pub fn Bench.plug(edit self, seat: Seat, setup: Setup, now: MonotonicTime) -> Bo
 // Returns the caller's last notices.
 pub fn Bench.unplug(edit self, seat: Seat, now: MonotonicTime) -> List<Notice> {
   claim @keeps_others(old self, seat)
+  claim @setup_at(seat) is none
+  claim @setup_at(seat.opposite()) == (old self).setup_at(seat.opposite())
+  claim Cable.unplug(end: seat.end) returned result
 
   notices = @with_cable(seat, now, cable => cable.unplug(seat.end))
   if @cable(seat).is_unused() { @cables.remove(seat.cable) }

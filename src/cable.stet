@@ -83,13 +83,21 @@ pub fn Cable.device(self, end: End) -> read Device? { @circuit.device(end) }
 
 pub fn Cable.plugged(self, end: End) -> read Device { @circuit.plugged(end) }
 
+// The setup of whoever is plugged in at this end.
+pub spec fn Cable.setup_at(self, end: End) -> Setup? { @device(end)?.setup }
+
+// The notices that the caller at this end has yet to collect.
+spec fn Cable.waiting_for(self, end: End) -> [Notice] {
+  if @device(end) is some(port) { port.outbox.notices } else { [] }
+}
+
 pub fn Cable.is_unused(self) -> Bool { @circuit.devices.is_empty() }
 
 // Returns false if the end is taken.
 pub fn Cable.plug(edit self, end: End, setup: Setup) -> Bool {
   claim result == ((old self).device(end) is none)
-  claim if result { @device(end)?.setup == setup } else { identical(self, old self) }
-  claim @device(end.other())?.setup == (old self).device(end.other())?.setup
+  claim if result { @setup_at(end) == setup } else { identical(self, old self) }
+  claim @setup_at(end.other()) == (old self).setup_at(end.other())
 
   if @device(end) is not none { return false }
   edit circuit = @circuit
@@ -107,7 +115,7 @@ pub fn Cable.plug(edit self, end: End, setup: Setup) -> Bool {
 // Returns the caller's last notices.
 pub fn Cable.unplug(edit self, end: End) -> List<Notice> {
   claim @device(end) is none
-  claim @device(end.other())?.setup == (old self).device(end.other())?.setup
+  claim @setup_at(end.other()) == (old self).setup_at(end.other())
 
   // They include the faults that weren't due yet.
   claim if (old self).device(end) is some(leaver) {
@@ -169,6 +177,10 @@ pub fn Cable.rewire(edit self, take wiring: Wiring) {
 }
 
 pub fn Cable.take_notices(edit self, end: End) -> List<Notice> {
+  // A caller gets all of its own notices, once, and the other end's are left waiting.
+  claim result == (old self).waiting_for(end) and @waiting_for(end).is_empty()
+  claim @waiting_for(end.other()) == (old self).waiting_for(end.other())
+
   claim if (old @circuit).is_linked(end.other()) {
     @circuit.is_linked(end.other())
       and (old @circuit).en_route(end.other())
@@ -186,11 +198,13 @@ pub fn Cable.next_event(self) -> Ticks { @circuit.next_event() }
 pub fn Cable.run_for(edit self, time: Ticks) {
   require time >= 0 and @now() + time < ticks.far_future
   claim @now() == (old self).now() + time
+  claim every end: End { @setup_at(end) == (old self).setup_at(end) }
 
   until = @circuit.now + time
   loop {
     // What one step keeps, any number of them do.
     invariant @circuit.has_reported_since(old @circuit) and @circuit.keeps_links(old @circuit)
+    invariant @circuit.has_ports_of(old @circuit)
 
     next = @circuit.next_event()
     if next > until { break }
