@@ -3,6 +3,7 @@ import ./rig {
   SlowPace, SmallCapacity, bytes_in, connected, fault_count, faults_in, fitted, setup, with_flow,
 }
 import ./uart { LineSettings }
+import ./framing { Format }
 
 const millisecond: Ticks = ticks.second / 1000
 
@@ -215,4 +216,39 @@ test "a caller that doesn't read still gets a full count of its faults" {
   [overrun] = faults_in(cable.take_notices(:machine)) else panic("not one report")
   expect overrun.count == 100_000 - 65_536 - 256
   expect overrun.explanation.contains("it isn't reading its connection")
+}
+
+// The proof doesn't cover these two kinds of link.
+test "a handshake loses nothing between different stop bits, or from a port to itself" (
+  line: LineSettings,
+  buffer_size: SmallCapacity,
+  pace: SlowPace,
+) {
+  other_line = LineSettings {
+    ..line,
+    format: Format { ..line.format, stop_bits: 3 - line.format.stop_bits },
+  }
+
+  loopback = Wiring.parse("sender.txd-sender.rxd sender.rts-sender.cts sender.dtr-sender.dsr")
+  for handshake in working_handshakes {
+    sender = Setup { line, handshake, buffer_size, pace }
+    text = fitted(List.filled_by(100, n => u8.wrap(37 * n)), line.format)
+      .filter(byte => sender.can_send(byte))
+    for is_looped in [false, true] {
+      var cable = connected(sender, Setup { ..sender, line: other_line })
+      if is_looped { cable.rewire(loopback) }
+
+      // Both buffers fill before anything is taken from them.
+      for end in End.all {
+        cable.set_paused(end, true)
+        if end is :sender or not is_looped { cable.send(end, text) }
+      }
+
+      cable.run_for(2000 * line.half_bit())
+      for end in End.all { cable.set_paused(end, false) }
+      cable.run_for(3600 * ticks.second)
+      expect cable.take_bytes(:sender) == text
+      expect cable.take_bytes(:machine) == if is_looped { [] } else { text }
+    }
+  }
 }
