@@ -52,7 +52,7 @@ Each command is a line of up to 4096 bytes, and is answered by `ok` or `error RE
 | `sender.txd-machine.rxd machine.dtr-sender.cts-sender.dsr` | Your own. Each word is one wire, and lists all the pins that it joins. |
 
 ## What the relay tells you
-These lines can come at any time, including just before a reply.
+These lines can come at any time, including just before a reply. Keep reading them while you send a long program.
 
 | Line | Meaning |
 |-|-|
@@ -68,17 +68,17 @@ These lines can come at any time, including just before a reply.
 NOTES.md has the finer points.
 
 ## What's proved, and what's tested
-The proofs are about the cable that the relay runs, for all settings and inputs. They start where a command has been read, and end where a caller's notices are collected. They say nothing of a call that panics, and don't rule one out. The main claims are at the top of src/cable.stet.
+The proofs are about the cable that the relay runs, for all settings and inputs. They start where a command is applied to a cable, and end where a caller's notices are collected. They say nothing of a call that panics, and don't rule one out. The main claims are at the top of src/cable.stet, and those about all the cables together are in src/bench.stet.
 
 | Proved | Where the proof stops |
 |-|-|
 | **Nothing is lost, changed, repeated or overtaken** between two ports with the same speed and format, and a handshake that's wired to work, as each is on a new cable. That holds through any sends, pauses and dropped pins, in both directions at once. A `send` is refused only for a byte that's no character of its settings. | It starts from a moment when both ports are quiet (between characters, with no stop asked for), as they are until something is sent. It ends at an unplug or a rewiring. Links with no handshake, with different stop bits or from a port to itself are only tested. |
 | **Such a link never jams.** While the receiving caller is reading, isn't paused and has dropped no pin, a port has work to do until all has been passed on. | That this work comes to an end is only tested. |
 | **What's received follows from sampling,** whatever the two ends' settings. A port that's free and not held starts its first queued byte, after any XON or XOFF that it owes. Its line shows that format's start, data, parity and stop bits, for one bit time each. The cable skips no edge and no sample. Each sample reads the wired line in the middle of a bit, counting from its fall, and the byte that the samples spell is kept in order, unless it's a sound XON or XOFF under that handshake, or the buffer is full. | This is proved of each step. Whole runs are tested against a separate, plain model, at any speeds and with gaps on the line. |
-| **A signal reaches only the pins that it's wired to.** At every tick, an input is on just when an output on its wire is. A port drives only its own outputs, and knows only its own inputs. A diagram that's accepted has exactly the wires that its text lists, with no pin on two, and no input with two outputs. Running or changing one cable leaves all the others alone. | Only tested: that a good diagram is accepted, the wires of the named diagrams (but for the null modem's data, CTS and DSR), the `pin` lines, and that `drop`, `raise`, `pause` and `resume` do what they say. |
+| **A signal reaches only the pins that it's wired to.** At every tick, an input is on just when an output on its wire is. A port drives only its own outputs, and knows only its own inputs. A diagram that's accepted has exactly the wires that its text lists, with no pin on two, and no input with two outputs. Running or changing one cable leaves all the others alone. | Only tested: that different names give different cables, that a good diagram is accepted, the wires of the named diagrams (but for the null modem's data, CTS and DSR), the `pin` lines, and that `drop`, `raise`, `pause` and `resume` do what they say. |
 | **A held port starts no data.** It's held just when its CTS or DSR is off, or the last XON or XOFF that it heard was an XOFF, whichever its handshake uses. A buffer asks for a stop by the time it has room for only four more. | The exact levels for stop and go are only tested. |
 | **A character keeps the line for as long as its bits need,** unless its port is unplugged. Catching up never moves a cable's clock by more than the real time that has passed. | Each command also moves it by one tick, of 0.6 ns. How promptly characters are passed on is only tested. |
 | **Each framing error, parity error and overrun is counted once for each caller,** and is reported within a second of cable time. **Each stall is reported to both,** after two seconds and then every ten. A caller that isn't reading loses no count, and one that unplugs is given the rest of its own. | Only tested: the explanations, `unheard` faults, the count in a stall, and the counts of the caller who stays while another plugs in or leaves. |
 | **An end has one port.** Plugging in is refused just when it's taken, and unplugging frees it and leaves the other end plugged in. | That hanging up unplugs, and that a connection acts only on its own end, are only tested. |
 
-The protocol is only tested: reading commands, the escapes, and writing notices as lines. So is pacing in real time. Characters are passed on about every 10 ms. The relay uses one core, and a cable that's busy in both directions at 115200 took about 6% of it on the machine where it was written. An overloaded relay slows its cables down.
+The protocol is only tested: reading commands and passing them to the cable, the escapes, writing notices as lines, and waiting for a caller that reads slowly. So is running a cable in real time. Characters are passed on about every 10 ms. The relay uses one core, and a cable that's busy in both directions at 115200 took about 6% of it on the machine where it was written. An overloaded relay slows its cables down.
