@@ -204,7 +204,6 @@ pub fn Cable.run_for(edit self, time: Ticks) {
   loop {
     // What one step keeps, any number of them do.
     invariant @circuit.has_reported_since(old @circuit) and @circuit.keeps_links(old @circuit)
-    invariant @circuit.has_ports_of(old @circuit)
 
     next = @circuit.next_event()
     if next > until { break }

@@ -49,7 +49,7 @@ pub spec fn Circuit.has_stepped(self, before: Circuit) -> Bool {
   }
 }
 
-pub spec fn Circuit.has_ports_of(self, before: Circuit) -> Bool {
+spec fn Circuit.has_ports_of(self, before: Circuit) -> Bool {
   @devices.size == before.devices.size
     and every at, device in @devices { device.is_set_like(before.devices[at]) }
 }
