@@ -4,7 +4,7 @@
 - **What happens to a byte that is no character of the sender's settings?** Real hardware drops the top bit of `\xe9` at 7 bits, and takes `\x11` and `\x13` in a program for XON and XOFF. Either would change a character although the settings match, so the relay refuses that whole `send` instead.
 - **When has a character arrived, for rule 4?** A receiver has it in the middle of its first stop bit, as real hardware does. That's half a bit before the character ends, or a bit and a half with two stop bits. The line is still taken for the full time, so the rate is never too high.
 - **Who may use a cable?** The spec has no accounts. Anyone who can reach the relay and knows a cable's name may take a free end, and either end may rewire it.
-- **Should a caller that's 256 KiB ahead still be heard?** Its commands wait behind its program. So a stalled sender can't `wire` or `unplug`, and two such callers that have both paused can only hang up. Its hang-up can also go unnoticed until another line of its program has gone out, which is up to 14 minutes at 50 baud, against rule 6. The alternatives are to refuse a `send` that doesn't fit, or to add a heartbeat line. Either changes the protocol.
+- **Should a caller that's 256 KiB ahead still be heard?** Its commands wait behind its program. So a stalled sender can't `wire` or `unplug`, and two such callers that have both paused can only hang up. Its hang-up can also go unnoticed until another line of its program has gone out, which can take a quarter of an hour at 50 baud, against rule 6. The alternatives are to refuse a `send` that doesn't fit, or to add a heartbeat line. Either changes the protocol.
 - **Does rule 1 hold for a caller that plugs in partway?** As on a real cable, it doesn't. A machine that plugs in during a character gets garbage until it falls into step, and a sender that plugs in after an XOFF can overrun the machine. The relay could instead wait for the character to end, and repeat the XOFF.
 - **Should 76800 baud be exact?** Its bits are rounded up by 0.005%. That changes the garbage at a machine set to 38400, where each sample falls between two bits. A tick half as long would make it exact, though not 56000.
 - **Should `pause 5` close the connection?** `pause`, `resume` or `unplug` with more words counts as no command, so the caller loses its queue and its buffer. The other commands answer a wrong argument with an error.

@@ -1,9 +1,9 @@
+import ./framing { Format }
 import ./handshake { Handshake }
 import ./rig {
   SlowPace, SmallCapacity, bytes_in, connected, fault_count, faults_in, fitted, setup, with_flow,
 }
 import ./uart { LineSettings }
-import ./framing { Format }
 
 const millisecond: Ticks = ticks.second / 1000
 
