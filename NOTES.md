@@ -1,28 +1,27 @@
 # Notes
 
 ## Open questions about the spec
-- **What happens to a byte that is no character of the sender's settings?** Real hardware drops the top bit of `\xe9` at 7 bits, and takes `\x11` and `\x13` in a program for XON and XOFF. Either would change a character although the settings match, so the relay refuses that whole `send` instead.
-- **When has a character arrived, for rule 4?** A receiver has it in the middle of its first stop bit, as real hardware does. That's half a bit before the character ends, or a bit and a half with two stop bits. The line is still taken for the full time, so the rate is never too high.
-- **Who may use a cable?** The spec has no accounts. Anyone who can reach the relay and knows a cable's name may take a free end, and either end may rewire it.
 - **Should a caller that's 256 KiB ahead still be heard?** Its commands wait behind its program. So a stalled sender can't `wire` or `unplug`, and two such callers that have both paused can only hang up. Its hang-up can also go unnoticed until another line of its program has gone out, which can take a quarter of an hour at 50 baud, against rule 6. The alternatives are to refuse a `send` that doesn't fit, or to add a heartbeat line. Either changes the protocol.
-- **Does rule 1 hold for a caller that plugs in partway?** As on a real cable, it doesn't. A machine that plugs in during a character gets garbage until it falls into step, and a sender that plugs in after an XOFF can overrun the machine. The relay could instead wait for the character to end, and repeat the XOFF.
 - **Should 76800 baud be exact?** Its bits are rounded up by 0.005%. That changes the garbage at a machine set to 38400, where each sample falls between two bits. A tick half as long would make it exact, though not 56000.
 - **Should `pause 5` close the connection?** `pause`, `resume` or `unplug` with more words counts as no command, so the caller loses its queue and its buffer. The other commands answer a wrong argument with an error.
 
 ## Rules that must always hold
-1. With matching settings and a working handshake, every character arrives unchanged and in order, however slowly the machine reads.
+1. With matching settings and a working handshake, every character arrives unchanged and in order, however slowly the machine reads. This doesn't cover a caller that plugs in partway through a character or after an XOFF, which fares as on a real cable.
 2. With mismatched settings, I receive exactly what sampling the sent bits with my settings gives.
 3. A signal reaches only the pins that it is wired to, and never another cable.
-4. No character arrives sooner than its bits take at the chosen speed.
+4. No character arrives sooner than its bits take at the chosen speed: it arrives in the middle of its first stop bit, and keeps the line for its full time.
 5. Every overrun, framing error and stall is reported to both ends, with its cause.
 6. Nobody can take my end of a cable while I am plugged in, and it is free again once I have left.
 
 ## Other rules
+- There's no sign-in. Anyone who can reach the relay and knows a cable's name may take a free end, and either end may rewire it.
+- A `send` with a byte that the settings can't carry is refused whole. That's a byte with more bits than the format has, or `\x11` or `\x13` with `xon-xoff`.
 - A receiver waits for the line to fall, and samples the middle of each bit up to the first stop bit. A sample that falls exactly between two bits reads the later one. A start bit that's gone by its middle is ignored.
 - A character with a framing or parity error is still delivered, but is never taken for XON or XOFF. Garbage that happens to be well formed is no fault, as on a real cable.
 - A fault is explained by the settings of whoever began that character, even if they have left since.
 - Bit times are exact at speeds that divide 792,000,000, which the standard ones from 50 to 115200 do, apart from 76800. At others they're rounded up, by less than 0.015%.
 - A port asks for a stop when its buffer is three quarters full, and for more at a quarter. A character that's already on the wire is finished. An overrun loses the newest character.
+- A machine that plugs in during a character gets garbage until it falls into step.
 - XON and XOFF are sent once, ahead of any data. A sender that plugs in after an XOFF misses it, and one that has heard an XOFF waits for an XON even if the machine is replaced. Both are explained as faults, since the handshake isn't working then.
 - An input that nothing drives is off, or for RXD, idle. So a sender with a hardware handshake waits for the machine to plug in, and any other sends to nobody.
 - A diagram is refused if it names a pin twice, has a wire with one pin, joins a data pin to a handshake pin, or joins two outputs to an input.
