@@ -368,3 +368,43 @@ test "a caller that isn't reading doesn't hold up a shutdown for long" {
     expect checkpoint().at - since.at <= 4000
   })
 }
+
+const long_line: Text = "send {"X".repeat(1000)}\n"
+
+// Leaves the sender with a queue that a three-wire cable holds up.
+fn plug_both_stalled() {
+  plug_both("115200 8N1 flow=rts-cts", "115200 8N1 flow=rts-cts")
+  _ = send("sender", "wire three-wire\n")
+  _ = send("machine", "")
+}
+
+test "a sender with a full queue can still rewire" {
+  with_server(() => {
+    plug_both_stalled()
+    expect send("sender", long_line.repeat(263)) == "ok\n".repeat(263)
+    expect send("sender", "wire null-modem\n")
+      == "ok\nwiring null-modem\npin cts on\npin dsr on\npin dcd on\n"
+    heard = listen("machine", 2s)
+    expect data_in(heard).starts_with("XXX") and not heard.contains("full")
+    expect listen("sender", 2s) == ""
+  })
+}
+
+test "a send that waits is explained each second, to its caller alone, and goes through later" {
+  with_server(() => {
+    plug_both_stalled()
+    expect send("sender", "{long_line.repeat(264)}pause\n") == "ok\n".repeat(263)
+    expect listen("sender", 600ms) == ""
+    expect listen("sender", 500ms) == "full 263000\n"
+
+    stall =
+      "stall sender 263000 The sender is waiting for sender.cts, which no output is wired to.\n"
+    expect listen("sender", 2s).lines().sorted() == ["full 263000", "full 263000", stall.trim()]
+    expect send("machine", "") == stall
+
+    heard = send("machine", "wire null-modem\n") + listen("machine", 25s)
+    expect data_in(heard) == "X".repeat(264_000) and not heard.contains("full")
+    expect send("sender", "").lines().filter(line => not line.starts_with("pin "))
+      == ["wiring null-modem", "ok", "ok", "sent 264000"]
+  })
+}

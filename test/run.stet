@@ -15,6 +15,8 @@ fn main() {
     else panic("the relay didn't start")
   if Exec.stream(server, :output)?.next() is none { panic("the relay didn't start") }
 
+  hang_up(port, "left", "300 8N1", 1000)
+
   // This is more than the relay queues, in the longest lines and at the highest speed.
   size = 280_000
   ideal = size * 1s / characters_per_second
@@ -44,6 +46,34 @@ fn transfer(port: net.Port, cable: Str, options: Str, size: Size) -> Duration {
   for chunk in text.chunks(4096 - "send ".size) { sender.add(concat(["send ", chunk, "\n"])) }
   if receive(machine, size) != text { panic("the text changed on cable {cable}") }
   Clock.monotonic() - start
+}
+
+// Writes a million characters, reads for two seconds and hangs up. TCP holds the close back behind
+// what the relay hasn't read, which a simulated connection doesn't.
+fn hang_up(port: net.Port, cable: Str, settings: Str, line_size: Size) {
+  machine = plug(port, "{cable} machine {settings}")
+  sender = plug(port, "{cable} sender {settings}")
+  sender.add("send {"X".repeat(line_size)}\n".repeat(1_000_000 / line_size))
+  _ = listen(sender, 2s, _ => false)
+  Net.close(sender)
+
+  if not listen(machine, 3s, heard => heard.contains("peer gone\n")) {
+    panic("the sender on cable {cable} kept its end after it had left")
+  }
+
+  _ = plug(port, "{cable} sender {settings}")
+}
+
+// Reads until `is_done` accepts what has arrived. Returns false if the time runs out first.
+fn listen(caller: net.Conn, time: Duration, is_done: fn([u8]) -> Bool) -> Bool {
+  var heard = List<u8>()
+  tasks.limit_waits(time, () => {
+    while Net.read(caller, edit heard, 64 << 10) is :ok(_) {
+      if is_done(heard) { return true }
+    }
+
+    false
+  })
 }
 
 fn plug(port: net.Port, arguments: Str) -> net.Conn {
