@@ -408,3 +408,93 @@ test "a send that waits is explained each second, to its caller alone, and goes 
       == ["wiring null-modem", "ok", "ok", "sent 264000"]
   })
 }
+
+type NearTheLimit = Int where -2 <= it <= 2
+
+// Queues this many characters, without waiting for replies.
+fn queue(count: Size) {
+  lines = List.filled(count, u8('X')).chunks(4000).map(chunk => concat(["send ", chunk, "\n"]))
+  expect write_bytes("sender", lines.join([]), 200ms).bytes() == "ok\n".repeat(lines.size)
+}
+
+fn replies_in(lines: Str) -> List<Text> {
+  lines.lines().filter_map(line => {
+    if line == "ok" {
+      some("ok")
+    } else if line.starts_with("error ") {
+      some("error")
+    } else {
+      none
+    }
+  })
+}
+
+table Typed | line: Str                    | reply: Str {
+  send      | "send G1"                    | "ok"
+  pause     | "pause"                      | "ok"
+  resume    | "resume"                     | "ok"
+  drop      | "drop dtr"                   | "ok"
+  raise     | "raise dtr"                  | "ok"
+  wire      | "wire three-wire"            | "ok"
+  bad_wire  | "wire sender.txd"            | "error"
+  plug      | "plug lathe sender 9600 8N1" | "error"
+}
+
+test "only a send waits for room, with the lines behind it, and all are answered in order" (
+  excess: NearTheLimit,
+  typed: List<Typed>,
+) {
+  with_server(() => {
+    plug_both_stalled()
+    var queued = 262_144 + excess, answered = 0
+    queue(queued)
+    for command in typed {
+      if command is :send and queued >= 262_144 { break }
+      if command is :send { queued += "G1".size }
+      answered += 1
+    }
+
+    replies = typed.map(command => copy command.reply) + ["ok"]
+    lines = typed.map(command => "{command.line}\n").join("") + "unplug\n"
+    if answered == typed.size {
+      expect replies_in(send("sender", lines)) == replies
+    } else {
+      heard = send("sender", lines) + listen("sender", 1s)
+      expect replies_in(heard) == replies[..answered]
+      expect heard.lines().filter(line => line.starts_with("full")) == ["full {queued}"]
+
+      // The sender's own `wire` can stall the cable again.
+      var later = List<Text>()
+      while later.size < replies.size - answered {
+        _ = send("machine", "wire null-modem\n")
+        more = replies_in(send("sender", ""))
+        expect not more.is_empty()
+        later.append(more)
+      }
+
+      expect later == replies[answered..]
+    }
+  })
+}
+
+type Speed = Int where 50 <= it <= 9600
+type LineSize = Int where 1 <= it <= 4091
+
+// Only a write can show that a caller has gone, if its close is behind input that isn't being read.
+test "a caller with a send unanswered is written to every second, at any speed" (
+  baud: Speed,
+  size: LineSize,
+) {
+  with_server(() => {
+    plug_both("{baud} 8N1", "{baud} 8N1")
+    queue(262_000)
+    var unanswered = 8
+    var heard = send("sender", "send {"X".repeat(size)}\n".repeat(unanswered))
+    for _ in 0..5 {
+      unanswered -= replies_in(heard).size
+      if unanswered == 0 { break }
+      heard = write_bytes_until("sender", [], 1s, _ => true).bytes().utf8_lossy()
+      expect not heard.is_empty()
+    }
+  })
+}

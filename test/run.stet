@@ -15,7 +15,10 @@ fn main() {
     else panic("the relay didn't start")
   if Exec.stream(server, :output)?.next() is none { panic("the relay didn't start") }
 
-  hang_up(port, "left", "300 8N1", 1000)
+  // Their sends wait for room for anything from milliseconds to a quarter of an hour.
+  _ = tasks.map([50, 300, 9600, 115_200], baud => {
+    _ = tasks.map([40, 1000, 4091], size => hang_up(port, baud, size))
+  })
 
   // This is more than the relay queues, in the longest lines and at the highest speed.
   size = 280_000
@@ -48,12 +51,17 @@ fn transfer(port: net.Port, cable: Str, options: Str, size: Size) -> Duration {
   Clock.monotonic() - start
 }
 
-// Writes a million characters, reads for two seconds and hangs up. TCP holds the close back behind
-// what the relay hasn't read, which a simulated connection doesn't.
-fn hang_up(port: net.Port, cable: Str, settings: Str, line_size: Size) {
-  machine = plug(port, "{cable} machine {settings}")
-  sender = plug(port, "{cable} sender {settings}")
-  sender.add("send {"X".repeat(line_size)}\n".repeat(1_000_000 / line_size))
+// Writes a million characters, or as many as TCP takes, reads for two seconds and hangs up. TCP
+// holds the close back behind what the relay hasn't read, which a simulated connection doesn't.
+fn hang_up(port: net.Port, baud: Int, line_size: Size) {
+  cable = "left-{baud}-{line_size}"
+  machine = plug(port, "{cable} machine {baud} 8N1")
+  sender = plug(port, "{cable} sender {baud} 8N1")
+  for _ in 0..1_000_000 / line_size {
+    sender.add("send {"X".repeat(line_size)}\n")
+    if is_held_back(sender) { break }
+  }
+
   _ = listen(sender, 2s, _ => false)
   Net.close(sender)
 
@@ -61,7 +69,14 @@ fn hang_up(port: net.Port, cable: Str, settings: Str, line_size: Size) {
     panic("the sender on cable {cable} kept its end after it had left")
   }
 
-  _ = plug(port, "{cable} sender {settings}")
+  _ = plug(port, "{cable} sender {baud} 8N1")
+}
+
+// A write that blocked would have to be cut short, and a close after that is a reset.
+fn is_held_back(caller: net.Conn) -> Bool {
+  if Net.unacked_bytes(caller) < 32 << 10 { return false }
+  _ = tasks.sleep(300ms)
+  Net.unacked_bytes(caller) >= 32 << 10
 }
 
 // Reads until `is_done` accepts what has arrived. Returns false if the time runs out first.
