@@ -1,17 +1,16 @@
 # Notes
 
 ## Open questions about the spec
-- **Should a caller that's 256 KiB ahead still be heard?** Its commands wait behind its program. So a stalled sender can't `wire` or `unplug`, and two such callers that have both paused can only hang up. Its hang-up can also go unnoticed until another line of its program has gone out, which can take a quarter of an hour at 50 baud, against rule 6. The alternatives are to refuse a `send` that doesn't fit, or to add a heartbeat line. Either changes the protocol.
 - **Should 76800 baud be exact?** Its bits are rounded up by 0.005%. That changes the garbage at a machine set to 38400, where each sample falls between two bits. A tick half as long would make it exact, though not 56000.
 - **Should `pause 5` close the connection?** `pause`, `resume` or `unplug` with more words counts as no command, so the caller loses its queue and its buffer. The other commands answer a wrong argument with an error.
 
 ## Rules that must always hold
-1. With matching settings and a working handshake, every character arrives unchanged and in order, however slowly the machine reads. This doesn't cover a caller that plugs in partway through a character or after an XOFF, which fares as on a real cable.
+1. With matching settings and a working handshake, every character arrives unchanged and in order, however slowly the machine reads, however long my program is and however far ahead I write it. This doesn't cover a caller that plugs in partway through a character or after an XOFF, which fares as on a real cable.
 2. With mismatched settings, I receive exactly what sampling the sent bits with my settings gives.
 3. A signal reaches only the pins that it is wired to, and never another cable.
 4. No character arrives sooner than its bits take at the chosen speed: it arrives in the middle of its first stop bit, and keeps the line for its full time.
 5. Every overrun, framing error and stall is reported to both ends, with its cause.
-6. Nobody can take my end of a cable while I am plugged in, and it is free again once I have left.
+6. Nobody can take my end of a cable while I am plugged in, and it is free again once I have left: within three seconds of my closing the connection, at any speed and whatever I had queued.
 
 ## Other rules
 - There's no sign-in. Anyone who can reach the relay and knows a cable's name may take a free end, and either end may rewire it.
@@ -27,7 +26,7 @@
 - A diagram is refused if it names a pin twice, has a wire with one pin, joins a data pin to a handshake pin, or joins two outputs to an input.
 - A `send` with a space and no text is accepted, and isn't followed by `sent`.
 - A cable's name is any bytes but white space, in any encoding. Two names are one cable only if their bytes are the same.
-- A cable and its wiring are forgotten when its last caller leaves. Unplugging also drops what's in your buffer, and closing just the sending side of a connection counts as hanging up.
-- While a caller has 256 KiB waiting to be sent, the relay reads no more of its commands, and may not notice a hang-up until it next writes to that caller.
+- A cable and its wiring are forgotten when its last caller leaves. Unplugging also drops what's in your buffer, and closing just the sending side of a connection counts as hanging up. That kind of close can't be seen while it's behind more of a program than the relay has read.
+- A `send` with a bad escape is refused at once. One with a byte that the settings can't carry first waits for room, like any other.
 - A caller that stops reading its connection is treated as paused once 65,536 characters or 4,096 notices are waiting in the relay. Later notices on one subject then replace each other, and fault counts add up. It keeps its end for as long as it stays connected, but its commands aren't read while a write to it is blocked. So a caller has to read while it sends a long program.
 - A caller may be silent for a minute when it isn't plugged in or is partway through a line, and otherwise for as long as it likes.

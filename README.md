@@ -31,7 +31,7 @@ Each command is a line of up to 4096 bytes, and is answered by `ok` or `error RE
 | Command | What it does |
 |-|-|
 | `plug CABLE END BAUD FORMAT [OPTION=VALUE ...]` | Takes one end of the cable with this name. BAUD is from 50 to 115200. FORMAT is 5 to 8 data bits, parity (`N`one, `E`ven, `O`dd, `M`ark or `S`pace) and 1 or 2 stop bits, as in `7E2`. |
-| `send TEXT` | Queues the rest of the line, without its line ending. Write other bytes as `\r`, `\n`, `\\` and `\xHH`. |
+| `send TEXT` | Queues the rest of the line, without its line ending, or waits for room to. Write other bytes as `\r`, `\n`, `\\` and `\xHH`. |
 | `wire DIAGRAM` | Rewires the cable at once. |
 | `pause`, `resume` | Stops and restarts taking characters from your buffer, like a feed hold. |
 | `drop PIN`, `raise PIN` | Holds your `rts` or `dtr` off, or lets it go again. |
@@ -51,6 +51,11 @@ Each command is a line of up to 4096 bytes, and is answered by `ok` or `error RE
 | `straight` | Each pin goes to the same pin, so nothing gets through. |
 | `sender.txd-machine.rxd machine.dtr-sender.cts-sender.dsr` | Your own. Each word is one wire, and lists all the pins that it joins. |
 
+## Long programs
+You can write a program of any length without waiting for replies. Commands take effect and are answered in order. While 262,144 or more of your characters are queued, a `send` waits for room, and so do the lines behind it. Any other line is answered at once.
+
+While your `send` waits, you can hang up, which frees your end within three seconds and drops the rest of your program. Or if the cable has stalled, you can have the other end rewire it or resume.
+
 ## What the relay tells you
 These lines can come at any time, including just before a reply. Keep reading them while you send a long program.
 
@@ -58,6 +63,7 @@ These lines can come at any time, including just before a reply. Keep reading th
 |-|-|
 | `data TEXT` | Characters that you received, with the same escapes as `send`. Where the lines break means nothing. |
 | `sent COUNT` | Your queue is empty, and you've sent this many characters since you plugged in. |
+| `full COUNT` | Your `send` has waited for a second, with COUNT characters queued ahead of it. Only you are told, and again each second until it's answered. |
 | `pin NAME on`, `pin NAME off` | Your `cts`, `dsr` or `dcd` changed. They start off. |
 | `peer SETTINGS`, `peer gone` | Who is at the other end. |
 | `wiring DIAGRAM` | How the cable is wired. |
@@ -81,4 +87,4 @@ The proofs are about the cable that the relay runs, for all settings and inputs.
 | **Each framing error, parity error and overrun is counted once for each caller,** and is reported within a second of cable time. **Each stall is reported to both,** after two seconds and then every ten. A caller that isn't reading loses no count, and one that unplugs is given the rest of its own. | Only tested: the explanations, `unheard` faults, the count in a stall, and the counts of the caller who stays while another plugs in or leaves. |
 | **An end has one port.** Plugging in is refused just when it's taken, and unplugging frees it and leaves the other end plugged in. | That hanging up unplugs, and that a connection acts only on its own end, are only tested. |
 
-The protocol is only tested: reading commands and passing them to the cable, the escapes, writing notices as lines, and waiting for a caller that reads slowly. So is running a cable in real time. Characters are passed on about every 10 ms. The relay uses one core, and a cable that's busy in both directions at 115200 took about 6% of it on the machine where it was written. An overloaded relay slows its cables down.
+The protocol is only tested: reading commands and passing them to the cable, the escapes, writing notices as lines, making a `send` wait for room, and waiting for a caller that reads slowly. So is running a cable in real time. Characters are passed on about every 10 ms. The relay uses one core, and a cable that's busy in both directions at 115200 took about 6% of it on the machine where it was written. An overloaded relay slows its cables down.

@@ -10,7 +10,7 @@ import ./wiring { End }
 // How often a busy cable is run. A character is passed on at most about this late.
 const run_interval = 10ms
 
-// A caller's commands aren't read while it has this many bytes waiting to be sent.
+// A `send` waits while its caller has this many characters queued.
 const max_unsent = 256 << 10
 
 // A relay that falls further behind than this lets the cable's clock slip. So overload slows a
@@ -76,7 +76,14 @@ pub fn Bench.with_cable<R: Owned, E>(
 fn Bench.cable(self, seat: Seat) -> read Cable { @cables.at(seat.cable).cable }
 
 // What a caller has to be told, and what its task should wait for next.
-pub data News { notices: List<Notice>, next_event: Ticks, next_run: MonotonicTime, can_queue: Bool }
+pub data News {
+  notices: List<Notice>,
+  next_event: Ticks,
+  next_run: MonotonicTime,
+  unsent_count: Size,
+}
+
+pub fn News.has_room(self) -> Bool { @unsent_count < max_unsent }
 
 // This leaves a cable that has just been run where it is. Otherwise each end's task would make news
 // for the other, and the two would wake each other without a pause.
@@ -95,7 +102,7 @@ pub fn Bench.collect_news(edit self, seat: Seat, now: MonotonicTime) -> News {
     notices,
     next_event,
     next_run: paced.caught_up_at + max(quiet_time, run_interval),
-    can_queue: paced.cable.plugged(seat.end).unsent_count() < max_unsent,
+    unsent_count: paced.cable.plugged(seat.end).unsent_count(),
   }
 }
 
@@ -103,7 +110,7 @@ pub fn Bench.collect_news(edit self, seat: Seat, now: MonotonicTime) -> News {
 pub fn Bench.has_moved_on(self, seat: Seat, news: News) -> Bool {
   cable = @cable(seat)
   device = cable.plugged(seat.end)
-  has_made_room = not news.can_queue and device.unsent_count() < max_unsent
+  has_made_room = not news.has_room() and device.unsent_count() < max_unsent
   cable.next_event() < news.next_event or not device.outbox.is_empty() or has_made_room
 }
 

@@ -157,7 +157,15 @@ test "a sender that's far ahead of its cable is made to wait, and can still hang
     line = "send {"x".repeat(4000)}\n"
     for _ in 0..66 { expect send("sender", line) == "ok\n" }
     expect send("sender", line) == ""
-    expect listen("sender", 400s) == "ok\n"
+
+    // At five characters a second, the queue takes six minutes to shrink from 264,000.
+    heard = listen("sender", 400s)
+    lines = heard.lines()
+    expect lines.last() == "ok"
+    counts = lines[..lines.size - 1].filter_map(told => told.strip_prefix("full ")?.to_int())
+    expect counts.size == lines.size - 1
+    expect 263_900 < counts[0] and 262_144 <= counts[counts.size - 1] <= 262_148
+    for at in 1..counts.size { expect 5 <= counts[at - 1] - counts[at] <= 6 }
 
     close("sender")
     wait(10ms)

@@ -12,6 +12,10 @@ import ./protocol { Command, Operation, max_line_size }
 
 const cable_changed = tasks.Notify.new()
 
+// How often a caller is told that its `send` is waiting. This is also how a hang-up is noticed when
+// it's behind unread input: the first write after it draws a reset, and the second fails.
+const full_reminder_interval = 1s
+
 pub const options: listener.Options = listener.Options {
   // A machine may read as slowly as it likes. Its outbox is bounded, and its handshake holds the
   // sender.
@@ -66,14 +70,14 @@ pub fn handle_connection(edit connection: listener.Connection) fails listener.En
 
 fn serve_until_unplugged(edit connection: listener.Connection, seat: Seat) {
   loop {
-    news = change(seat, (bench, now) => bench.collect_news(seat, now))
-    connection.send(protocol.notice_lines(news.notices))
+    news = pass_on_news(edit connection, seat)
     if not wait_for_line(edit connection, seat, news) { continue }
 
     match read_command(edit connection) else continue {
       :plug(_, _) => connection.send("error unplug first\n")
       :unplug => return
       :operate(operation) => {
+        if operation is :send(_) and not news.has_room() { wait_for_room(edit connection, seat) }
         reply = change(seat, (bench, now) => {
           bench.with_cable(seat, now, cable => operate(edit cable, seat, operation))
         })
@@ -84,27 +88,49 @@ fn serve_until_unplugged(edit connection: listener.Connection, seat: Seat) {
   }
 }
 
+fn pass_on_news(edit connection: listener.Connection, seat: Seat) -> News {
+  news = change(seat, (bench, now) => bench.collect_news(seat, now))
+  connection.send(protocol.notice_lines(news.notices))
+  news
+}
+
 fn is_stale(news: News, seat: Seat) -> Bool {
   shared_state.read(SharedBench, bench => bench.has_moved_on(seat, news))
 }
 
 // Returns true if a line can be read without waiting, or false if the cable needs attention first.
 fn wait_for_line(edit connection: listener.Connection, seat: Seat, news: News) -> Bool {
-  connection.mark_idle()
-  if listener.is_draining() { fail listener.EndReason.draining }
-
-  timeout = max(news.next_run - Clock.monotonic(), 1ms)
-  if not news.can_queue {
-    // A shutdown doesn't end this wait, so it's kept short.
-    connection.flush()
-    event = connection.wait_for(changes_of(seat), min(timeout, 1s), () => is_stale(news, seat))
-    if event is :peer_closed { fail listener.EndReason.closed }
-    return false
-  }
-
+  prepare_to_wait(edit connection)
+  timeout = time_until(news.next_run)
   _ = connection.wait_for_more_input_or(changes_of(seat), timeout, () => is_stale(news, seat))
   connection.buffered().has('\n') or connection.buffered_size() > max_line_size + "\r".size
 }
+
+// No more lines are read meanwhile, so TCP holds back a caller that's far ahead.
+fn wait_for_room(edit connection: listener.Connection, seat: Seat) {
+  var next_reminder = Clock.monotonic() + full_reminder_interval
+  loop {
+    news = pass_on_news(edit connection, seat)
+    if news.has_room() { return }
+    if Clock.monotonic() >= next_reminder {
+      connection.send("full {news.unsent_count}\n")
+      next_reminder = Clock.monotonic() + full_reminder_interval
+    }
+
+    prepare_to_wait(edit connection)
+    connection.flush()
+    timeout = time_until(min(news.next_run, next_reminder))
+    event = connection.wait_for(changes_of(seat), timeout, () => is_stale(news, seat))
+    if event is :peer_closed { fail listener.EndReason.closed }
+  }
+}
+
+fn prepare_to_wait(edit connection: listener.Connection) {
+  connection.mark_idle()
+  if listener.is_draining() { fail listener.EndReason.draining }
+}
+
+fn time_until(time: MonotonicTime) -> Duration { max(time - Clock.monotonic(), 1ms) }
 
 // Returns the reply.
 fn operate(edit cable: Cable, seat: Seat, operation: Operation) -> Text {
