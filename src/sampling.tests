@@ -189,3 +189,18 @@ test "so it does through a run of faults that's longer than an outbox would hold
   machine = Setup { ..setup(115_199, "6M2"), buffer_size: 16 }
   check_against_model(setup(50, "6E1").line, machine, List.filled(209, :send(2, 38)))
 }
+
+test "76800 and 86400 baud give the garbage that slower speeds in the same ratio do" {
+  (sending, listening, garbage): (Baud, Baud, List<u8>) = each(
+    (76_800, 38_400, [0x5D, 0x0A, 0x53, 0x04, 0xFF]),
+    (38_400, 19_200, [0x5D, 0x0A, 0x53, 0x04, 0xFF]),
+    (86_400, 14_400, [0x84, 0xF8]),
+    (57_600, 9600, [0x84, 0xF8]),
+  )
+
+  var cable = connected(setup(sending, "8N1"), setup(listening, "8N1"))
+  cable.send(:sender, "N10 G0 X0")
+  heard = run_to_the_end(edit cable)
+  expect bytes_in(heard[Int(End.machine)]) == garbage
+  for told in heard { expect fault_count(told, :framing, :machine) == 1 }
+}
