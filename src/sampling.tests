@@ -21,8 +21,8 @@ fn model_of(line: LineSettings) -> PortModel {
   PortModel { baud: line.baud, data_bits, parity: parity.letter, stop_bits }
 }
 
-fn check_both_ways(ports: [(SpeedIndex, Format, List<u8>)], slices: [u32]) {
-  lines = ports.map(port => LineSettings { baud: speeds[port.0], format: port.1 })
+fn check_both_ways(ports: [(Baud, Format, List<u8>)], slices: [u32]) {
+  lines = ports.map(port => LineSettings { baud: port.0, format: port.1 })
   texts = ports.map(port => fitted(port.2, port.1))
   var cable = connected(Setup { line: lines[0] }, Setup { line: lines[1] })
   for at, end in End.all { cable.send(end, texts[at]) }
@@ -44,13 +44,28 @@ test "each end receives what sampling the other's bits gives, however time is sl
   ports: [(SpeedIndex, Format, List<u8>); 2],
   slices: List<u32>,
 ) {
-  check_both_ways(ports, slices)
+  check_both_ways(ports.map(port => (speeds[port.0], port.1, port.2)), slices)
+}
+
+// The speeds that README.md calls exact.
+const exact_speeds: List<Int> =
+  List.filled_by(115_200 - 49, n => 50 + n).filter(baud => 4_752_000_000 % baud == 0)
+
+// Where one speed is a multiple of the other, samples fall between bits, and any rounding shows.
+test "so it does between each exact speed and each whole fraction of it" (formats: [Format; 2]) {
+  text = copy "N10 G0 X0".bytes
+  for baud in exact_speeds {
+    for ratio in 2..=8 {
+      if baud % ratio != 0 or baud / ratio < 50 { continue }
+      check_both_ways([(baud, formats[0], text), (baud / ratio, formats[1], text)], [])
+    }
+  }
 }
 
 test "so it does for a text with more faults than an outbox would hold" {
   text = List.filled_by(8000, n => u8.wrap(n * n / 7))
   check_both_ways(
-    [(0, setup(50, "6E1").line.format, []), (0, setup(50, "8O2").line.format, text)],
+    [(50, setup(50, "6E1").line.format, []), (50, setup(50, "8O2").line.format, text)],
     [],
   )
 }

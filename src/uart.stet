@@ -15,6 +15,7 @@ pub fn LineSettings.half_bit(self) -> Ticks {
   claim 2 * result * @baud >= ticks.second
   claim 2 * (result - 1) * @baud < ticks.second
   claim result > 0
+  claim if 4_752_000_000 % @baud == 0 { 2 * result * @baud == ticks.second }
 
   ticks.second.ceil_div(2 * @baud)
 }
