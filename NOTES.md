@@ -1,7 +1,6 @@
 # Notes
 
 ## Open questions about the spec
-- **Should 76800 baud be exact?** Its bits are rounded up by 0.005%. That changes the garbage at a machine set to 38400, where each sample falls between two bits. A tick half as long would make it exact, though not 56000.
 - **Should `pause 5` close the connection?** `pause`, `resume` or `unplug` with more words counts as no command, so the caller loses its queue and its buffer. The other commands answer a wrong argument with an error.
 
 ## Rules that must always hold
@@ -18,7 +17,6 @@
 - A receiver waits for the line to fall, and samples the middle of each bit up to the first stop bit. A sample that falls exactly between two bits reads the later one. A start bit that's gone by its middle is ignored.
 - A character with a framing or parity error is still delivered, but is never taken for XON or XOFF. Garbage that happens to be well formed is no fault, as on a real cable.
 - A fault is explained by the settings of whoever began that character, even if they have left since.
-- Bit times are exact at speeds that divide 792,000,000, which the standard ones from 50 to 115200 do, apart from 76800. At others they're rounded up, by less than 0.015%.
 - A port asks for a stop when its buffer is three quarters full, and for more at a quarter. A character that's already on the wire is finished. An overrun loses the newest character.
 - A machine that plugs in during a character gets garbage until it falls into step.
 - XON and XOFF are sent once, ahead of any data. A sender that plugs in after an XOFF misses it, and one that has heard an XOFF waits for an XON even if the machine is replaced. Both are explained as faults, since the handshake isn't working then.

@@ -51,6 +51,9 @@ Each command is a line of up to 4096 bytes, and is answered by `ok` or `error RE
 | `straight` | Each pin goes to the same pin, so nothing gets through. |
 | `sender.txd-machine.rxd machine.dtr-sender.cts-sender.dsr` | Your own. Each word is one wire, and lists all the pins that it joins. |
 
+## Exact speeds
+A speed is exact if it divides 4,752,000,000. These all do: 50, 75, 110, 150, 200, 300, 600, 1200, 1800, 2400, 4800, 7200, 9600, 14400, 19200, 28800, 38400, 57600, 76800, 86400 and 115200. At any other speed, such as 56000, a bit lasts less than 0.0025% too long, which can change the garbage where a sample falls between two bits.
+
 ## Long programs
 You can write a program of any length without waiting for replies. Commands take effect and are answered in order. While 262,144 or more of your characters are queued, a `send` waits for room, and so do the lines behind it. Any other line is answered at once.
 
@@ -83,7 +86,7 @@ The proofs are about the cable that the relay runs, for all settings and inputs.
 | **What's received follows from sampling,** whatever the two ends' settings. A port that's free and not held starts its first queued byte, after any XON or XOFF that it owes. Its line shows that format's start, data, parity and stop bits, for one bit time each. The cable skips no edge and no sample. Each sample reads the wired line in the middle of a bit, counting from its fall, and the byte that the samples spell is kept in order, unless it's a sound XON or XOFF under that handshake, or the buffer is full. | This is proved of each step. Whole runs are tested against a separate, plain model, at any speeds and with gaps on the line. |
 | **A signal reaches only the pins that it's wired to.** At every tick, an input is on just when an output on its wire is. A port drives only its own outputs, and knows only its own inputs. A diagram that's accepted has exactly the wires that its text lists, with no pin on two, and no input with two outputs. Running or changing one cable leaves all the others alone. | Only tested: that different names give different cables, that a good diagram is accepted, the wires of the named diagrams (but for the null modem's data, CTS and DSR), the `pin` lines, and that `drop`, `raise`, `pause` and `resume` do what they say. |
 | **A held port starts no data.** It's held just when its CTS or DSR is off, or the last XON or XOFF that it heard was an XOFF, whichever its handshake uses. A buffer asks for a stop by the time it has room for only four more. | The exact levels for stop and go are only tested. |
-| **A character keeps the line for as long as its bits need,** unless its port is unplugged. Catching up never moves a cable's clock by more than the real time that has passed. | Each command also moves it by one tick, of 0.6 ns. How promptly characters are passed on is only tested. |
+| **A character keeps the line for as long as its bits need,** unless its port is unplugged. Its bits are exact at the exact speeds, and less than 0.0025% too long at the others. Catching up never moves a cable's clock by more than the real time that has passed. | Each command also moves it by one tick, of 0.1 ns. How promptly characters are passed on is only tested. |
 | **Each framing error, parity error and overrun is counted once for each caller,** and is reported within a second of cable time. **Each stall is reported to both,** after two seconds and then every ten. A caller that isn't reading loses no count, and one that unplugs is given the rest of its own. | Only tested: the explanations, `unheard` faults, the count in a stall, and the counts of the caller who stays while another plugs in or leaves. |
 | **An end has one port.** Plugging in is refused just when it's taken, and unplugging frees it and leaves the other end plugged in. | That hanging up unplugs, and that a connection acts only on its own end, are only tested. |
 

@@ -1,7 +1,7 @@
 // Draws diagrams, and checks what a cable that's wired by one does.
 import ./cable { Cable }
 import ./device { Control }
-import ./rig { bytes_in, connected, fault_count, run_to_the_end, setup }
+import ./rig { TimeSlice, bytes_in, connected, fault_count, run_to_the_end, setup }
 import ./wiring { End, Pin, Signal, Wiring }
 
 fn text_of(wires: [List<Pin>]) -> Text {
@@ -58,7 +58,7 @@ test "so it is for every wire of two or three pins, and for pairs of wires" {
   }
 }
 
-type Step = send(End, List<u8>) | set_control(End, Control, Bool) | wait(ticks: u32)
+type Step = send(End, List<u8>) | set_control(End, Control, Bool) | wait(TimeSlice)
 
 // Each pair is an input and the output that it's wired to.
 fn wired(sources: [(Pin, Pin)]) -> Cable {

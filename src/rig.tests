@@ -11,6 +11,7 @@ import ./uart { Baud, LineSettings }
 import ./wiring { End }
 
 pub type SmallCapacity = Int where 16 <= it <= 40
+pub type TimeSlice = Int where 0 <= it <= 3 * ticks.second
 pub type SlowPace = Int where 1 <= it <= 20_000
 
 pub fn setup(baud: Baud, format: Str) -> Setup {
@@ -53,7 +54,7 @@ pub fn fitted(bytes: [u8], format: Format) -> List<u8> {
 
 // Runs a cable for each of these times, and then until it has nothing left to do. Returns what each
 // end is told. They read as it goes, since a caller that doesn't is treated as paused.
-pub fn run_to_the_end(edit cable: Cable, slices: [u32] = []) -> List<List<Notice>> {
+pub fn run_to_the_end(edit cable: Cable, slices: [TimeSlice] = []) -> List<List<Notice>> {
   var heard = List.filled(2, List<Notice>()), count = 0
   while count == 0 or count < slices.size or cable.next_event() < ticks.far_future {
     cable.run_for(if slices.get(count) is some(slice) { slice } else { ticks.second })

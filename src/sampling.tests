@@ -5,7 +5,8 @@ import ./framing { Format }
 import ./handshake { Handshake }
 import ./outbox { Notice }
 import ./rig {
-  SlowPace, SmallCapacity, bytes_in, connected, fault_count, fitted, run_to_the_end, setup,
+  SlowPace, SmallCapacity, TimeSlice, bytes_in, connected, fault_count, fitted, run_to_the_end,
+  setup,
 }
 import ./sampling_model { PortModel, Sent }
 import ./ticks { Ticks }
@@ -21,7 +22,7 @@ fn model_of(line: LineSettings) -> PortModel {
   PortModel { baud: line.baud, data_bits, parity: parity.letter, stop_bits }
 }
 
-fn check_both_ways(ports: [(Baud, Format, List<u8>)], slices: [u32]) {
+fn check_both_ways(ports: [(Baud, Format, List<u8>)], slices: [TimeSlice]) {
   lines = ports.map(port => LineSettings { baud: port.0, format: port.1 })
   texts = ports.map(port => fitted(port.2, port.1))
   var cable = connected(Setup { line: lines[0] }, Setup { line: lines[1] })
@@ -42,7 +43,7 @@ fn check_both_ways(ports: [(Baud, Format, List<u8>)], slices: [u32]) {
 
 test "each end receives what sampling the other's bits gives, however time is sliced" (
   ports: [(SpeedIndex, Format, List<u8>); 2],
-  slices: List<u32>,
+  slices: List<TimeSlice>,
 ) {
   check_both_ways(ports.map(port => (speeds[port.0], port.1, port.2)), slices)
 }

@@ -22,8 +22,8 @@ fn character_text(port: PortModel, byte: u8) -> Text {
   "0{data_text}{parity_text(port, data_text)}{"1".repeat(port.stop_bits)}"
 }
 
-// In ticks, by the rule in NOTES.md.
-fn half_bit(port: PortModel) -> Int { (792_000_000 + port.baud - 1) / port.baud }
+// In ticks, by the rule in README.md.
+fn half_bit(port: PortModel) -> Int { (4_752_000_000 + port.baud - 1) / port.baud }
 
 // In ticks.
 pub fn character_time(port: PortModel) -> Int { 2 * half_bit(port) * character_text(port, 0).size }

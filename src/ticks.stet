@@ -1,9 +1,10 @@
-// A cable's time. A tick is about 0.6 ns, chosen so that a microsecond and half a bit at each
-// standard speed are whole numbers of ticks. Rounding then never decides which bit a sample reads.
+// A cable's time. A tick is about 0.1 ns, chosen so that a microsecond and half a bit at each exact
+// speed are whole numbers of ticks. Rounding then never decides which bit a sample reads. An Int
+// holds 30 years of them, which is how long one cable can stay in use.
 
 pub type Ticks = Int
 
-pub const second: Ticks = 1_584_000_000
+pub const second: Ticks = 9_504_000_000
 const microsecond: Ticks = second / 1_000_000
 
 // The time of an event that won't happen.

@@ -10,12 +10,13 @@ pub LineSettings is Shown {
   fn text(self) -> Text { "{@baud} {@format}" }
 }
 
-// This is exact at the standard speeds. At any other, it's less than 0.015% too long.
+// At a speed that isn't exact, this is less than 0.0025% too long.
 pub fn LineSettings.half_bit(self) -> Ticks {
   claim 2 * result * @baud >= ticks.second
   claim 2 * (result - 1) * @baud < ticks.second
   claim result > 0
   claim if 4_752_000_000 % @baud == 0 { 2 * result * @baud == ticks.second }
+  claim 2 * result * @baud * 40_000 < ticks.second * 40_001
 
   ticks.second.ceil_div(2 * @baud)
 }

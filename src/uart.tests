@@ -26,6 +26,13 @@ test "a bit's time is exact at the standard speeds" {
   expect 2 * line(baud, "8N1").half_bit() * baud == ticks.second
 }
 
+test "no half bit is rounded up past a whole 1,584,000,000th of a second" {
+  for baud in 50..=115_200 {
+    limit = 792_000_000.ceil_div(baud) * ticks.second
+    expect line(baud, "8N1").half_bit() * 1_584_000_000 <= limit
+  }
+}
+
 test "matching settings carry a byte" (settings: LineSettings, byte: u8) {
   fitted = u8.wrap(Int(byte) % (1 << settings.format.data_bits))
   expect receive(settings, fitted, settings) == [Character { byte: fitted }]
