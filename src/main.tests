@@ -506,3 +506,27 @@ test "a caller with a send unanswered is written to every second, at any speed" 
     }
   })
 }
+
+test "a typing slip is answered, and the program goes on" {
+  with_server(() => {
+    plug_both("9600 8N1", "9600 8N1")
+    expect send("sender", long_line) == "ok\n"
+    expect send("sender", "resume now\nunplug lathe\nsned N10\n")
+      == "error usage: resume\nerror usage: unplug\nerror unknown command\n"
+
+    heard = send("machine", "pause 5\n") + listen("machine", 2s)
+    expect heard.lines().filter(line => not line.starts_with("data ")) == ["error usage: pause"]
+    expect data_in(heard) == "X".repeat(1000)
+    expect send("sender", "") == "sent 1000\n"
+  })
+}
+
+test "a caller that isn't plugged in may slip in a command, but not speak another protocol" {
+  name = each("pause", "resume", "unplug")
+  with_server(() => {
+    slip = write_bytes("ann", "{name} 5\n", 1s)
+    expect slip.bytes() == "error usage: {name}\n" and not slip.is_closed()
+    request = write_bytes("ann", "GET / HTTP/1.1\r\n", 1s)
+    expect request.bytes() == "error unknown command\n" and request.is_closed()
+  })
+}
