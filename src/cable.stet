@@ -143,6 +143,8 @@ pub fn Cable.send(edit self, end: End, bytes: [u8]) fails Unsendable {
     succeeds == every byte in bytes { port.setup.can_send(byte) }
   }
 
+  claim if fails { identical(self, old self) }
+
   claim if (old @circuit).is_linked(end) {
     @circuit.is_linked(end)
       and @circuit.en_route(end) == (old @circuit).en_route(end) + if succeeds { bytes } else { [] }

@@ -530,3 +530,59 @@ test "a caller that isn't plugged in may slip in a command, but not speak anothe
     expect request.bytes() == "error unknown command\n" and request.is_closed()
   })
 }
+
+type Word = Int where 0 <= it < 16
+
+const words: [Str] = [
+  "plug",
+  "unplug",
+  "send",
+  "wire",
+  "pause",
+  "resume",
+  "drop",
+  "raise",
+  "sned",
+  "PAUSE",
+  "lathe",
+  "5",
+  "rts",
+  "three-wire",
+  `\`,
+  "GET / HTTP/1.1",
+]
+
+// Whether README.md gives this line to a caller that's plugged in at 8N1, or it's blank.
+fn is_correct(line: [u8]) -> Bool {
+  if line.strip_prefix("send ") is some(text) { return escapes.unescape(text) is not none }
+  correct = ["", "unplug", "pause", "resume", "drop rts", "raise rts", "wire three-wire"]
+  correct.has(line.words().map(word => word.utf8_lossy()).join(" "))
+}
+
+test "any wrong line from a plugged-in caller gets one error, and changes nothing" (
+  end: End,
+  typed: List<(Word, Word?, Word?)>,
+  noise: List<u8>,
+) {
+  spelled = typed.map(line => {
+    chosen = [some(line.0), line.1, line.2].filter_map(word => word.map(at => words[at]))
+    chosen.join(" ").into_bytes()
+  })
+
+  lines = (spelled + [noise.filter(byte => byte != '\n')]).filter(line => not is_correct(line))
+  with_server(() => {
+    plug_both("9600 8N1 flow=rts-cts", "9600 8N1 flow=rts-cts")
+    var heard = End.all.map(each_end => send(each_end.name, long_line))
+    heard[Int(end)].add(
+      write_bytes(end.name, lines.flat_map(line => line + ['\n']), 200ms).bytes().utf8_lossy()
+    )
+
+    for at, told in End.all {
+      all_lines = heard[at] + listen(told.name, 2s)
+      expect data_in(all_lines) == "X".repeat(1000)
+      others = all_lines.lines().filter(line => not line.starts_with("data "))
+      expect others.filter(line => not line.starts_with("error ")) == ["ok", "sent 1000"]
+      expect others.size == 2 + if told == end { lines.size } else { 0 }
+    }
+  })
+}

@@ -134,6 +134,9 @@ fn time_until(time: MonotonicTime) -> Duration { max(time - Clock.monotonic(), 1
 
 // Returns the reply.
 fn operate(edit cable: Cable, seat: Seat, operation: Operation) -> Text {
+  // A command that's answered by an error changes nothing.
+  claim result == "ok" or identical(cable, old cable)
+
   match operation {
     :send(bytes) => cable.send(seat.end, bytes) catch e {
       return "error {protocol.refusal_text(cable.plugged(seat.end).setup, e)}"
