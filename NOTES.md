@@ -1,8 +1,5 @@
 # Notes
 
-## Open questions about the spec
-- **Should `pause 5` close the connection?** `pause`, `resume` or `unplug` with more words counts as no command, so the caller loses its queue and its buffer. The other commands answer a wrong argument with an error.
-
 ## Rules that must always hold
 1. With matching settings and a working handshake, every character arrives unchanged and in order, however slowly the machine reads, however long my program is and however far ahead I write it. This doesn't cover a caller that plugs in partway through a character or after an XOFF, which fares as on a real cable.
 2. With mismatched settings, I receive exactly what sampling the sent bits with my settings gives.
@@ -10,6 +7,7 @@
 4. No character arrives sooner than its bits take at the chosen speed: it arrives in the middle of its first stop bit, and keeps the line for its full time.
 5. Every overrun, framing error and stall is reported to both ends, with its cause.
 6. Nobody can take my end of a cable while I am plugged in, and it is free again once I have left: within three seconds of my closing the connection, at any speed and whatever I had queued.
+7. A command that's answered by an error changes nothing.
 
 ## Other rules
 - There's no sign-in. Anyone who can reach the relay and knows a cable's name may take a free end, and either end may rewire it.
@@ -22,6 +20,7 @@
 - XON and XOFF are sent once, ahead of any data. A sender that plugs in after an XOFF misses it, and one that has heard an XOFF waits for an XON even if the machine is replaced. Both are explained as faults, since the handshake isn't working then.
 - An input that nothing drives is off, or for RXD, idle. So a sender with a hardware handshake waits for the machine to plug in, and any other sends to nobody.
 - A diagram is refused if it names a pin twice, has a wire with one pin, joins a data pin to a handshake pin, or joins two outputs to an input.
+- With further words, `pause`, `resume` and `unplug` answer `error usage:` and their name, whether or not the caller is plugged in.
 - A `send` with a space and no text is accepted, and isn't followed by `sent`.
 - A cable's name is any bytes but white space, in any encoding. Two names are one cable only if their bytes are the same.
 - A cable and its wiring are forgotten when its last caller leaves. Unplugging also drops what's in your buffer, and closing just the sending side of a connection counts as hanging up. That kind of close can't be seen while it's behind more of a program than the relay has read.

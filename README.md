@@ -26,7 +26,7 @@ The machine gets the program in `data` lines, and the sender sees its CTS go off
 | `unplug`, then `plug lathe sender 4800 7E2` | Garbage, and `fault framing machine 1 The machine sampled …, but a stop bit has to be 1. That's because the sender sends at 4800 7E2 and the machine listens at 9600 7E2, which differ in speed.` |
 
 ## Commands
-Each command is a line of up to 4096 bytes, and is answered by `ok` or `error REASON`. A line that isn't a command closes the connection. The two ends, `sender` and `machine`, can do the same things.
+Each command is a line of up to 4096 bytes, and is answered by `ok` or `error REASON`. A command that's answered by an error changes nothing. A line that's no command gets `error unknown command`, and if you aren't plugged in, it also closes the connection. A line that's too long closes it at any time. The two ends, `sender` and `machine`, can do the same things.
 
 | Command | What it does |
 |-|-|

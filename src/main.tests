@@ -57,7 +57,7 @@ test "of callers who ask for an end at once, one gets it" {
   })
 }
 
-test "a mistake is answered, and a line that isn't a command closes the connection" {
+test "before plugging in, a mistake is answered, and a line that's no command closes the connection" {
   with_server(() => {
     expect send("ann", "\nunplug\n") == "error plug in first\n"
     expect send("ann", "plug lathe middle 9600 8N1\n") == "error an end is sender or machine\n"

@@ -26,6 +26,13 @@ pub type Operation =
 // `:unknown` is a line that isn't a command at all.
 pub type BadLine = unknown | invalid(reason: Text)
 
+pub fn BadLine.reply(self) -> Text {
+  match self {
+    :unknown => "error unknown command"
+    :invalid(reason) => "error {reason}"
+  }
+}
+
 pub fn parse_command(line: [u8]) -> Command fails BadLine {
   // Spaces count in the text of a `send`, and it needn't be UTF-8.
   if line.strip_prefix("send ") is some(text) { return :operate(:send(parse_text(text))) }
@@ -43,6 +50,7 @@ pub fn parse_command(line: [u8]) -> Command fails BadLine {
     ["drop", ..] => :operate(:set_control(parse_control(words[1..]), false))
     ["pause"] => :operate(:set_paused(true))
     ["resume"] => :operate(:set_paused(false))
+    ["unplug" | "pause" | "resume", _, ..] => fail BadLine.invalid("usage: {words[0]}")
     else => fail BadLine.unknown
   }
 }

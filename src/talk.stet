@@ -8,7 +8,7 @@ import ./bench { Bench, News, Seat, SharedBench }
 import ./cable { Cable }
 import ./device { Setup }
 import ./outbox { Notice }
-import ./protocol { Command, Operation, max_line_size }
+import ./protocol { BadLine, Command, Operation, max_line_size }
 
 const cable_changed = tasks.Notify.new()
 
@@ -50,8 +50,18 @@ fn unplug(seat: Seat) -> List<Notice> { change(seat, (bench, now) => bench.unplu
 pub fn handle_connection(edit connection: listener.Connection) fails listener.EndReason {
   loop {
     connection.mark_idle()
-    command = read_command(edit connection) else continue
-    :plug(seat, setup) = command else {
+    command = read_command(edit connection) catch BadLine(problem) {
+      connection.send("{problem.reply()}\n")
+      if problem is not :unknown { continue }
+
+      // The caller may be speaking some other protocol.
+      connection.flush()
+      connection.mark_idle()
+      fail listener.EndReason.closed
+    }
+
+    if command is none { continue }
+    some(:plug(seat, setup)) = command else {
       connection.send("error plug in first\n")
       continue
     }
@@ -73,7 +83,12 @@ fn serve_until_unplugged(edit connection: listener.Connection, seat: Seat) {
     news = pass_on_news(edit connection, seat)
     if not wait_for_line(edit connection, seat, news) { continue }
 
-    match read_command(edit connection) else continue {
+    command = read_command(edit connection) catch BadLine(problem) {
+      connection.send("{problem.reply()}\n")
+      continue
+    }
+
+    match command else continue {
       :plug(_, _) => connection.send("error unplug first\n")
       :unplug => return
       :operate(operation) => {
@@ -149,24 +164,10 @@ fn operate(edit cable: Cable, seat: Seat, operation: Operation) -> Text {
   "ok"
 }
 
-// Returns none after it has answered a command whose arguments are wrong. A line that isn't a
-// command closes the connection, since the caller may be speaking some other protocol.
-fn read_command(edit connection: listener.Connection) -> Command? fails listener.EndReason {
+// Returns none for a blank line.
+fn read_command(edit connection: listener.Connection) -> Command? {
   line = connection.read_line(max_line_size)
-  if line.trim().is_empty() { return none }
-  protocol.parse_command(line) catch problem {
-    match problem {
-      :invalid(reason) => connection.send("error {reason}\n")
-      :unknown => {
-        connection.send("error unknown command\n")
-        connection.flush()
-        connection.mark_idle()
-        fail :closed
-      }
-    }
-
-    none
-  }
+  if line.trim().is_empty() { none } else { protocol.parse_command(line) }
 }
 
 pub fn send_goodbye(socket: net.Conn, reason: listener.EndReason) {
