@@ -1,4 +1,5 @@
 // These tests run the real main on a simulated network and clock.
+import net
 import tasks
 import server/scenarios { checkpoint, close, send_sigterm, wait, write_bytes, write_bytes_until }
 import ./escapes
@@ -584,5 +585,35 @@ test "any wrong line from a plugged-in caller gets one error, and changes nothin
       expect others.filter(line => not line.starts_with("error ")) == ["ok", "sent 1000"]
       expect others.size == 2 + if told == end { lines.size } else { 0 }
     }
+  })
+}
+
+// Plugs in a machine, and a sender whose connection is read only when a test says so.
+fn plug_unread_sender(settings: Str) -> net.Conn {
+  expect send("machine", "plug lathe machine {settings}\n").starts_with("ok\n")
+  sender = net.connect("127.0.0.1", 8090)
+  sender.add("plug lathe sender {settings}\n")
+  expect send("machine", "").starts_with("peer ")
+  sender
+}
+
+test "a program goes through whole from a sender that reads none of its replies" {
+  with_server(() => {
+    sender = plug_unread_sender("115200 8N1 flow=rts-cts")
+    (_, heard) =
+      tasks.all(() => Net.write(sender, "send X\n".repeat(80_000)), () => listen("machine", 10s))
+
+    expect data_in(heard).size == 80_000
+  })
+}
+
+test "so it does after hours of being told that a send is waiting" {
+  with_server(() => {
+    sender = plug_unread_sender("115200 8N1 flow=rts-cts")
+    _ = send("machine", "wire three-wire\n")
+    sender.add(long_line.repeat(270))
+    for _ in 0..12 { _ = listen("machine", 10m) }
+    heard = send("machine", "wire null-modem\n") + listen("machine", 25s)
+    expect data_in(heard) == "X".repeat(270_000)
   })
 }
