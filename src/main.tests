@@ -617,3 +617,52 @@ test "so it does after hours of being told that a send is waiting" {
     expect data_in(heard) == "X".repeat(270_000)
   })
 }
+
+// What fills the sender's connection before its program begins.
+type Chatter = replies | pins | data
+
+test "whatever a sender leaves unread, its program arrives, and its replies keep their order" (
+  chatter: Chatter,
+  flow: Flow,
+  blocks: [(LineSize, u8); 3],
+  ends_with_slip: Bool,
+) {
+  with_server(() => {
+    sender = plug_unread_sender("115200 8N1 flow={flow.name.replace("_", "-")}")
+    var replies: List<Text> = ["ok"], echo = List<u8>()
+    match chatter {
+      :replies => {
+        sender.add("resume\n".repeat(50_000))
+        replies.append(List.filled(50_000, "ok"))
+      }
+      :pins => _ = send("machine", "drop dtr\nraise dtr\n".repeat(4000))
+      :data => {
+        echo = List.filled(40_000, u8(0xFF))
+        _ = send("machine", "send {`\xff`.repeat(1000)}\n".repeat(40)) + listen("machine", 4s)
+      }
+    }
+
+    texts = blocks.map(((size, letter)) => "{Char('A' + letter % 26)}".repeat(size))
+    for text in texts {
+      sender.add("send {text}\n")
+      replies.push("ok")
+    }
+
+    if ends_with_slip {
+      sender.add("sned\n")
+      replies.push("error")
+    }
+
+    expect data_in(listen("machine", 2s)) == texts.join("")
+
+    sender.add("unplug\n")
+    replies.push("ok")
+    var heard = List<u8>()
+    tasks.limit_waits(2s, () => {
+      while Net.read(sender, edit heard, 64 << 10) is :ok(_) {}
+    })
+
+    expect replies_in(heard.utf8_lossy()) == replies
+    expect data_in(heard.utf8_lossy()) == echo
+  })
+}
