@@ -25,5 +25,6 @@
 - A cable's name is any bytes but white space, in any encoding. Two names are one cable only if their bytes are the same.
 - A cable and its wiring are forgotten when its last caller leaves. Unplugging also drops what's in your buffer, and closing just the sending side of a connection counts as hanging up. That kind of close can't be seen while it's behind more of a program than the relay has read.
 - A `send` with a bad escape is refused at once. One with a byte that the settings can't carry first waits for room, like any other.
-- A caller that stops reading its connection is treated as paused once 65,536 characters or 4,096 notices are waiting in the relay. Later notices on one subject then replace each other, and fault counts add up. It keeps its end for as long as it stays connected, but its commands aren't read while a write to it is blocked. So a caller has to read while it sends a long program.
+- A caller that stops reading its connection is treated as paused once 65,536 characters or 4,096 notices are waiting in the relay. Later notices on one subject then replace each other, and fault counts add up. It keeps its end for as long as it stays connected.
+- Such a caller's commands still take effect, and every `ok` is kept for it. But once its connection is full and 64 KB more is waiting, it's told no more `full`, and a line that gets an error holds up the lines behind it until the caller reads.
 - A caller may be silent for a minute when it isn't plugged in or is partway through a line, and otherwise for as long as it likes.

@@ -55,12 +55,12 @@ Each command is a line of up to 4096 bytes, and is answered by `ok` or `error RE
 A speed is exact if it divides 4,752,000,000. These all do: 50, 75, 110, 150, 200, 300, 600, 1200, 1800, 2400, 4800, 7200, 9600, 14400, 19200, 28800, 38400, 57600, 76800, 86400 and 115200. At any other speed, such as 56000, a bit lasts less than 0.0025% too long, which can change the garbage where a sample falls between two bits.
 
 ## Long programs
-You can write a program of any length without waiting for replies. Commands take effect and are answered in order. While 262,144 or more of your characters are queued, a `send` waits for room, and so do the lines behind it. Any other line is answered at once.
+You can write a program of any length without waiting for replies, or reading any. Commands take effect and are answered in order. While 262,144 or more of your characters are queued, a `send` waits for room, and so do the lines behind it. Any other line is answered at once.
 
 While your `send` waits, you can hang up, which frees your end within three seconds and drops the rest of your program. Or if the cable has stalled, you can have the other end rewire it or resume.
 
 ## What the relay tells you
-These lines can come at any time, including just before a reply. Keep reading them while you send a long program.
+These lines can come at any time, including just before a reply. They wait for you if you don't read them while you write.
 
 | Line | Meaning |
 |-|-|
@@ -90,4 +90,4 @@ The proofs are about the cable that the relay runs, for all settings and inputs.
 | **Each framing error, parity error and overrun is counted once for each caller,** and is reported within a second of cable time. **Each stall is reported to both,** after two seconds and then every ten. A caller that isn't reading loses no count, and one that unplugs is given the rest of its own. | Only tested: the explanations, `unheard` faults, the count in a stall, and the counts of the caller who stays while another plugs in or leaves. |
 | **An end has one port.** Plugging in is refused just when it's taken, and unplugging frees it and leaves the other end plugged in. | That hanging up unplugs, and that a connection acts only on its own end, are only tested. |
 
-The protocol is only tested: reading commands and passing them to the cable, the escapes, writing notices as lines, making a `send` wait for room, and waiting for a caller that reads slowly. So is running a cable in real time. Characters are passed on about every 10 ms. The relay uses one core, and a cable that's busy in both directions at 115200 took about 6% of it on the machine where it was written. An overloaded relay slows its cables down.
+The protocol is only tested: reading commands and passing them to the cable, the escapes, writing notices as lines, making a `send` wait for room, and waiting for a caller that reads slowly or not at all. So is running a cable in real time. Characters are passed on about every 10 ms. The relay uses one core, and a cable that's busy in both directions at 115200 took about 6% of it on the machine where it was written. An overloaded relay slows its cables down.

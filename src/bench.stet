@@ -87,15 +87,25 @@ pub fn News.has_room(self) -> Bool { @unsent_count < max_unsent }
 
 // This leaves a cable that has just been run where it is. Otherwise each end's task would make news
 // for the other, and the two would wake each other without a pause.
-pub fn Bench.collect_news(edit self, seat: Seat, now: MonotonicTime) -> News {
+pub fn Bench.collect_news(
+  edit self,
+  seat: Seat,
+  now: MonotonicTime,
+  takes_notices: Bool = true,
+) -> News {
   claim @keeps_others(old self, seat)
-  claim Cable.take_notices(end: seat.end) returned result.notices
-  claim Cable.take_notices.calls.size == 1
+  claim if takes_notices {
+    Cable.take_notices(end: seat.end) returned result.notices
+  } else {
+    result.notices.is_empty()
+  }
+
+  claim Cable.take_notices.calls.size == if takes_notices { 1 } else { 0 }
 
   edit paced = @cables.at_to_edit(seat.cable)
   if now >= paced.caught_up_at + run_interval { paced.catch_up(now) }
 
-  notices = paced.cable.take_notices(seat.end)
+  notices = if takes_notices { paced.cable.take_notices(seat.end) } else { [] }
   next_event = paced.cable.next_event()
   quiet_time = ticks.to_duration(next_event - paced.cable.now())
   News {

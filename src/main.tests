@@ -666,3 +666,24 @@ test "whatever a sender leaves unread, its program arrives, and its replies keep
     expect data_in(heard.utf8_lossy()) == echo
   })
 }
+
+test "the replies to earlier lines come before a goodbye" {
+  with_server(() => {
+    plug_both("9600 8N1", "9600 8N1")
+    expect send("sender", "pause\nsned\n{"x".repeat(5000)}\n")
+      == "ok\nerror unknown command\nbye a line may have 4096 bytes at most\n"
+  })
+}
+
+test "a caller that isn't reading frees its end by closing just its sending side" {
+  with_server(() => {
+    sender = plug_unread_sender("9600 8N1")
+    sender.add("resume\n".repeat(50_000))
+    Net.shutdown(sender)
+    expect listen("machine", 1s).starts_with("peer gone\n")
+
+    var heard = List<u8>()
+    while sender.next() is some(bytes) { heard.extend(bytes) }
+    expect replies_in(heard.utf8_lossy()).size == 1 + 50_000
+  })
+}

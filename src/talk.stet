@@ -4,6 +4,7 @@ import net
 import shared_state
 import tasks
 import server/listener
+import ./backlog { Backlog }
 import ./bench { Bench, News, Seat, SharedBench }
 import ./cable { Cable }
 import ./device { Setup }
@@ -15,6 +16,9 @@ const cable_changed = tasks.Notify.new()
 // How often a caller is told that its `send` is waiting. This is also how a hang-up is noticed when
 // it's behind unread input: the first write after it draws a reset, and the second fails.
 const full_reminder_interval = 1s
+
+// How soon a write is tried again, when a caller's connection has no room for it.
+const write_retry_interval = 100ms
 
 pub const options: listener.Options = listener.Options {
   // A machine may read as slowly as it likes. Its outbox is bounded, and its handshake holds the
@@ -72,80 +76,120 @@ pub fn handle_connection(edit connection: listener.Connection) fails listener.En
     }
 
     connection.send("ok\n")
-    serve_until_unplugged(edit connection, seat)
-    plug.cancel_cleanup()
-    connection.send("{protocol.notice_lines(unplug(seat))}ok\n")
+    connection.flush()
+    var backlog = Backlog()
+    last_notices = serve_until_unplugged(edit connection, edit backlog, plug) catch reason {
+      backlog.write_all(edit connection)
+      fail reason
+    }
+
+    backlog.write_all(edit connection)
+    connection.send("{protocol.notice_lines(last_notices)}ok\n")
   }
 }
 
-fn serve_until_unplugged(edit connection: listener.Connection, seat: Seat) {
+// Returns the caller's last notices. Its seat is free by the time that this returns or fails.
+fn serve_until_unplugged(
+  edit connection: listener.Connection,
+  edit backlog: Backlog,
+  take plug: Plug,
+) -> List<Notice> fails listener.EndReason {
+  seat = copy plug.seat
   loop {
-    news = pass_on_news(edit connection, seat)
-    if not wait_for_line(edit connection, seat, news) { continue }
+    news = pass_on_news(edit backlog, seat)
+    if not wait_for_line(edit connection, edit backlog, seat, news) { continue }
 
     command = read_command(edit connection) catch BadLine(problem) {
-      connection.send("{problem.reply()}\n")
+      backlog.add_reply(edit connection, problem.reply())
       continue
     }
 
     match command else continue {
-      :plug(_, _) => connection.send("error unplug first\n")
-      :unplug => return
+      :plug(_, _) => backlog.add_reply(edit connection, "error unplug first")
+      :unplug => break
       :operate(operation) => {
-        if operation is :send(_) and not news.has_room() { wait_for_room(edit connection, seat) }
+        if operation is :send(_) and not news.has_room() {
+          wait_for_room(edit connection, edit backlog, seat)
+        }
+
         reply = change(seat, (bench, now) => {
           bench.with_cable(seat, now, cable => operate(edit cable, seat, operation))
         })
 
-        connection.send("{reply}\n")
+        backlog.add_reply(edit connection, reply)
       }
     }
   }
+
+  plug.cancel_cleanup()
+  unplug(seat)
 }
 
-fn pass_on_news(edit connection: listener.Connection, seat: Seat) -> News {
-  news = change(seat, (bench, now) => bench.collect_news(seat, now))
-  connection.send(protocol.notice_lines(news.notices))
+// While the backlog is full, notices stay in the caller's outbox, which limits them.
+fn pass_on_news(edit backlog: Backlog, seat: Seat) -> News {
+  takes_notices = not backlog.is_full()
+  news = change(seat, (bench, now) => bench.collect_news(seat, now, takes_notices))
+  if takes_notices { backlog.add(protocol.notice_lines(news.notices)) }
   news
 }
 
-fn is_stale(news: News, seat: Seat) -> Bool {
-  shared_state.read(SharedBench, bench => bench.has_moved_on(seat, news))
+fn is_stale(news: News, backlog: Backlog, seat: Seat) -> Bool {
+  not backlog.is_full() and shared_state.read(SharedBench, bench => bench.has_moved_on(seat, news))
 }
 
 // Returns true if a line can be read without waiting, or false if the cable needs attention first.
-fn wait_for_line(edit connection: listener.Connection, seat: Seat, news: News) -> Bool {
-  prepare_to_wait(edit connection)
-  timeout = time_until(news.next_run)
-  _ = connection.wait_for_more_input_or(changes_of(seat), timeout, () => is_stale(news, seat))
+fn wait_for_line(
+  edit connection: listener.Connection,
+  edit backlog: Backlog,
+  seat: Seat,
+  news: News,
+) -> Bool {
+  // The replies to lines that arrived together are written together.
+  if backlog.is_full() or not has_line(connection) { backlog.write_some(connection) }
+
+  timeout = prepare_to_wait(edit connection, backlog, news.next_run)
+  _ = connection.wait_for_more_input_or(
+    changes_of(seat),
+    timeout,
+    () => is_stale(news, backlog, seat),
+  )
+  has_line(connection)
+}
+
+fn has_line(connection: listener.Connection) -> Bool {
   connection.buffered().has('\n') or connection.buffered_size() > max_line_size + "\r".size
 }
 
 // No more lines are read meanwhile, so TCP holds back a caller that's far ahead.
-fn wait_for_room(edit connection: listener.Connection, seat: Seat) {
+fn wait_for_room(edit connection: listener.Connection, edit backlog: Backlog, seat: Seat) {
   var next_reminder = Clock.monotonic() + full_reminder_interval
   loop {
-    news = pass_on_news(edit connection, seat)
+    news = pass_on_news(edit backlog, seat)
     if news.has_room() { return }
     if Clock.monotonic() >= next_reminder {
-      connection.send("full {news.unsent_count}\n")
+      if not backlog.is_full() { backlog.add("full {news.unsent_count}\n") }
       next_reminder = Clock.monotonic() + full_reminder_interval
     }
 
-    prepare_to_wait(edit connection)
-    connection.flush()
-    timeout = time_until(min(news.next_run, next_reminder))
-    event = connection.wait_for(changes_of(seat), timeout, () => is_stale(news, seat))
+    backlog.write_some(connection)
+    timeout = prepare_to_wait(edit connection, backlog, min(news.next_run, next_reminder))
+    event = connection.wait_for(changes_of(seat), timeout, () => is_stale(news, backlog, seat))
     if event is :peer_closed { fail listener.EndReason.closed }
   }
 }
 
-fn prepare_to_wait(edit connection: listener.Connection) {
+// Returns how long the wait may last.
+fn prepare_to_wait(
+  edit connection: listener.Connection,
+  backlog: Backlog,
+  until: MonotonicTime,
+) -> Duration {
   connection.mark_idle()
   if listener.is_draining() { fail listener.EndReason.draining }
-}
 
-fn time_until(time: MonotonicTime) -> Duration { max(time - Clock.monotonic(), 1ms) }
+  timeout = max(until - Clock.monotonic(), 1ms)
+  if backlog.is_empty() { timeout } else { min(timeout, write_retry_interval) }
+}
 
 // Returns the reply.
 fn operate(edit cable: Cable, seat: Seat, operation: Operation) -> Text {
