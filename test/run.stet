@@ -20,6 +20,8 @@ fn main() {
     _ = tasks.map([40, 1000, 4091], size => hang_up(port, baud, size))
   })
 
+  hang_up_after_blank_lines(port)
+
   // This is more than the relay queues, in the longest lines and at the highest speed.
   size = 280_000
   ideal = size * 1s / characters_per_second
@@ -63,13 +65,28 @@ fn hang_up(port: net.Port, baud: Int, line_size: Size) {
   }
 
   _ = listen(sender, 2s, _ => false)
-  Net.close(sender)
+  leave(sender, machine, cable)
+  _ = plug(port, "{cable} sender {baud} 8N1")
+}
 
+// These get no reply, so the close is only seen once they've all been read. The time to write them
+// counts, since another caller's system may hold this many and let it close at once.
+fn hang_up_after_blank_lines(port: net.Port) {
+  machine = plug(port, "blank machine 300 8N1")
+  sender = plug(port, "blank sender 300 8N1")
+  _ = listen(sender, 200ms, _ => false)
+
+  start = Clock.monotonic()
+  sender.add("\n".repeat(4_000_000))
+  leave(sender, machine, "blank")
+  if Clock.monotonic() - start > 3s { panic("blank lines hid a hang-up") }
+}
+
+fn leave(sender: net.Conn, machine: net.Conn, cable: Str) {
+  Net.close(sender)
   if not listen(machine, 3s, heard => heard.contains("peer gone\n")) {
     panic("the sender on cable {cable} kept its end after it had left")
   }
-
-  _ = plug(port, "{cable} sender {baud} 8N1")
 }
 
 // A write that blocked would have to be cut short, and a close after that is a reset.
