@@ -208,10 +208,14 @@ fn operate(edit cable: Cable, seat: Seat, operation: Operation) -> Text {
   "ok"
 }
 
-// Returns none for a blank line.
+// Returns none if only blank lines have arrived. They're skipped together, since no reply to them
+// would show that their caller has gone.
 fn read_command(edit connection: listener.Connection) -> Command? {
-  line = connection.read_line(max_line_size)
-  if line.trim().is_empty() { none } else { protocol.parse_command(line) }
+  loop {
+    line = connection.read_line(max_line_size)
+    if not line.trim().is_empty() { return protocol.parse_command(line) }
+    if not has_line(connection) { return none }
+  }
 }
 
 pub fn send_goodbye(socket: net.Conn, reason: listener.EndReason) {
