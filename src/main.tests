@@ -687,3 +687,33 @@ test "a caller that isn't reading frees its end by closing just its sending side
     expect replies_in(heard.utf8_lossy()).size == 1 + 50_000
   })
 }
+
+test "a send may wait out a long feed hold, with half of the next line behind it" {
+  with_server(() => {
+    plug_both("115200 8N1 flow=rts-cts", "115200 8N1 flow=rts-cts")
+    _ = send("machine", "pause\n")
+    expect replies_in(send("sender", "{long_line.repeat(264)}send G")).size == 263
+    expect replies_in(listen("sender", 3m)).is_empty()
+
+    before = send("machine", "resume\n")
+    expect replies_in(send("sender", "") + send("sender", "1\n")) == ["ok", "ok"]
+    expect data_in(before + listen("machine", 25s)) == "X".repeat(264_000) + "G1"
+  })
+}
+
+test "both callers can have a send waiting at once, and a shutdown doesn't wait for them" {
+  with_server(() => {
+    plug_both_stalled()
+    heard =
+      tasks.map(End.all, end => { send(end.name, long_line.repeat(264)) + listen(end.name, 1s) })
+
+    for lines in heard { expect lines == "{"ok\n".repeat(263)}full 263000\n" }
+    since = checkpoint()
+    send_sigterm()
+    expect since.exit_codes() == [0]
+    expect checkpoint().at - since.at <= 1100
+    for end in End.all {
+      expect send(end.name, "").ends_with("bye the relay is shutting down\n")
+    }
+  })
+}
