@@ -1,5 +1,8 @@
 # Notes
 
+## Open questions about the spec
+- **Does rule 6 cover closing just the sending side?** That counts as hanging up, but TCP holds it back behind the unread part of a long program, and the caller's system still accepts the `full` lines. So that caller keeps its end, and its program goes on, until the relay has read nearly all of it. Seeing it sooner would mean holding a program of any length in memory. A full close isn't affected.
+
 ## Rules that must always hold
 1. With matching settings and a working handshake, every character arrives unchanged and in order, however slowly the machine reads, however long my program is and however far ahead I write it. This doesn't cover a caller that plugs in partway through a character or after an XOFF, which fares as on a real cable.
 2. With mismatched settings, I receive exactly what sampling the sent bits with my settings gives.
@@ -23,7 +26,7 @@
 - With further words, `pause`, `resume` and `unplug` answer `error usage:` and their name, whether or not the caller is plugged in.
 - A `send` with a space and no text is accepted, and isn't followed by `sent`.
 - A cable's name is any bytes but white space, in any encoding. Two names are one cable only if their bytes are the same.
-- A cable and its wiring are forgotten when its last caller leaves. Unplugging also drops what's in your buffer, and closing just the sending side of a connection counts as hanging up. That kind of close can't be seen while it's behind more of a program than the relay has read.
+- A cable and its wiring are forgotten when its last caller leaves. Unplugging also drops what's in your buffer, and closing just the sending side of a connection counts as hanging up.
 - A `send` with a bad escape is refused at once. One with a byte that the settings can't carry first waits for room, like any other.
 - A caller that stops reading its connection is treated as paused once 65,536 characters or 4,096 notices are waiting in the relay. Later notices on one subject then replace each other, and fault counts add up. It keeps its end for as long as it stays connected.
 - Such a caller's commands still take effect, and every `ok` is kept for it. But once its connection is full and 64 KB more is waiting, it's told no more `full`, and a line that gets an error holds up the lines behind it until the caller reads.

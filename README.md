@@ -88,6 +88,7 @@ The proofs are about the cable that the relay runs, for all settings and inputs.
 | **A held port starts no data.** It's held just when its CTS or DSR is off, or the last XON or XOFF that it heard was an XOFF, whichever its handshake uses. A buffer asks for a stop by the time it has room for only four more. | The exact levels for stop and go are only tested. |
 | **A character keeps the line for as long as its bits need,** unless its port is unplugged. Its bits are exact at the exact speeds, and less than 0.0025% too long at the others. Catching up never moves a cable's clock by more than the real time that has passed. | Each command also moves it by one tick, of 0.1 ns. How promptly characters are passed on is only tested. |
 | **Each framing error, parity error and overrun is counted once for each caller,** and is reported within a second of cable time. **Each stall is reported to both,** after two seconds and then every ten. A caller that isn't reading loses no count, and one that unplugs is given the rest of its own. | Only tested: the explanations, `unheard` faults, the count in a stall, and the counts of the caller who stays while another plugs in or leaves. |
-| **An end has one port.** Plugging in is refused just when it's taken, and unplugging frees it and leaves the other end plugged in. | That hanging up unplugs, and that a connection acts only on its own end, are only tested. |
+| **A `send` or a `plug` that the cable refuses leaves it exactly as it was.** | That a mistyped line changes nothing, and leaves you connected, is only tested. |
+| **An end has one port.** Plugging in is refused just when it's taken, and unplugging frees it and leaves the other end plugged in. | That hanging up unplugs within three seconds, and that a connection acts only on its own end, are only tested. |
 
 The protocol is only tested: reading commands and passing them to the cable, the escapes, writing notices as lines, making a `send` wait for room, and waiting for a caller that reads slowly or not at all. So is running a cable in real time. Characters are passed on about every 10 ms. The relay uses one core, and a cable that's busy in both directions at 115200 took about 6% of it on the machine where it was written. An overloaded relay slows its cables down.
