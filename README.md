@@ -60,7 +60,7 @@ You can write a program of any length without waiting for replies, or reading an
 While your `send` waits, you can hang up, which frees your end within three seconds and drops the rest of your program. Or if the cable has stalled, you can have the other end rewire it or resume.
 
 ## What the relay tells you
-These lines can come at any time, including just before a reply. They wait for you if you don't read them while you write.
+These lines can come at any time, including just before a reply. NOTES.md says which are kept for a caller that isn't reading.
 
 | Line | Meaning |
 |-|-|

@@ -87,12 +87,7 @@ pub fn News.has_room(self) -> Bool { @unsent_count < max_unsent }
 
 // This leaves a cable that has just been run where it is. Otherwise each end's task would make news
 // for the other, and the two would wake each other without a pause.
-pub fn Bench.collect_news(
-  edit self,
-  seat: Seat,
-  now: MonotonicTime,
-  takes_notices: Bool = true,
-) -> News {
+pub fn Bench.collect_news(edit self, seat: Seat, now: MonotonicTime, takes_notices: Bool) -> News {
   claim @keeps_others(old self, seat)
   claim if takes_notices {
     Cable.take_notices(end: seat.end) returned result.notices

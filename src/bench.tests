@@ -30,6 +30,6 @@ test "a busy cable is run at intervals, however often its news is collected" {
   var bench = Bench {}
   expect bench.plug(seat, setup, start)
   bench.with_cable(seat, start, cable => cable.send(:sender, "xx"))
-  expect bench.collect_news(seat, start + 9ms).next_run == start + 10ms
-  expect bench.collect_news(seat, start + 11ms).next_run == start + 21ms
+  expect bench.collect_news(seat, start + 9ms, true).next_run == start + 10ms
+  expect bench.collect_news(seat, start + 11ms, true).next_run == start + 21ms
 }
