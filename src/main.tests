@@ -570,7 +570,9 @@ test "any wrong line from a plugged-in caller gets one error, and changes nothin
     chosen.join(" ").into_bytes()
   })
 
-  lines = (spelled + [noise.filter(byte => byte != '\n')]).filter(line => not is_correct(line))
+  // A longer line closes the connection.
+  noisy = copy noise.filter(byte => byte != '\n').first_items(4096)
+  lines = (spelled + [noisy]).filter(line => not is_correct(line))
   with_server(() => {
     plug_both("9600 8N1 flow=rts-cts", "9600 8N1 flow=rts-cts")
     var heard = End.all.map(each_end => send(each_end.name, long_line))
@@ -667,10 +669,10 @@ test "whatever a sender leaves unread, its program arrives, and its replies keep
   })
 }
 
-test "the replies to earlier lines come before a goodbye" {
+test "the replies to earlier lines come before the goodbye for a line that's too long" {
   with_server(() => {
     plug_both("9600 8N1", "9600 8N1")
-    expect send("sender", "pause\nsned\n{"x".repeat(5000)}\n")
+    expect send("sender", "pause\n{"x".repeat(4096)}\n{"x".repeat(4097)}\n")
       == "ok\nerror unknown command\nbye a line may have 4096 bytes at most\n"
   })
 }
