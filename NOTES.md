@@ -1,7 +1,8 @@
 # Notes
 
 ## Open questions about the spec
-- **Does rule 6 cover closing just the sending side?** That counts as hanging up, but TCP holds it back behind the unread part of a long program, and the caller's system still accepts the `full` lines. So that caller keeps its end, and its program goes on, until the relay has read nearly all of it. Seeing it sooner would mean holding a program of any length in memory. A full close isn't affected.
+- **Can two machines share one intact transfer?** If a machine takes all that's been sent and leaves, the transfer is intact, and none of the listed kinds of damage applies. So if the sender goes on to a new machine without a `begin`, the transfer can be intact again, though each machine has only its own part.
+- **Should a loopback count as arriving?** A transfer is compared with what the *other* end receives. So what a port sends only to itself damages its own transfer, and as data that wasn't sent, the other end's too.
 
 ## Rules that must always hold
 1. With matching settings and a working handshake, every character arrives unchanged and in order, however slowly the machine reads, however long my program is and however far ahead I write it. This doesn't cover a caller that plugs in partway through a character or after an XOFF, which fares as on a real cable.
@@ -9,8 +10,13 @@
 3. A signal reaches only the pins that it is wired to, and never another cable.
 4. No character arrives sooner than its bits take at the chosen speed: it arrives in the middle of its first stop bit, and keeps the line for its full time.
 5. Every overrun, framing error and stall is reported to both ends, with its cause.
-6. Nobody can take my end of a cable while I am plugged in, and it is free again once I have left: within three seconds of my closing the connection, at any speed and whatever I had queued.
+6. Nobody can take my end of a cable while I am plugged in, and it is free again once I have left: within three seconds of my closing the connection, at any speed and whatever I had queued. Those three seconds are for a full close, and closing just the sending side may be seen later.
 7. A command that's answered by an error changes nothing.
+8. A transfer is `intact` only if the other end has taken exactly its characters, in order, with none missing or added.
+9. Where rule 1 promises that a program arrives, and nobody leaves, it's never called damaged.
+10. `check` and `begin` never change what's sent or received.
+11. Within a second of a transfer's first damage, both ends are told once where it is and why, even a caller that's unplugging. A damaged transfer stays damaged, and goes on being sent.
+12. A transfer may have any length, and a long one takes no more memory.
 
 ## Other rules
 - There's no sign-in. Anyone who can reach the relay and knows a cable's name may take a free end, and either end may rewire it.
@@ -30,4 +36,11 @@
 - A `send` with a bad escape is refused at once. One with a byte that the settings can't carry first waits for room, like any other.
 - A caller that stops reading its connection is treated as paused once 65,536 characters or 4,096 notices are waiting in the relay. Later notices on one subject then replace each other, and fault counts add up. It keeps its end for as long as it stays connected.
 - Such a caller's commands still take effect, and every `ok` is kept for it. But once its connection is full and 64 KB more is waiting, it's told no more `full`, and a line that gets an error holds up the lines behind it until the caller reads.
+- A `check` never holds up such a caller's program. About 1 MB more of its answers are kept, and after that the oldest are cut down to their `ok`.
+- A character is missed by sampling if it has ended, and the receiver isn't partway through one that could be it.
+- Something that wasn't sent does no damage if it's taken for XON or XOFF, or is lost to an overrun.
+- For `begin`, a character is unsent until its last stop bit has ended, which is when `sent` is told.
+- When a caller leaves, the character that the other end is still receiving from it is judged at once, as it will arrive if nothing else changes. One that's cut short but still arrives soundly isn't damage.
+- A receiver that leaves partway through a character has received some of that transfer.
+- A caller that plugs in after damage isn't told of it, but can `check`. An end where nobody has plugged in is never damaged.
 - A caller may be silent for a minute when it isn't plugged in or is partway through a line, and otherwise for as long as it likes.
