@@ -18,6 +18,14 @@ pub fn ByteQueue.extend(edit self, more: [u8]) {
   @bytes.edit_value(bytes => bytes.extend(more))
 }
 
+// Keeps the first `size` bytes.
+pub fn ByteQueue.truncate(edit self, size: Size) {
+  require size <= @size()
+  claim @items() == (old self).items()[..size]
+
+  if size < @size() { self = ByteQueue { bytes: Frozen.of(copy @items()[..size]) } }
+}
+
 pub fn ByteQueue.pop(edit self) -> u8? {
   claim if result is some(byte) {
     (old self).items() == [byte] + @items()

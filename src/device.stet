@@ -47,8 +47,11 @@ pub type Control = rts | dtr
 // The byte at this position of a text can't be sent as it is.
 pub data Unsendable { position: Int, byte: u8 }
 
-// A character that a port has received. It's lost if the buffer was full.
-pub data Arrival { samples: Bits, character: Character, is_lost: Bool }
+// A character that a port has received. It's lost if the buffer was full, and is a signal if it was
+// taken for XON or XOFF.
+pub data Arrival { samples: Bits, character: Character, is_lost: Bool, is_signal: Bool = false }
+
+pub fn Arrival.is_kept(self) -> Bool { not @is_lost and not @is_signal }
 
 pub type Device {
   pub readonly end: End,
@@ -230,7 +233,7 @@ pub fn Device.listen(edit self, now: Ticks) -> Arrival? {
   character = @setup.line.format.decode(samples)
   if @setup.handshake.reserves(character.byte) and character.is_sound() {
     @has_heard_xoff = character.byte == xoff
-    return none
+    return Arrival { samples, character, is_lost: false, is_signal: true }
   }
 
   @received_count += 1
