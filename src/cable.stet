@@ -106,6 +106,7 @@ pub fn Cable.plug(edit self, end: End, setup: Setup) -> Bool {
   device.outbox.add(:wiring(circuit.wiring.diagram))
   if circuit.device(end.other()) is some(peer) { device.outbox.add(:peer(peer.setup)) }
   circuit.tell_all(:peer(setup))
+  circuit.begin_transfer(device.caller())
   circuit.devices.push(device)
   circuit.react()
   true
@@ -153,6 +154,7 @@ pub fn Cable.send(edit self, end: End, bytes: [u8]) fails Unsendable {
   claim @circuit.keeps_link(old @circuit, end.other())
 
   @circuit.plugged(end).queue(bytes)
+  @circuit.transfer(end).note_queued(bytes.size)
   proof circuit.command_keeps_links(old @circuit, @circuit, end, bytes)
   @circuit.react()
 }

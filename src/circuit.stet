@@ -1,11 +1,12 @@
 // What a cable is made of, and what happens in it at one instant.
-part circuit_rules, circuit_link
+part circuit_transfers, circuit_rules, circuit_link
 
 import ./device as ports { Arrival, Caller, Device }
 import ./explain
 import ./faults { Fault, FaultKind, FaultLog }
 import ./outbox { Notice }
 import ./ticks { Ticks }
+import ./transfer { Source, Transfer }
 import ./wiring { End, Pin, Pins, Signal, Wiring }
 
 pub data Circuit {
@@ -16,6 +17,8 @@ pub data Circuit {
   // For each end, who made its line fall for its latest character. They may have left by the time
   // that it's complete, and a fault in it has to be explained.
   talkers: [Caller?; 2] = [none, none],
+  // For each end, once someone has plugged in there. It outlasts its caller.
+  transfers: [Transfer?; 2] = [none, none],
 }
 
 pub fn Circuit.device(self, end: End) -> read Device? {
@@ -173,6 +176,7 @@ fn Circuit.report_due(edit self) {
   }
 
   @report(@faults.take_due(@now))
+  @report_damage()
   @check_for_stalls()
 }
 
@@ -188,7 +192,9 @@ fn Circuit.transmit(edit self) {
   }
 
   for at in 0..@devices.size {
-    if @devices[at].transmit(@now) { @check_is_heard(@devices[at].end) }
+    byte = @devices[at].transmit(@now) else continue
+    @transfer(@devices[at].end).note_started(byte)
+    @check_is_heard(@devices[at].end)
   }
 }
 
@@ -214,7 +220,14 @@ fn Circuit.receive(edit self) -> Bool {
     was_idle = @devices[at].receiver.next_sample is none
     arrival = @devices[at].listen(@now)
     if was_idle and @devices[at].receiver.next_sample is not none { @note_talker(@devices[at].end) }
+    held_count = @devices[at].buffer.bytes.size()
     @devices[at].deliver(@now)
+    if edit @transfers[Int(@devices[at].end.other())] is some(transfer) {
+      if arrival is some(arrived) { transfer.note_arrival(arrived, held_count) }
+      if @devices[at].receiver.next_sample is none { transfer.source = none }
+      transfer.note_taken(held_count - @devices[at].buffer.bytes.size())
+    }
+
     if @devices[at].buffer.wants_stop != wanted_stop { has_handshake_changed = true }
     if arrival is some(arrived) { @check_arrival(@devices[at].end, arrived) }
   }
@@ -227,6 +240,7 @@ fn Circuit.note_talker(edit self, end: End) {
   talker = @devices.first_where(device => @wiring.joins(device.pin(:txd), input))
     else panic("a line fell that nothing drives")
   @talkers[Int(end)] = talker.caller()
+  @note_fall(end.other())
 }
 
 fn Circuit.check_for_stalls(edit self) {

@@ -61,7 +61,7 @@ pub type Device {
   unsent: ByteQueue = ByteQueue(),
   pub readonly transmission: Transmission? = none,
   // Whether `transmission` is the caller's own character, and not an XON or an XOFF.
-  is_sending_data: Bool = false,
+  pub readonly is_sending_data: Bool = false,
   pub readonly sent_count: Int = 0,
 
   pub readonly receiver: Receiver,
@@ -187,16 +187,16 @@ fn Device.has_data_to_start(self) -> Bool { not @unsent.is_empty() and not @is_h
 
 // Ends the character on the wire if its time is up, and starts the next. An XON or an XOFF goes
 // ahead of the data, and goes even while this port is held, or two full ports would wait forever.
-// Returns whether it started one of the caller's characters.
-pub fn Device.transmit(edit self, now: Ticks) -> Bool {
+// Returns the character that it started, if that's one of the caller's.
+pub fn Device.transmit(edit self, now: Ticks) -> u8? {
   claim @has_transmitted(old self, now)
   claim @outbox.data() == (old @outbox).data() and @outbox.keeps_reports(old @outbox)
 
   // A port that has been told to stop starts none of its data.
-  claim if (old self).is_held() { not result and @unsent == old @unsent }
+  claim if (old self).is_held() { result is none and @unsent == old @unsent }
 
   if @transmission is some(sending) {
-    if now < sending.end { return false }
+    if now < sending.end { return none }
     @finish_character()
   }
 
@@ -206,10 +206,16 @@ pub fn Device.transmit(edit self, now: Ticks) -> Bool {
   } else if @has_data_to_start() and @unsent.pop() is some(byte) {
     @is_sending_data = true
     @transmission = Transmission(@setup.line, byte, now)
-    return true
+    return byte
   }
 
-  false
+  none
+}
+
+// The XON or XOFF that this port is sending.
+pub fn Device.signal_on_wire(self) -> u8? {
+  if @transmission is none or @is_sending_data { return none }
+  if @has_sent_xoff { xoff } else { xon }
 }
 
 fn Device.finish_character(edit self) {

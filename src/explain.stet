@@ -2,32 +2,117 @@
 import ./circuit { Circuit }
 import ./device { Arrival, Caller, Device }
 import ./escapes
-import ./framing { Bits, Format, is_set }
-import ./wiring { Pin }
+import ./framing { Bits, Character, Format, is_set }
+import ./handshake { xoff }
+import ./transfer { Harm, Source }
+import ./wiring { End, Pin }
 
 pub fn framing_error(circuit: Circuit, listener: Device, arrival: Arrival) -> Text {
-  "{sampled(listener, arrival)}, but a stop bit has to be 1. {why_garbled(circuit, listener)}."
+  cause = why_garbled(circuit.talker(listener.end), listener)
+  "{sampled(listener, arrival)}, but a stop bit has to be 1. {cause}."
 }
 
 pub fn parity_error(circuit: Circuit, listener: Device, arrival: Arrival) -> Text {
   parity = listener.setup.line.format.parity.name
-  "{sampled(listener, arrival)}, which isn't {parity} parity. {why_garbled(circuit, listener)}."
+  cause = why_garbled(circuit.talker(listener.end), listener)
+  "{sampled(listener, arrival)}, which isn't {parity} parity. {cause}."
 }
 
 pub fn overrun(circuit: Circuit, listener: Device) -> Text {
-  "The {listener.end.name} lost character {listener.received_count}: its buffer of "
-    + "{listener.buffer.capacity} was full, as {why_slow(listener)}. {why_no_stop(circuit, listener)}."
+  "The {listener.end.name} lost character {listener.received_count}: {why_lost(circuit, listener)}."
+}
+
+fn why_lost(circuit: Circuit, listener: Device) -> Text {
+  "its buffer of {listener.buffer.capacity} was full, as {why_slow(listener)}. "
+    + why_no_stop(circuit, listener)
 }
 
 pub fn unheard(circuit: Circuit, talker: Device) -> Text {
-  (output, far_end) = (talker.pin(:txd), talker.end.other())
-  reason = if circuit.wiring.joins(output, Pin { end: far_end, signal: :rxd }) {
+  "The {talker.end.name} is sending to nobody: {why_unheard(circuit, talker.end)}."
+}
+
+fn why_unheard(circuit: Circuit, from: End) -> Text {
+  (output, far_end) = (Pin { end: from, signal: :txd }, from.other())
+  if circuit.wiring.joins(output, Pin { end: far_end, signal: :rxd }) {
     "nobody is plugged in as the {far_end.name}"
   } else {
     "{output} isn't wired to {far_end.name}.rxd"
   }
+}
 
-  "The {talker.end.name} is sending to nobody: {reason}."
+// `talker` is the caller whose transfer it is, and may have left.
+pub fn damage(circuit: Circuit, talker: Caller, harm: Harm) -> Text {
+  name = talker.end.name
+  match harm {
+    :spoiled(sent, arrival) =>
+      "The {name} sent {quoted(sent)}, but {spoiled(circuit, talker, sent, arrival)}."
+    :missed(sent) => "The {name} sent {quoted(sent)}, but {missed(circuit, talker)}."
+    :extra(arrival, source) =>
+      "The {talker.end.other().name} received {received(arrival)}, which isn't in what the {name} "
+        + "sent. {why_extra(circuit, talker, arrival, source)}."
+  }
+}
+
+fn spoiled(circuit: Circuit, talker: Caller, sent: u8, arrival: Arrival) -> Text {
+  listener = circuit.plugged(talker.end.other())
+  (name, byte) = (listener.end.name, arrival.character.byte)
+  if arrival.is_lost { return "the {name} lost it: {why_lost(circuit, listener)}" }
+
+  garbled = why_garbled(talker, listener)
+  if not arrival.is_signal { return "the {name} received {received(arrival)}. {garbled}" }
+  if byte != sent {
+    return "the {name}, which uses xon-xoff, took it for {signal_name(byte)}. {garbled}"
+  }
+
+  "the {name} took it for {signal_name(byte)}. That's because {handshakes(talker, listener)}"
+}
+
+fn missed(circuit: Circuit, talker: Caller) -> Text {
+  far_end = talker.end.other()
+  if not circuit.reaches_other_end(talker.end) {
+    return "it never reached the {far_end.name}: {why_unheard(circuit, talker.end)}"
+  }
+
+  "the {far_end.name}'s sampling missed it. {why_garbled(talker, circuit.plugged(far_end))}"
+}
+
+fn why_extra(circuit: Circuit, talker: Caller, arrival: Arrival, source: Source) -> Text {
+  listener = circuit.plugged(talker.end.other())
+  match source {
+    :text => why_garbled(talker, listener)
+    :echo => "It came from {listener.pin(:txd)}, which was wired to {listener.pin(:rxd)}"
+    :signal(byte) => {
+      origin = "It came from the {talker.end.name}'s {signal_name(byte)}"
+      if arrival.character == (Character { byte }) {
+        "{origin}, as {handshakes(talker, listener)}"
+      } else {
+        "{origin}, under xon-xoff. {why_garbled(talker, listener)}"
+      }
+    }
+  }
+}
+
+fn quoted(byte: u8) -> Text { "\"{escapes.escape([byte])}\"" }
+
+fn received(arrival: Arrival) -> Text {
+  Character { byte, has_framing_error, has_parity_error } = arrival.character
+  errors: Str = match (has_framing_error, has_parity_error) {
+    (true, true) => " with framing and parity errors"
+    (true, false) => " with a framing error"
+    (false, true) => " with a parity error"
+    (false, false) => ""
+  }
+
+  "{quoted(byte)}{errors}"
+}
+
+fn signal_name(byte: u8) -> Str {
+  if byte == xoff { "XOFF" } else { "XON" }
+}
+
+fn handshakes(talker: Caller, listener: Device) -> Text {
+  "the {talker.end.name}'s handshake is {talker.setup.handshake.label} and the "
+    + "{listener.end.name}'s is {listener.setup.handshake.label}"
 }
 
 pub fn stall(circuit: Circuit, talker: Device) -> Text {
@@ -90,8 +175,8 @@ fn mismatch(talker: Caller, listener: Caller) -> Text? {
     + "which differ in {list}"
 }
 
-fn why_garbled(circuit: Circuit, listener: Device) -> Text {
-  if mismatch(circuit.talker(listener.end), listener.caller()) is some(text) {
+fn why_garbled(talker: Caller, listener: Device) -> Text {
+  if mismatch(talker, listener.caller()) is some(text) {
     "That's because {text}"
   } else {
     "The cable was plugged in, unplugged or rewired in the middle of a character"

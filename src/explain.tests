@@ -1,7 +1,7 @@
 import ./cable { Cable }
 import ./device { Setup }
 import ./faults { FaultKind }
-import ./rig { connected, faults_in, fitted, setup, with_flow }
+import ./rig { connected, damage_in, faults_in, fitted, setup, with_flow }
 import ./uart { LineSettings }
 import ./wiring { Wiring }
 import ./ticks
@@ -195,4 +195,82 @@ test "a fault is put down to the sender of that character, whatever has changed 
       expect fault.explanation.contains(cause)
     }
   }
+}
+
+// The one damage that both ends are told of in the next second, with its end and place.
+fn damage_of(edit cable: Cable) -> Text {
+  cable.run_for(ticks.second)
+  told = damage_in(cable.take_notices(:sender))
+  if cable.device(:machine) is not none { expect damage_in(cable.take_notices(:machine)) == told }
+  [damage] = told else panic("not one damage")
+  "{damage.end.name} {damage.place.line} {damage.place.column} {damage.explanation}"
+}
+
+fn damage_with(sender: Setup, machine: Setup, text: Str) -> Text {
+  var cable = connected(sender, machine)
+  cable.send(:sender, text)
+  damage_of(edit cable)
+}
+
+test "damage by settings that differ says what was sent, and what became of it" {
+  expect damage_with(setup(9600, "7E1"), setup(9600, "8N1"), "N30G0\nN50X5\n")
+    == `sender 2 4 The sender sent "X", but the machine received "\xd8". That's because the `
+      + "sender sends at 9600 7E1 and the machine listens at 9600 8N1, which differ in character "
+      + "size and parity."
+  expect damage_with(setup(9600, "7O1"), setup(9600, "7E1"), "%").starts_with(
+    `sender 1 1 The sender sent "%", but the machine received "%" with a parity error.`
+  )
+  expect damage_with(setup(9600, "8N1"), setup(9600, "7N1"), "%")
+    .contains(`received "%" with a framing error.`)
+  expect damage_with(setup(115_200, "8N1"), setup(300, "8N1"), "%")
+    == `sender 1 1 The sender sent "%", but the machine's sampling missed it. That's because the `
+      + "sender sends at 115200 8N1 and the machine listens at 300 8N1, which differ in speed."
+}
+
+test "damage by a handshake names it" {
+  expect damage_with(with_flow(:off), with_flow(:xon_xoff), "N1\x11X")
+    == `sender 1 3 The sender sent "\x11", but the machine took it for XON. That's because the `
+      + "sender's handshake is none and the machine's is xon-xoff."
+  expect damage_with(
+    setup(1000, "8N1"),
+    Setup { ..with_flow(:xon_xoff), line: setup(1000, "5N1").line },
+    "3",
+  )
+    .contains(
+      `sent "3", but the machine, which uses xon-xoff, took it for XOFF. That's because the sender sends`
+    )
+
+  var cable = connected(with_flow(:off), with_flow(:xon_xoff))
+  cable.set_paused(:machine, true)
+  cable.send(:sender, "X".repeat(12))
+  expect damage_of(edit cable)
+    == `machine 1 1 The sender received "\x13", which isn't in what the machine sent. It came from `
+      + "the machine's XOFF, as the machine's handshake is xon-xoff and the sender's is none."
+
+  cable.send(:sender, "1234Y")
+  expect damage_of(edit cable)
+    == `sender 1 17 The sender sent "Y", but the machine lost it: its buffer of 16 was full, as it `
+      + "has paused. It sent XOFF on machine.txd, but the sender uses no handshake."
+}
+
+test "damage by the wiring names it" {
+  var cable = Cable()
+  expect cable.plug(:sender, with_flow(:off))
+  cable.send(:sender, "%")
+  expect damage_of(edit cable)
+    == `sender 1 1 The sender sent "%", but it never reached the machine: nobody is plugged in as the machine.`
+
+  cable = connected(with_flow(:off), with_flow(:off))
+  cable.send(:sender, "%\n")
+  cable.run_for(ticks.second)
+  cable.rewire(Wiring.parse("machine.txd-machine.rxd-sender.rxd"))
+  cable.send(:machine, "?")
+  expect damage_of(edit cable)
+    == `sender 2 1 The machine received "?", which isn't in what the sender sent. It came from `
+      + "machine.txd, which was wired to machine.rxd."
+
+  cable.rewire(Wiring.parse("straight"))
+  cable.send(:machine, "!")
+  expect damage_of(edit cable)
+    == `machine 1 2 The machine sent "!", but it never reached the sender: machine.txd isn't wired to sender.rxd.`
 }

@@ -198,7 +198,10 @@ test "either caller can rewire the cable" {
     expect send("machine", "drop rts\ndrop dtr\n") == "ok\nok\n"
     expect send("sender", "") == "pin cts off\n"
     expect data_in(send("sender", "send echo\n")) == "echo"
-    expect send("machine", "") == ""
+    expect send("machine", "").lines() == [
+      `damage sender 1 1 The sender sent "e", but it never reached the machine: sender.txd isn't wired to machine.rxd.`,
+      `damage machine 1 1 The sender received "e", which isn't in what the machine sent. It came from sender.txd, which was wired to sender.rxd.`,
+    ]
 
     expect send("sender", "wire sender.txd\n") == "error sender.txd has only one pin\n"
     expect send("sender", "raise cts\n") == "error you can raise or drop rts or dtr\n"
@@ -232,8 +235,11 @@ test "mismatched settings give garbage, and both ends are told why" {
       "fault framing machine 1 The machine sampled 0 01100000 0 as character 1 (\\x06), but a "
         + "stop bit has to be 1. That's because the sender sends at 4800 8N1 and the machine listens "
         + "at 9600 8N1, which differ in speed.\n"
-    expect send("sender", "send A\n") == "ok\n{fault}sent 1\n"
-    expect send("machine", "") == "data \\x06\n{fault}data \\xfe\n"
+    damage = `damage sender 1 1 The sender sent "A", but the machine received "\x06" with a framing error. `
+      + "That's because the sender sends at 4800 8N1 and the machine listens at 9600 8N1, which "
+      + "differ in speed.\n"
+    expect send("sender", "send A\n") == "ok\n{fault}{damage}sent 1\n"
+    expect send("machine", "") == "data \\x06\n{fault}{damage}data \\xfe\n"
   })
 }
 
@@ -287,8 +293,9 @@ test "both ends get the same account of an overrun, even if one leaves before it
     cause = "its buffer of 16 was full, as it has paused. It uses no handshake, so it couldn't ask for a stop.\n"
     first = "fault overrun machine 1 The machine lost character 17: {cause}"
     rest = "fault overrun machine 9 The machine lost character 18: {cause}"
-    expect send("sender", "send abcdefghijklmnopqrstuvwxyz\n") == "ok\n{first}sent 26\n"
-    expect send("machine", "unplug\n") == "{first}{rest}ok\n"
+    damage = `damage sender 1 17 The sender sent "q", but the machine lost it: ` + cause
+    expect send("sender", "send abcdefghijklmnopqrstuvwxyz\n") == "ok\n{first}{damage}sent 26\n"
+    expect send("machine", "unplug\n") == "{first}{damage}{rest}ok\n"
     expect send("sender", "").starts_with("{rest}peer gone\n")
   })
 }

@@ -1,6 +1,7 @@
 // What a caller has yet to be told, in the order that it happened.
 import ./device { Setup }
 import ./faults { Fault, FaultKind }
+import ./transfer { Damage }
 import ./wiring { End, Signal }
 
 // A caller with this much waiting isn't reading its connection.
@@ -17,6 +18,7 @@ pub type Notice =
   | wiring(Text)
   | fault(Fault)
   | stall(End, unsent_count: Int, explanation: Text)
+  | damage(Damage)
 
 // Whether this notice makes the earlier one out of date.
 fn Notice.supersedes(self, earlier: Notice) -> Bool {
@@ -28,6 +30,7 @@ fn Notice.supersedes(self, earlier: Notice) -> Bool {
     :wiring(_) => earlier is :wiring(_)
     :fault(fault) => earlier is :fault(other) and other.is_like(fault)
     :stall(end, _, _) => earlier is :stall(other, _, _) and other == end
+    :damage(damage) => earlier is :damage(other) and other.end == damage.end
   }
 }
 

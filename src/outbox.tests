@@ -1,5 +1,6 @@
 import ./faults { FaultKind }
 import ./rig { bytes_in, fault_count, setup }
+import ./transfer { Place }
 
 fn backed_up() -> Outbox {
   var outbox = Outbox()
@@ -14,6 +15,7 @@ type Event =
   | wiring(Text)
   | fault(FaultKind, End, count: u8)
   | stall(End, count: u8)
+  | damage(End, Text)
 
 // An event's notice, and the subject that it's on.
 fn notice_of(event: Event) -> (Notice, Text) {
@@ -25,6 +27,8 @@ fn notice_of(event: Event) -> (Notice, Text) {
     :fault(kind, end, count) =>
       (:fault(Fault { kind, end, count, explanation: "" }), "fault {kind} {end}")
     :stall(end, count) => (:stall(end, count, ""), "stall {end}")
+    :damage(end, explanation) =>
+      (:damage(Damage { end, place: Place {}, explanation }), "damage {end}")
   }
 }
 

@@ -129,6 +129,8 @@ fn lines_of(notice: Notice) -> Text {
     :wiring(diagram) => "wiring {diagram}\n"
     :fault(fault) => "fault {fault.kind.name} {fault.end.name} {fault.count} {fault.explanation}\n"
     :stall(end, count, explanation) => "stall {end.name} {count} {explanation}\n"
+    :damage(damage) =>
+      "damage {damage.end.name} {damage.place.line} {damage.place.column} {damage.explanation}\n"
   }
 }
 

@@ -7,6 +7,7 @@ import ./handshake { Handshake }
 import ./outbox { Notice }
 import ./receive_buffer { Capacity }
 import ./ticks
+import ./transfer { Damage }
 import ./uart { Baud, LineSettings }
 import ./wiring { End }
 
@@ -31,6 +32,10 @@ pub fn connected(sender: Setup, machine: Setup) -> Cable {
 
 pub fn faults_in(notices: [Notice]) -> List<Fault> {
   notices.filter_map(notice => if notice is :fault(fault) { some(fault) } else { none })
+}
+
+pub fn damage_in(notices: [Notice]) -> List<Damage> {
+  notices.filter_map(notice => if notice is :damage(damage) { some(damage) } else { none })
 }
 
 pub fn bytes_in(notices: [Notice]) -> List<u8> {

@@ -1,0 +1,47 @@
+// Tells each end's transfer what becomes of its characters. This only watches the ports, and
+// changes nothing in them but what their callers are told. `from` is the transfer's own end.
+part of circuit
+
+pub fn Circuit.transfer(self, from: End) -> edit Transfer {
+  @transfers[Int(from)] else panic("nobody has plugged in there")
+}
+
+pub fn Circuit.begin_transfer(edit self, caller: Caller) {
+  @transfers[Int(caller.end)] = Transfer(caller)
+}
+
+// The other end has begun to receive a character.
+fn Circuit.note_fall(edit self, from: End) {
+  @check_for_miss(from)
+  source = @source_of_fall(from)
+  if edit @transfers[Int(from)] is some(transfer) { transfer.source = source }
+}
+
+fn Circuit.source_of_fall(self, from: End) -> Source {
+  if @talker(from.other()).end != from { return :echo }
+  if @plugged(from).signal_on_wire() is some(byte) { :signal(byte) } else { :text }
+}
+
+// A character is missed once it has ended, or is going nowhere, unless the other end is partway
+// through one that could be it.
+fn Circuit.check_for_miss(edit self, from: End) {
+  transfer = @transfers[Int(from)] else return
+  if transfer.source is some(:text) or transfer.awaited().is_empty() { return }
+  is_on_wire = transfer.awaited().size == 1 and @device(from)?.is_sending_data == true
+  if not is_on_wire or not @reaches_other_end(from) { @transfer(from).note_missed() }
+}
+
+pub fn Circuit.reaches_other_end(self, from: End) -> Bool {
+  listener = @device(from.other()) else return false
+  @wiring.joins(Pin { end: from, signal: :txd }, listener.pin(:rxd))
+}
+
+fn Circuit.report_damage(edit self) {
+  for from in End.all {
+    @check_for_miss(from)
+    harm = @transfers[Int(from)]?.harm else continue
+    explanation = explain.damage(self, @transfer(from).caller, harm)
+    damage = @transfer(from).explain(explanation)
+    @tell_all(:damage(damage))
+  }
+}
