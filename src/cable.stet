@@ -128,6 +128,7 @@ pub fn Cable.unplug(edit self, end: End) -> List<Notice> {
   }
 
   @circuit.report_all()
+  @circuit.note_leaving(end)
   notices = @circuit.plugged(end).outbox.take_all()
   spec before = @circuit.devices
   prove every at, device in before { device.is_set_like(old @circuit.devices[at]) }

@@ -6,7 +6,7 @@ import ./explain
 import ./faults { Fault, FaultKind, FaultLog }
 import ./outbox { Notice }
 import ./ticks { Ticks }
-import ./transfer { Source, Transfer }
+import ./transfer { Damage, Source, Transfer }
 import ./wiring { End, Pin, Pins, Signal, Wiring }
 
 pub data Circuit {

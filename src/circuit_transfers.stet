@@ -45,3 +45,30 @@ fn Circuit.report_damage(edit self) {
     @tell_all(:damage(damage))
   }
 }
+
+// Call this just before a port is unplugged, so that its caller is told of the damage too.
+pub fn Circuit.note_leaving(edit self, end: End) {
+  if edit @transfers[Int(end.other())] is some(transfer) { transfer.lose_listener() }
+  @report_damage()
+  if @transfer(end).damage is none and @damage_by_leaving(end) is some(damage) {
+    @transfer(end).foresee(damage)
+    @tell_all(:damage(damage))
+  }
+}
+
+// The other end may be partway through a character, and the caller won't be there when it's
+// complete. So a copy of the circuit is run without that caller, to see what comes of it.
+fn Circuit.damage_by_leaving(self, from: End) -> Damage? {
+  var future = copy self
+  future.devices.retain(device => device.end != from)
+  future.react()
+  while future.transfer(from).source is not none { future.step(future.next_event()) }
+
+  (leaver, outcome) = (@plugged(from), future.transfer(from))
+  if outcome.damage is some(damage) {
+    return Damage { ..damage, explanation: damage.explanation + explain.cut_short(leaver) }
+  }
+
+  explanation = explain.dropped(leaver, try leaver.first_unsent())
+  Damage { end: from, place: outcome.next_place(), explanation }
+}

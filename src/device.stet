@@ -106,6 +106,8 @@ pub fn Device.caller(self) -> Caller { Caller { end: @end, setup: @setup } }
 
 pub fn Device.unsent_count(self) -> Size { @unsent.size() }
 
+pub fn Device.first_unsent(self) -> u8? { @unsent.items().first() }
+
 // Queues all of the bytes, or none of them.
 pub fn Device.queue(edit self, bytes: [u8]) fails Unsendable {
   claim succeeds == every byte in bytes { @setup.can_send(byte) }

@@ -50,7 +50,24 @@ pub fn damage(circuit: Circuit, talker: Caller, harm: Harm) -> Text {
     :extra(arrival, source) =>
       "The {talker.end.other().name} received {received(arrival)}, which isn't in what the {name} "
         + "sent. {why_extra(circuit, talker, arrival, source)}."
+    :abandoned(sent) => {
+      next = sent else circuit.plugged(talker.end).first_unsent() else panic("nothing was left")
+      "The {name} sent {quoted(next)}, but the {talker.end.other().name} left without taking it."
+    }
   }
+}
+
+// `byte` is the first that's still queued.
+pub fn dropped(leaver: Device, byte: u8) -> Text {
+  (name, unsent) = (leaver.end.name, leaver.unsent_count().with_noun("character", "characters"))
+  "The {name} queued {quoted(byte)}, but it was dropped, as the {name} left with {unsent} unsent."
+}
+
+// Returns a sentence with a space before it, or nothing if the leaver had finished sending.
+pub fn cut_short(leaver: Device) -> Text {
+  if leaver.transmission is none { return "" }
+  queued = leaver.unsent_count().with_noun("more character", "more characters")
+  " The {leaver.end.name} left partway through a character, with {queued} queued."
 }
 
 fn spoiled(circuit: Circuit, talker: Caller, sent: u8, arrival: Arrival) -> Text {

@@ -2,6 +2,7 @@ import ./cable { Cable }
 import ./device { Setup }
 import ./faults { FaultKind }
 import ./rig { connected, damage_in, faults_in, fitted, setup, with_flow }
+import ./transfer { Damage }
 import ./uart { LineSettings }
 import ./wiring { Wiring }
 import ./ticks
@@ -203,6 +204,10 @@ fn damage_of(edit cable: Cable) -> Text {
   told = damage_in(cable.take_notices(:sender))
   if cable.device(:machine) is not none { expect damage_in(cable.take_notices(:machine)) == told }
   [damage] = told else panic("not one damage")
+  placed(damage)
+}
+
+fn placed(damage: Damage) -> Text {
   "{damage.end.name} {damage.place.line} {damage.place.column} {damage.explanation}"
 }
 
@@ -273,4 +278,77 @@ test "damage by the wiring names it" {
   cable.send(:machine, "!")
   expect damage_of(edit cable)
     == `machine 1 2 The machine sent "!", but it never reached the sender: machine.txd isn't wired to sender.rxd.`
+}
+
+// What a caller is told of damage as it leaves, which the other end is told too, and only once.
+fn damage_on_leaving(edit cable: Cable, end: End) -> List<Text> {
+  told = damage_in(cable.unplug(end))
+  cable.run_for(ticks.second)
+  expect damage_in(cable.take_notices(end.other())) == told
+  told.map(damage => placed(damage))
+}
+
+test "damage by leaving says who left" {
+  var held = connected(with_flow(:rts_cts), with_flow(:rts_cts))
+  held.set_paused(:machine, true)
+  held.send(:sender, "%\nN10 G0 X0 Y0\n")
+  held.run_for(ticks.second)
+
+  var cable = copy held
+  expect damage_on_leaving(edit cable, :sender) == [
+    `sender 2 11 The sender queued "Y", but it was dropped, as the sender left with 3 characters unsent.`,
+  ]
+  expect damage_on_leaving(edit held, :machine)
+    == [`sender 1 1 The sender sent "%", but the machine left without taking it.`]
+}
+
+test "a machine that leaves damages a held transfer only if it has received some of it" {
+  (first_part, expected): (Str, List<Text>) = each(
+    ("", []),
+    ("%\n", [`sender 2 1 The sender sent "N", but the machine left without taking it.`]),
+  )
+
+  var cable = connected(with_flow(:rts_cts), with_flow(:rts_cts))
+  cable.send(:sender, first_part)
+  cable.run_for(ticks.second)
+  cable.set_control(:machine, :rts, false)
+  cable.send(:sender, "N10")
+  expect damage_on_leaving(edit cable, :machine) == expected
+}
+
+// The last data bit of an X is 0, and is sampled after 8.5 ms.
+test "a character that's cut short is damage only if it arrives wrong" {
+  (text, tenths_of_ms, expected): (Str, Int, List<Text>) = each(
+    (
+      "XY",
+      84,
+      [
+        `sender 1 1 The sender sent "X", but the machine received "\xd8". The cable was plugged in, `
+          + "unplugged or rewired in the middle of a character. The sender left partway through a "
+          + "character, with 1 more character queued.",
+      ],
+    ),
+    (
+      "XY",
+      86,
+      [
+        `sender 1 2 The sender queued "Y", but it was dropped, as the sender left with 1 character unsent.`,
+      ],
+    ),
+    ("X", 86, []),
+  )
+
+  var cable = connected(with_flow(:off), with_flow(:off))
+  cable.send(:sender, text)
+  cable.run_for(tenths_of_ms * ticks.second / 10_000)
+  expect damage_on_leaving(edit cable, :sender) == expected
+}
+
+test "a sender that leaves after `sent` is told what a slower machine is about to make of it" {
+  var cable = connected(setup(9600, "8N1"), setup(50, "8N1"))
+  cable.send(:sender, "%")
+  cable.run_for(ticks.second / 500)
+  expect cable.take_notices(:sender).last() == :sent(1)
+  [damage] = damage_on_leaving(edit cable, :sender) else panic("not one damage")
+  expect damage.starts_with("sender 1 1 ") and damage.ends_with("which differ in speed.")
 }

@@ -24,7 +24,12 @@ pub data Damage { end: End, place: Place, explanation: Text = "" }
 pub type Source = text | signal(u8) | echo
 
 // What went wrong at the place of the damage.
-pub type Harm = spoiled(sent: u8, Arrival) | missed(sent: u8) | extra(Arrival, Source)
+pub type Harm =
+  | spoiled(sent: u8, Arrival)
+  | missed(sent: u8)
+  | extra(Arrival, Source)
+  // The other caller left without taking this character, which is none if it was still queued.
+  | abandoned(sent: u8?)
 
 pub type Verdict = damaged | empty | intact | running
 
@@ -41,6 +46,8 @@ pub type Transfer {
   under_way: ByteQueue = ByteQueue(),
   buffered: Size = 0,
   ahead: Size = 0,
+  // Whether whoever is at the other end now has received any of it.
+  has_reached_listener: Bool = false,
   // What the other end is partway through receiving, unless that began before this transfer did.
   pub source: Source? = none,
   pub readonly damage: Damage? = none,
@@ -86,6 +93,7 @@ pub fn Transfer.note_arrival(edit self, arrival: Arrival, buffer_count: Size) {
 
     if @buffered == 0 { @ahead = buffer_count - 1 }
     @buffered += 1
+    @has_reached_listener = true
   } else if arrival.is_kept() {
     @spoil(:extra(arrival, source))
   }
@@ -102,6 +110,26 @@ pub fn Transfer.note_taken(edit self, count: Size) {
     @buffered -= 1
     @untaken = @untaken.after(@under_way.pop() else panic("a buffered character isn't under way"))
   }
+}
+
+// The other caller is leaving, which drops what's in its buffer and what it's receiving.
+pub fn Transfer.lose_listener(edit self) {
+  next = @under_way.items().first()
+  is_abandoned = @verdict() is :running and (@has_reached_listener or next is not none)
+  @under_way = ByteQueue()
+  @buffered = 0
+  @has_reached_listener = false
+  @source = none
+  if is_abandoned { @spoil(:abandoned(next)) }
+}
+
+// Takes on damage that's still to come. The characters before it can still arrive, and be good.
+pub fn Transfer.foresee(edit self, take damage: Damage) {
+  require @damage is none
+  require @buffered <= damage.place.count - @untaken.count <= @under_way.size()
+
+  @under_way.truncate(damage.place.count - @untaken.count)
+  @damage = damage
 }
 
 // Nothing that arrives from now on is good, but what's in the buffer still is.
