@@ -5,6 +5,7 @@ import ./device { Control, Device, Setup, Unsendable }
 import ./faults { FaultKind }
 import ./outbox { Notice }
 import ./ticks { Ticks }
+import ./transfer { Report }
 import ./wiring { End, Wiring }
 
 pub type Cable { circuit: Circuit }
@@ -179,6 +180,19 @@ pub fn Cable.rewire(edit self, take wiring: Wiring) {
   @circuit.tell_all(:wiring(wiring.diagram))
   @circuit.wiring = wiring
   @circuit.react()
+}
+
+// Starts a new transfer from this end. Returns false if it has characters unsent.
+pub fn Cable.begin(edit self, end: End) -> Bool {
+  port = @plugged(end)
+  if port.unsent_count() > 0 or port.is_sending_data { return false }
+  caller = port.caller()
+  @circuit.begin_transfer(caller)
+  true
+}
+
+pub fn Cable.check(self, end: End) -> Report {
+  if @circuit.transfers[Int(end)] is some(transfer) { transfer.report() } else { Report {} }
 }
 
 pub fn Cable.take_notices(edit self, end: End) -> List<Notice> {

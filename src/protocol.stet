@@ -6,6 +6,7 @@ import ./framing { Format }
 import ./handshake { Handshake }
 import ./outbox { Notice }
 import ./receive_buffer { Capacity }
+import ./transfer { Damage, Report }
 import ./uart { Baud, LineSettings }
 import ./wiring { End, Wiring }
 
@@ -22,6 +23,8 @@ pub type Operation =
   | wire(Wiring)
   | set_control(Control, is_raised: Bool)
   | set_paused(Bool)
+  | begin
+  | check(End)
 
 // `:unknown` is a line that isn't a command at all.
 pub type BadLine = unknown | invalid(reason: Text)
@@ -50,7 +53,9 @@ pub fn parse_command(line: [u8]) -> Command fails BadLine {
     ["drop", ..] => :operate(:set_control(parse_control(words[1..]), false))
     ["pause"] => :operate(:set_paused(true))
     ["resume"] => :operate(:set_paused(false))
-    ["unplug" | "pause" | "resume", _, ..] => fail BadLine.invalid("usage: {words[0]}")
+    ["begin"] => :operate(:begin)
+    ["check", ..] => :operate(:check(parse_checked_end(words[1..])))
+    ["unplug" | "pause" | "resume" | "begin", _, ..] => fail BadLine.invalid("usage: {words[0]}")
     else => fail BadLine.unknown
   }
 }
@@ -65,6 +70,10 @@ fn parse_wiring(words: [Text]) -> Wiring fails BadLine {
 
 fn parse_control(words: [Text]) -> Control fails BadLine {
   Control.from_name(words.join(" ")) else fail BadLine.invalid("you can raise or drop rts or dtr")
+}
+
+fn parse_checked_end(words: [Text]) -> End fails BadLine {
+  End.from_name(words.join(" ")) else fail BadLine.invalid("usage: check END")
 }
 
 fn parse_seat(cable: Str, end: Str) -> Seat fails BadLine {
@@ -129,9 +138,18 @@ fn lines_of(notice: Notice) -> Text {
     :wiring(diagram) => "wiring {diagram}\n"
     :fault(fault) => "fault {fault.kind.name} {fault.end.name} {fault.count} {fault.explanation}\n"
     :stall(end, count, explanation) => "stall {end.name} {count} {explanation}\n"
-    :damage(damage) =>
-      "damage {damage.end.name} {damage.place.line} {damage.place.column} {damage.explanation}\n"
+    :damage(damage) => damage_line(damage)
   }
+}
+
+fn damage_line(damage: Damage) -> Text {
+  "damage {damage.end.name} {damage.place.line} {damage.place.column} {damage.explanation}\n"
+}
+
+// The lines that come before the `ok` of a `check`.
+pub fn report_lines(end: End, report: Report) -> Text {
+  damage = report.damage.map(found => damage_line(found)) else ""
+  "transfer {end.name} {report.verdict.name} {report.good} {report.total}\n{damage}"
 }
 
 fn on_or_off(is_on: Bool) -> Str {

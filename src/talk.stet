@@ -116,6 +116,8 @@ fn serve_until_unplugged(
           bench.with_cable(seat, now, cable => operate(edit cable, seat, operation))
         })
 
+        // Otherwise what had happened by then would seem to come after it.
+        if operation is :begin | :check(_) { _ = pass_on_news(edit backlog, seat) }
         backlog.add_reply(edit connection, reply)
       }
     }
@@ -203,6 +205,8 @@ fn operate(edit cable: Cable, seat: Seat, operation: Operation) -> Text {
     :wire(wiring) => cable.rewire(wiring)
     :set_control(control, is_raised) => cable.set_control(seat.end, control, is_raised)
     :set_paused(is_paused) => cable.set_paused(seat.end, is_paused)
+    :begin => if not cable.begin(seat.end) { return "error wait for sent" }
+    :check(end) => return "{protocol.report_lines(end, cable.check(end))}ok"
   }
 
   "ok"
