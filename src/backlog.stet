@@ -4,9 +4,22 @@ import server/listener
 
 const max_size = 64 << 10
 
-// `ok_count` more `ok` lines follow the bytes, so any number of them take no more memory. It's 0
-// unless the backlog is full, which is why nothing can overtake them.
-pub type Backlog { bytes: List<u8> = [], ok_count: Int = 0 }
+// How much more is kept of the answers to `check`. The program behind them has to go on, so after
+// that the oldest are cut down to their `ok`.
+const max_answers_size = 1 << 20
+
+// `count` replies in a row, each of which is these lines and an `ok`.
+type Replies { answer: Text, count: Int }
+
+// `ok_count` more `ok` lines follow the bytes, and then `later` does, so replies that repeat take
+// no more memory. There are none unless the backlog is full, which is why nothing can overtake
+// them.
+pub type Backlog {
+  bytes: List<u8> = [],
+  ok_count: Int = 0,
+  later: Deque<Replies> = Deque(),
+  answers_size: Size = 0,
+}
 
 pub fn Backlog.new() -> Backlog { Backlog {} }
 
@@ -20,21 +33,44 @@ pub fn Backlog.add(edit self, lines: Str) {
   @bytes.extend(lines)
 }
 
-// If the backlog is full, any reply but `ok` waits for the caller to read.
+// If the backlog is full, an error waits for the caller to read.
 pub fn Backlog.add_reply(edit self, edit connection: listener.Connection, reply: Str) {
-  if reply == "ok" {
-    @ok_count += 1
-    @top_up()
-  } else {
+  if reply.starts_with("error ") {
     if @is_full() { @write_all(edit connection) }
     @add("{reply}\n")
+  } else {
+    @add_ok(reply.strip_suffix("ok") else panic("a reply is an error, or ends with ok"))
   }
+}
+
+fn Backlog.add_ok(edit self, answer: Str) {
+  if not @is_full() { return @add("{answer}ok\n") }
+  if edit @later.last() is some(last) and last.answer == answer {
+    last.count += 1
+    return
+  }
+
+  @later.push_back(Replies { answer, count: 1 })
+  @answers_size += answer.size
+  while @answers_size > max_answers_size { @ok_count += @take_oldest().count }
+}
+
+fn Backlog.take_oldest(edit self) -> Replies {
+  oldest = @later.pop_front() else panic("no reply is waiting")
+  @answers_size -= oldest.answer.size
+  oldest
 }
 
 fn Backlog.top_up(edit self) {
   while @ok_count > 0 and not @is_full() {
     @add("ok\n")
     @ok_count -= 1
+  }
+
+  while not @is_full() and edit @later.first() is some(oldest) {
+    @bytes.extend("{oldest.answer}ok\n")
+    oldest.count -= 1
+    if oldest.count == 0 { _ = @take_oldest() }
   }
 }
 

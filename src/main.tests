@@ -952,3 +952,23 @@ test "both ends can send and check at once, and a machine has all that it's told
     }
   })
 }
+
+test "checks don't hold up the program of a sender that isn't reading, and are all answered" {
+  with_server(() => {
+    sender = plug_unread_sender("115200 8N1 flow=rts-cts")
+    lines = "send X\ncheck sender\n".repeat(8000) + "check machine\n".repeat(40_000) + "send Y\n"
+    (_, received) = tasks.all(() => Net.write(sender, lines), () => listen("machine", 2s))
+    expect data_in(received) == "X".repeat(8000) + "Y"
+
+    var heard = List<u8>()
+    tasks.limit_waits(5s, () => {
+      while Net.read(sender, edit heard, 64 << 10) is :ok(_) {}
+    })
+
+    told = heard.utf8_lossy()
+    totals =
+      told.lines().filter_map(line => line.strip_prefix("transfer ")?.cut_last(' ').1?.to_int())
+    expect totals == List.filled_by(8000, n => n + 1) + List.filled(40_000, 0)
+    expect replies_in(told).size == 1 + 2 * 8000 + 40_000 + 1
+  })
+}

@@ -1,0 +1,48 @@
+fn Backlog.read_all(edit self) -> Text {
+  var written = List<u8>()
+  while not @is_empty() {
+    written.extend(@bytes)
+    @remove(@bytes.size)
+  }
+
+  written.utf8_lossy()
+}
+
+// There are only two answers, so that they often repeat.
+type Step = reply(answer: Bool?, count: u8) | read(u8)
+
+test "replies are written in order, whenever their caller reads" (steps: List<Step>) {
+  var backlog = Backlog(), expected = "x".repeat(max_size), written = ""
+  backlog.add(expected)
+  for step in steps {
+    match step {
+      :reply(choice, count) => for _ in 0..count {
+        answer = choice.map(which => "{which}\n") else ""
+        backlog.add_ok(answer)
+        expected.add("{answer}ok\n")
+      }
+      :read(count) => {
+        part = backlog.bytes.first_items(count).utf8_lossy()
+        written.add(part)
+        backlog.remove(part.size)
+      }
+    }
+  }
+
+  expect written + backlog.read_all() == expected
+}
+
+test "a caller that never reads keeps every ok, and its newest answers" {
+  var backlog = Backlog()
+  backlog.add("\n".repeat(max_size))
+  answers = List.filled_by(3000, n => "{n}\n".pad_start(1024))
+  for answer in answers {
+    backlog.add_ok(answer)
+    backlog.add_ok("")
+  }
+
+  expect backlog.read_all()
+    == "\n".repeat(max_size)
+      + "ok\n".repeat(2 * (3000 - 1024))
+      + answers.last_items(1024).map(answer => "{answer}ok\nok\n").join("")
+}
