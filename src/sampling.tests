@@ -5,8 +5,8 @@ import ./framing { Format }
 import ./handshake { Handshake }
 import ./outbox { Notice }
 import ./rig {
-  SlowPace, SmallCapacity, TimeSlice, bytes_in, connected, fault_count, fitted, run_to_the_end,
-  setup,
+  SlowPace, SmallCapacity, TimeSlice, bytes_in, connected, damage_in, fault_count, fitted,
+  run_to_the_end, setup,
 }
 import ./sampling_model { PortModel, Sent }
 import ./ticks { Ticks }
@@ -33,8 +33,12 @@ fn check_both_ways(ports: [(Baud, Format, List<u8>)], slices: [TimeSlice]) {
     notices = heard[1 - at]
     expect bytes_in(notices) == expected.map(character => character.byte)
 
-    // Both ends are told of each bad character.
+    // Both ends are told of each bad character, and of where the first one belongs.
+    damage_at = sampling_model.first_damage(model_of(lines[at]), texts[at], model_of(lines[1 - at]))
+    expect cable.check(end).good == (damage_at else texts[at].size)
     for told in heard {
+      places = damage_in(told).filter(damage => damage.end == end).map(damage => damage.place.count)
+      expect places.first() == damage_at and places.size <= 1
       expect fault_count(told, :framing, end.other()) == expected.count(one => one.is_stop_wrong)
       expect fault_count(told, :parity, end.other()) == expected.count(one => one.is_parity_wrong)
     }

@@ -4,7 +4,7 @@
 // `parity` is one of N, E, O, M and S.
 pub data PortModel { baud: Int, data_bits: Int, parity: Text, stop_bits: Int }
 pub data Sent { start: Int, byte: u8 }
-pub data Sampled { time: Int, byte: u8, is_parity_wrong: Bool, is_stop_wrong: Bool }
+pub data Sampled { fell_at: Int, time: Int, byte: u8, is_parity_wrong: Bool, is_stop_wrong: Bool }
 
 fn parity_text(port: PortModel, data_text: Str) -> Str {
   has_odd_ones = data_text.count("1") % 2 == 1
@@ -35,6 +35,21 @@ pub fn sample(talker: PortModel, bytes: [u8], listener: PortModel) -> List<Sampl
   length = sent_bit * character_text(talker, 0).size
   sent = List.filled_by(bytes.size, at => Sent { start: at * length, byte: bytes[at] })
   sample_wire(wire_of(talker, sent, sent_bit), listener, talker.baud)
+}
+
+// How many of those bytes come before the first that doesn't arrive soundly, or before an extra
+// one. A character has to be sampled while it's on the line, so another that's like it can't stand
+// in.
+pub fn first_damage(talker: PortModel, bytes: [u8], listener: PortModel) -> Int? {
+  length = 2 * listener.baud * character_text(talker, 0).size
+  sampled = sample(talker, bytes, listener)
+  for at, one in sampled {
+    is_sound = not one.is_parity_wrong and not one.is_stop_wrong
+    if bytes.get(at) != one.byte or not is_sound or one.fell_at >= (at + 1) * length { return at }
+    if one.time < at * length { return at }
+  }
+
+  if sampled.size < bytes.size { sampled.size } else { none }
 }
 
 // What `listener` gets when `talker` starts each character at the given tick.
@@ -74,6 +89,7 @@ fn sample_wire(wire: [Bit], listener: PortModel, half_read_bit: Int) -> List<Sam
     busy_until = times[sample_count - 1]
     data_text = seen[1..1 + listener.data_bits]
     characters.push(Sampled {
+      fell_at: bit.start,
       time: busy_until,
       byte: u8(data_text.bytes.reversed().parse_digits(2) else panic("not binary")),
       is_parity_wrong: seen[1 + listener.data_bits..seen.size - 1]
