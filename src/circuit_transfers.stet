@@ -46,29 +46,35 @@ fn Circuit.report_damage(edit self) {
   }
 }
 
-// Call this just before a port is unplugged, so that its caller is told of the damage too.
+// Call this just before a port is unplugged. Its caller won't be there when the damage shows, so a
+// copy of the circuit is run without it, to see what it has to be told.
 pub fn Circuit.note_leaving(edit self, end: End) {
   if edit @transfers[Int(end.other())] is some(transfer) { transfer.lose_listener() }
   @report_damage()
-  if @transfer(end).damage is none and @damage_by_leaving(end) is some(damage) {
-    @transfer(end).foresee(damage)
-    @tell_all(:damage(damage))
-  }
+
+  var future = copy self
+  future.devices.retain(device => device.end != end)
+  future.react()
+
+  // The other port may start a character in the tick that it takes to sense the change.
+  if future.transfers[Int(end.other())]?.damage is some(damage) { @foresee(damage) }
+
+  while future.transfer(end).source is not none { future.step(future.next_event()) }
+  if damage_by_leaving(@plugged(end), future.transfer(end)) is some(damage) { @foresee(damage) }
 }
 
-// The other end may be partway through a character, and the caller won't be there when it's
-// complete. So a copy of the circuit is run without that caller, to see what comes of it.
-fn Circuit.damage_by_leaving(self, from: End) -> Damage? {
-  var future = copy self
-  future.devices.retain(device => device.end != from)
-  future.react()
-  while future.transfer(from).source is not none { future.step(future.next_event()) }
-
-  (leaver, outcome) = (@plugged(from), future.transfer(from))
+// `outcome` is the leaver's transfer, once the other end has stopped receiving.
+fn damage_by_leaving(leaver: Device, outcome: Transfer) -> Damage? {
   if outcome.damage is some(damage) {
     return Damage { ..damage, explanation: damage.explanation + explain.cut_short(leaver) }
   }
 
   explanation = explain.dropped(leaver, try leaver.first_unsent())
-  Damage { end: from, place: outcome.next_place(), explanation }
+  Damage { end: leaver.end, place: outcome.next_place(), explanation }
+}
+
+fn Circuit.foresee(edit self, damage: Damage) {
+  if @transfer(damage.end).damage is not none { return }
+  @transfer(damage.end).foresee(damage)
+  @tell_all(:damage(damage))
 }

@@ -352,3 +352,13 @@ test "a sender that leaves after `sent` is told what a slower machine is about t
   [damage] = damage_on_leaving(edit cable, :sender) else panic("not one damage")
   expect damage.starts_with("sender 1 1 ") and damage.ends_with("which differ in speed.")
 }
+
+test "a machine that leaves as it lets the sender go is told that the character goes to nobody" {
+  var cable = connected(with_flow(:rts_cts), with_flow(:rts_cts))
+  cable.set_control(:machine, :rts, false)
+  cable.send(:sender, "%")
+  cable.set_control(:machine, :rts, true)
+  [damage] = damage_on_leaving(edit cable, :machine) else panic("not one damage")
+  expect damage.starts_with("sender 1 1 ")
+    and damage.ends_with("nobody is plugged in as the machine.")
+}
