@@ -176,7 +176,7 @@ fn Circuit.report_due(edit self) {
   }
 
   @report(@faults.take_due(@now))
-  @report_damage()
+  @check_transfers()
   @check_for_stalls()
 }
 
@@ -219,15 +219,11 @@ fn Circuit.receive(edit self) -> Bool {
     wanted_stop = @devices[at].buffer.wants_stop
     was_idle = @devices[at].receiver.next_sample is none
     arrival = @devices[at].listen(@now)
-    if was_idle and @devices[at].receiver.next_sample is not none { @note_talker(@devices[at].end) }
-    held_count = @devices[at].buffer.bytes.size()
-    @devices[at].deliver(@now)
-    if edit @transfers[Int(@devices[at].end.other())] is some(transfer) {
-      if arrival is some(arrived) { transfer.note_arrival(arrived, held_count) }
-      if @devices[at].receiver.next_sample is none { transfer.source = none }
-      transfer.note_taken(held_count - @devices[at].buffer.bytes.size())
-    }
-
+    is_idle = @devices[at].receiver.next_sample is none
+    if was_idle and not is_idle { @note_talker(@devices[at].end) }
+    if is_idle and not was_idle { @note_arrival(@devices[at].end.other(), arrival) }
+    taken_count = @devices[at].deliver(@now)
+    if taken_count > 0 { @note_taken(@devices[at].end.other(), taken_count) }
     if @devices[at].buffer.wants_stop != wanted_stop { has_handshake_changed = true }
     if arrival is some(arrived) { @check_arrival(@devices[at].end, arrived) }
   }

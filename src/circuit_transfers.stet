@@ -22,11 +22,23 @@ fn Circuit.source_of_fall(self, from: End) -> Source {
   if @plugged(from).signal_on_wire() is some(byte) { :signal(byte) } else { :text }
 }
 
+// The other end has stopped receiving. `arrival` is none after a false start.
+fn Circuit.note_arrival(edit self, from: End, arrival: Arrival?) {
+  buffer_count = @plugged(from.other()).buffer.bytes.size()
+  edit transfer = @transfers[Int(from)] else return
+  if arrival is some(arrived) { transfer.note_arrival(arrived, buffer_count) }
+  transfer.source = none
+}
+
+fn Circuit.note_taken(edit self, from: End, count: Size) {
+  if edit @transfers[Int(from)] is some(transfer) { transfer.note_taken(count) }
+}
+
 // A character is missed once it has ended, or is going nowhere, unless the other end is partway
 // through one that could be it.
 fn Circuit.check_for_miss(edit self, from: End) {
   transfer = @transfers[Int(from)] else return
-  if transfer.source is some(:text) or transfer.awaited().is_empty() { return }
+  if not transfer.may_be_missing() { return }
   is_on_wire = transfer.awaited().size == 1 and @device(from)?.is_sending_data == true
   if not is_on_wire or not @reaches_other_end(from) { @transfer(from).note_missed() }
 }
@@ -36,21 +48,26 @@ pub fn Circuit.reaches_other_end(self, from: End) -> Bool {
   @wiring.joins(Pin { end: from, signal: :txd }, listener.pin(:rxd))
 }
 
-fn Circuit.report_damage(edit self) {
-  for from in End.all {
-    @check_for_miss(from)
-    harm = @transfers[Int(from)]?.harm else continue
-    explanation = explain.damage(self, @transfer(from).caller, harm)
-    damage = @transfer(from).explain(explanation)
-    @tell_all(:damage(damage))
+// This runs at every step, and there's nothing to do at almost all of them.
+inline fn Circuit.check_transfers(edit self) {
+  if @transfers.any(slot => slot is some(transfer) and transfer.needs_checking()) {
+    for from in End.all { @report_damage(from) }
   }
+}
+
+fn Circuit.report_damage(edit self, from: End) {
+  @check_for_miss(from)
+  harm = @transfers[Int(from)]?.harm else return
+  explanation = explain.damage(self, @transfer(from).caller, harm)
+  damage = @transfer(from).explain(explanation)
+  @tell_all(:damage(damage))
 }
 
 // Call this just before a port is unplugged. Its caller won't be there when the damage shows, so a
 // copy of the circuit is run without it, to see what it has to be told.
 pub fn Circuit.note_leaving(edit self, end: End) {
   if edit @transfers[Int(end.other())] is some(transfer) { transfer.lose_listener() }
-  @report_damage()
+  @report_damage(end.other())
 
   var future = copy self
   future.devices.retain(device => device.end != end)

@@ -255,15 +255,19 @@ fn Device.can_deliver(self) -> Bool {
   not @buffer.bytes.is_empty() and not @is_paused and not @outbox.is_backed_up()
 }
 
-// Passes buffered characters on to the caller, at its pace.
-pub fn Device.deliver(edit self, now: Ticks) {
+// Passes buffered characters on to the caller, at its pace. Returns how many.
+pub fn Device.deliver(edit self, now: Ticks) -> Size {
   claim @has_kept(old self, []) and @outbox.keeps_reports(old @outbox)
   claim not @can_deliver() or now < @next_delivery
 
+  var count = 0
   while @can_deliver() and now >= @next_delivery and @buffer.take_first() is some(byte) {
     @outbox.add_byte(byte)
     if @setup.pace is some(pace) { @next_delivery = now + ticks.second.ceil_div(pace) }
+    count += 1
   }
+
+  count
 }
 
 // Times how long this port has been held. Returns true when it's time to report a stall.

@@ -70,6 +70,13 @@ fn Transfer.verdict(self) -> Verdict {
 // The characters that have been started, and have yet to arrive.
 pub fn Transfer.awaited(self) -> [u8] { @under_way.items()[@buffered..] }
 
+// Whether one is awaited, and the other end isn't partway through any that could be it.
+pub fn Transfer.may_be_missing(self) -> Bool {
+  @source is not some(:text) and not @awaited().is_empty()
+}
+
+pub fn Transfer.needs_checking(self) -> Bool { @harm is not none or @may_be_missing() }
+
 // Where the next character to arrive belongs.
 pub fn Transfer.next_place(self) -> Place {
   var place = @untaken
@@ -85,7 +92,7 @@ pub fn Transfer.note_started(edit self, byte: u8) {
 
 // `buffer_count` is how many characters the other end's buffer has, now that this one has come.
 pub fn Transfer.note_arrival(edit self, arrival: Arrival, buffer_count: Size) {
-  source = @source.take() else return
+  source = @source else return
   if source is :text and @awaited().first() is some(sent) {
     if not arrival.is_kept() or arrival.character != (Character { byte: sent }) {
       return @spoil(:spoiled(sent, arrival))
