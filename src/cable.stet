@@ -184,6 +184,11 @@ pub fn Cable.rewire(edit self, take wiring: Wiring) {
 
 // Starts a new transfer from this end. Returns false if it has characters unsent.
 pub fn Cable.begin(edit self, end: End) -> Bool {
+  // It touches no port, no wire and no fault, and doesn't move the clock. Nor can `check`.
+  claim identical(@circuit, Circuit { ..old @circuit, transfers: @circuit.transfers })
+  claim if result { @check(end) == Report {} } else { identical(self, old self) }
+  claim @check(end.other()) == (old self).check(end.other())
+
   port = @plugged(end)
   if port.unsent_count() > 0 or port.is_sending_data { return false }
   caller = port.caller()

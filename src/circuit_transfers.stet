@@ -49,13 +49,17 @@ pub fn Circuit.reaches_other_end(self, from: End) -> Bool {
 }
 
 // This runs at every step, and there's nothing to do at almost all of them.
-inline fn Circuit.check_transfers(edit self) {
+fn Circuit.check_transfers(edit self) {
+  claim @works_like(old self) and @has_told(old self, []) and @has_reported_since(old self)
+
   if @transfers.any(slot => slot is some(transfer) and transfer.needs_checking()) {
     for from in End.all { @report_damage(from) }
   }
 }
 
 fn Circuit.report_damage(edit self, from: End) {
+  claim @works_like(old self) and @has_told(old self, [])
+
   @check_for_miss(from)
   harm = @transfers[Int(from)]?.harm else return
   explanation = explain.damage(self, @transfer(from).caller, harm)
@@ -66,6 +70,9 @@ fn Circuit.report_damage(edit self, from: End) {
 // Call this just before a port is unplugged. Its caller won't be there when the damage shows, so a
 // copy of the circuit is run without it, to see what it has to be told.
 pub fn Circuit.note_leaving(edit self, end: End) {
+  proved require @has_one_port_at_each_end() and @can_wait(@now + 1)
+  claim @works_like(old self) and @has_told(old self, [])
+
   if edit @transfers[Int(end.other())] is some(transfer) { transfer.lose_listener() }
   @report_damage(end.other())
 
@@ -76,7 +83,10 @@ pub fn Circuit.note_leaving(edit self, end: End) {
   // The other port may start a character in the tick that it takes to sense the change.
   if future.transfers[Int(end.other())]?.damage is some(damage) { @foresee(damage) }
 
-  while future.transfer(end).source is not none { future.step(future.next_event()) }
+  while future.device(end.other())?.receiver.next_sample is some(due) {
+    future.step(min(due, future.next_event()))
+  }
+
   if damage_by_leaving(@plugged(end), future.transfer(end)) is some(damage) { @foresee(damage) }
 }
 
@@ -91,6 +101,8 @@ fn damage_by_leaving(leaver: Device, outcome: Transfer) -> Damage? {
 }
 
 fn Circuit.foresee(edit self, damage: Damage) {
+  claim @works_like(old self) and @has_told(old self, [])
+
   if @transfer(damage.end).damage is not none { return }
   @transfer(damage.end).foresee(damage)
   @tell_all(:damage(damage))

@@ -16,6 +16,15 @@ fn Place.after(self, byte: u8) -> Place {
   }
 }
 
+// Whether this is the place just after the text. Each newline is the last character of its line.
+spec fn Place.follows(self, text: [u8]) -> Bool {
+  @count == text.size
+    and @line == 1 + text.count(byte => byte == '\n')
+    and 1 <= @column <= text.size + 1
+    and (every at in text.size + 1 - @column..text.size { text[at] != '\n' })
+    and (@column == text.size + 1 or text[text.size - @column] == '\n')
+}
+
 // `end` is whose transfer it is.
 pub data Damage { end: End, place: Place, explanation: Text = "" }
 
@@ -53,11 +62,32 @@ pub type Transfer {
   pub readonly damage: Damage? = none,
   // This is kept from when the damage is found until it's explained.
   pub readonly harm: Harm? = none,
+
+  // All that has been started, and all that the other end's buffer has been given.
+  started: ProofOnly<List<u8>> = proof_only([]),
+  kept: ProofOnly<List<u8>> = proof_only([]),
 }
+  claim 0 <= @untaken.count and @buffered <= @under_way.size()
+  claim @untaken.count + @under_way.size() <= @started.size
+  claim @under_way.items() == @started[@untaken.count..@untaken.count + @under_way.size()]
+  claim @untaken.follows(@started[..@untaken.count])
+  // Until there's damage, nothing is changed, missing or added.
+  claim if @damage is none {
+    @kept == @started[..@untaken.count + @buffered]
+      and @started.size == @untaken.count + @under_way.size()
+      and @started.size <= @total
+  }
+  claim every method {
+    if old @damage is some(first) { @damage?.place == first.place }
+  }
 
 pub fn Transfer.new(caller: Caller) -> Transfer { Transfer { caller } }
 
 pub fn Transfer.report(self) -> Report {
+  claim if result.verdict is :intact {
+    @kept == @started and @started.size == result.total and @buffered == 0
+  }
+
   Report { verdict: @verdict(), good: @untaken.count, total: @total, damage: @damage }
 }
 
@@ -79,31 +109,59 @@ pub fn Transfer.needs_checking(self) -> Bool { @harm is not none or @may_be_miss
 
 // Where the next character to arrive belongs.
 pub fn Transfer.next_place(self) -> Place {
+  claim result.follows(@started[..@untaken.count + @buffered])
+
   var place = @untaken
-  for byte in @under_way.items()[..@buffered] { place = place.after(byte) }
+  for at, byte in @under_way.items()[..@buffered] {
+    invariant place.follows(@started[..@untaken.count + at])
+
+    place = place.after(byte)
+  }
+
   place
 }
 
 pub fn Transfer.note_queued(edit self, count: Size) { @total += count }
 
 pub fn Transfer.note_started(edit self, byte: u8) {
+  require @damage is not none or @untaken.count + @under_way.size() < @total
+
+  @started = proof_only(@started + [byte])
   if @damage is none { @under_way.extend([byte]) }
 }
 
 // `buffer_count` is how many characters the other end's buffer has, now that this one has come.
 pub fn Transfer.note_arrival(edit self, arrival: Arrival, buffer_count: Size) {
+  claim @kept
+    == old @kept
+      + if old @source is not none and arrival.is_kept() { [arrival.character.byte] } else { [] }
+
+  // A character that's kept with an error, or one of the transfer's that isn't kept, is damage.
+  claim if old @source is not none and arrival.is_kept() and not arrival.character.is_sound() {
+    @damage is not none
+  }
+
+  claim if old @source is some(:text) and not (old self).awaited().is_empty() {
+    is_right = arrival.is_kept()
+      and arrival.character.is_sound()
+      and arrival.character.byte == (old self).awaited()[0]
+    (@damage is none) == (old @damage is none and is_right)
+  }
+
   source = @source else return
   if source is :text and @awaited().first() is some(sent) {
-    if not arrival.is_kept() or arrival.character != (Character { byte: sent }) {
-      return @spoil(:spoiled(sent, arrival))
+    if arrival.is_kept() and arrival.character == (Character { byte: sent }) {
+      if @buffered == 0 { @ahead = buffer_count - 1 }
+      @buffered += 1
+      @has_reached_listener = true
+    } else {
+      @spoil(:spoiled(sent, arrival))
     }
-
-    if @buffered == 0 { @ahead = buffer_count - 1 }
-    @buffered += 1
-    @has_reached_listener = true
   } else if arrival.is_kept() {
     @spoil(:extra(arrival, source))
   }
+
+  @kept = proof_only(@kept + if arrival.is_kept() { [arrival.character.byte] } else { [] })
 }
 
 // The first awaited character can no longer arrive.
@@ -113,21 +171,25 @@ pub fn Transfer.note_missed(edit self) { @spoil(:missed(@awaited()[0])) }
 pub fn Transfer.note_taken(edit self, count: Size) {
   older = min(count, @ahead)
   @ahead -= older
-  for _ in 0..min(count - older, @buffered) {
-    @buffered -= 1
-    @untaken = @untaken.after(@under_way.pop() else panic("a buffered character isn't under way"))
-  }
+  for _ in 0..min(count - older, @buffered) { @take_first() }
+}
+
+fn Transfer.take_first(edit self) {
+  require @buffered > 0
+
+  @buffered -= 1
+  @untaken = @untaken.after(@under_way.pop() else panic("a buffered character isn't under way"))
 }
 
 // The other caller is leaving, which drops what's in its buffer and what it's receiving.
 pub fn Transfer.lose_listener(edit self) {
   next = @under_way.items().first()
   is_abandoned = @verdict() is :running and (@has_reached_listener or next is not none)
+  if is_abandoned { @mark(@untaken, :abandoned(next)) }
   @under_way = ByteQueue()
   @buffered = 0
   @has_reached_listener = false
   @source = none
-  if is_abandoned { @spoil(:abandoned(next)) }
 }
 
 // Takes on damage that's still to come. The characters before it can still arrive, and be good.
@@ -141,12 +203,17 @@ pub fn Transfer.foresee(edit self, take damage: Damage) {
 
 // Nothing that arrives from now on is good, but what's in the buffer still is.
 fn Transfer.spoil(edit self, harm: Harm) {
-  if @damage is none {
-    @damage = Damage { end: @caller.end, place: @next_place() }
-    @harm = harm
-  }
+  claim if old @damage is none { @damage is some(found) and found.place.follows(old @kept) }
 
+  if @damage is none { @mark(@next_place(), harm) }
   @under_way.truncate(@buffered)
+}
+
+fn Transfer.mark(edit self, place: Place, harm: Harm) {
+  require @damage is none
+
+  @damage = Damage { end: @caller.end, place }
+  @harm = harm
 }
 
 pub fn Transfer.explain(edit self, take explanation: Text) -> Damage {
