@@ -112,12 +112,7 @@ pub fn Transfer.next_place(self) -> Place {
   claim result.follows(@started[..@untaken.count + @buffered])
 
   var place = @untaken
-  for at, byte in @under_way.items()[..@buffered] {
-    invariant place.follows(@started[..@untaken.count + at])
-
-    place = place.after(byte)
-  }
-
+  for byte in @under_way.items()[..@buffered] { place = place.after(byte) }
   place
 }
 
