@@ -50,7 +50,18 @@ fn transfer(port: net.Port, cable: Str, options: Str, size: Size) -> Duration {
   start = Clock.monotonic()
   for chunk in text.chunks(4096 - "send ".size) { sender.add(concat(["send ", chunk, "\n"])) }
   if receive(machine, size) != text { panic("the text changed on cable {cable}") }
-  Clock.monotonic() - start
+  took = Clock.monotonic() - start
+
+  machine.add("check sender\n")
+  if not listen(
+    machine,
+    30s,
+    heard => heard.contains("transfer sender intact {size} {size}\nok\n"),
+  ) {
+    panic("the transfer on cable {cable} wasn't called intact")
+  }
+
+  took
 }
 
 // Writes a million characters, or as many as TCP takes, reads for two seconds and hangs up. TCP
@@ -121,7 +132,7 @@ fn receive(caller: net.Conn, size: Size) -> List<u8> {
     input.extend(caller.next() else panic("the relay hung up"))
     while input.find('\n') is some(end) {
       line = input[..end]
-      if line.starts_with("fault ") { panic("{line.utf8_lossy()}") }
+      if line.starts_with("fault ") or line.starts_with("damage ") { panic("{line.utf8_lossy()}") }
       if line.strip_prefix("data ") is some(bytes) { received.extend(bytes) }
       input.remove_range(0, end + 1)
     }
