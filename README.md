@@ -25,6 +25,8 @@ The machine gets the program in `data` lines, and the sender sees its CTS go off
 | `wire three-wire` | `stall sender 40 The sender is waiting for sender.cts, which no output is wired to.` |
 | `unplug`, then `plug lathe sender 4800 7E2` | Garbage, and `fault framing machine 1 The machine sampled …, but a stop bit has to be 1. That's because the sender sends at 4800 7E2 and the machine listens at 9600 7E2, which differ in speed.` |
 
+Each time, `check sender` says whether the program arrived, and where it first went wrong. Type `begin` to start counting afresh.
+
 ## Commands
 Each command is a line of up to 4096 bytes, and is answered by `ok` or `error REASON`. A command that's answered by an error changes nothing. A line that's no command gets `error unknown command`, and if you aren't plugged in, it also closes the connection. A line that's too long closes it at any time. The two ends, `sender` and `machine`, can do the same things.
 
@@ -35,6 +37,8 @@ Each command is a line of up to 4096 bytes, and is answered by `ok` or `error RE
 | `wire DIAGRAM` | Rewires the cable at once. |
 | `pause`, `resume` | Stops and restarts taking characters from your buffer, like a feed hold. |
 | `drop PIN`, `raise PIN` | Holds your `rts` or `dtr` off, or lets it go again. |
+| `check END` | Tells you alone how that end's transfer stands, before the `ok`. |
+| `begin` | Starts a new transfer from your end. While you have characters unsent, it's answered by `error wait for sent`. |
 | `unplug` | Leaves the cable, so that you can plug in with other settings. Hanging up does this too. What hasn't been sent is lost, so wait for `sent` first. |
 
 | Option of `plug` | Meaning | Default |
@@ -50,6 +54,27 @@ Each command is a line of up to 4096 bytes, and is answered by `ok` or `error RE
 | `looped` | The data is crossed over, and each end answers its own handshake. |
 | `straight` | Each pin goes to the same pin, so nothing gets through. |
 | `sender.txd-machine.rxd machine.dtr-sender.cts-sender.dsr` | Your own. Each word is one wire, and lists all the pins that it joins. |
+
+## Did my program arrive?
+Each end has one *transfer*: all that it has queued by `send` since it plugged in, or since its last `begin`. A port's own XON and XOFF aren't part of it, and rewiring doesn't start a new one. It outlasts its caller, until another plugs in there. What the other end is already receiving, or holds in its buffer, doesn't count for or against a new one.
+
+A transfer is compared, in order, with what the other end receives. It's damaged when:
+- a character arrives as another byte, or with a framing or parity error;
+- a character is lost: overrun, sent to nobody, missed by sampling, or taken for XON or XOFF;
+- something that wasn't sent arrives as data, even after the last character;
+- its caller leaves, and so drops part of it;
+- the other caller leaves while it's running, having received some of it.
+
+Both ends are told of the first damage, once, even a caller that's unplugging. The transfer stays damaged, and goes on being sent. With a sender at 7E1 and a machine at 8N1, `send N30G0\nN50X5\n` and then `check sender` gives:
+
+    transfer sender damaged 9 12
+    damage sender 2 4 The sender sent "X", but the machine received "\xd8". That's because the sender sends at 9600 7E1 and the machine listens at 9600 8N1, which differ in character size and parity.
+    ok
+
+| Line | Meaning |
+|-|-|
+| `transfer END VERDICT GOOD TOTAL` | TOTAL is the transfer's length so far, with what's still queued. GOOD counts its characters, before any damage, that the other end has taken from its buffer. VERDICT is the first that fits of `damaged`, `empty` (TOTAL is 0), `intact` (GOOD is TOTAL) and `running`. |
+| `damage END LINE COLUMN WHY` | The first character of END's transfer that didn't arrive soundly, or where an extra one came in. If the receiver left, it's the first that it hadn't taken. LINE and COLUMN count from 1, and each `\n` is the last character of its line. |
 
 ## Exact speeds
 A speed is exact if it divides 4,752,000,000. These all do: 50, 75, 110, 150, 200, 300, 600, 1200, 1800, 2400, 4800, 7200, 9600, 14400, 19200, 28800, 38400, 57600, 76800, 86400 and 115200. At any other speed, such as 56000, a bit lasts less than 0.0025% too long, which can change the garbage where a sample falls between two bits.
@@ -72,12 +97,13 @@ These lines can come at any time, including just before a reply. NOTES.md says w
 | `wiring DIAGRAM` | How the cable is wired. |
 | `fault KIND END COUNT WHY` | COUNT characters went wrong at END, and WHY explains the first. KIND is `framing`, `parity`, `overrun` or `unheard` (sent with no receiver wired to get them). Both ends are told, at once and then once a second. |
 | `stall END COUNT WHY` | The handshake has held END for two seconds, with COUNT characters waiting. Both ends are told, and again every ten seconds. |
+| `damage END LINE COLUMN WHY` | END's transfer has been damaged, as above. |
 | `bye REASON` | The relay is closing the connection. |
 
 NOTES.md has the finer points.
 
 ## What's proved, and what's tested
-The proofs are about the cable that the relay runs, for all settings and inputs. They start where a command is applied to a cable, and end where a caller's notices are collected. They say nothing of a call that panics, and don't rule one out. The main claims are at the top of src/cable.stet, and those about all the cables together are in src/bench.stet.
+The proofs are about the cable that the relay runs, for all settings and inputs. They start where a command is applied to a cable, and end where a caller's notices are collected. They say nothing of a call that panics, and don't rule one out. The main claims are at the top of src/cable.stet, and those about all the cables together are in src/bench.stet. Those about a transfer are in src/transfer.stet.
 
 | Proved | Where the proof stops |
 |-|-|
@@ -88,7 +114,9 @@ The proofs are about the cable that the relay runs, for all settings and inputs.
 | **A held port starts no data.** It's held just when its CTS or DSR is off, or the last XON or XOFF that it heard was an XOFF, whichever its handshake uses. A buffer asks for a stop by the time it has room for only four more. | The exact levels for stop and go are only tested. |
 | **A character keeps the line for as long as its bits need,** unless its port is unplugged. Its bits are exact at the exact speeds, and less than 0.0025% too long at the others. Catching up never moves a cable's clock by more than the real time that has passed. | Each command also moves it by one tick, of 0.1 ns. How promptly characters are passed on is only tested. |
 | **Each framing error, parity error and overrun is counted once for each caller,** and is reported within a second of cable time. **Each stall is reported to both,** after two seconds and then every ten. A caller that isn't reading loses no count, and one that unplugs is given the rest of its own. | Only tested: the explanations, `unheard` faults, the count in a stall, and the counts of the caller who stays while another plugs in or leaves. |
-| **A `send` or a `plug` that the cable refuses leaves it exactly as it was.** | That a mistyped line changes nothing, and leaves you connected, is only tested. |
+| **A transfer is `intact` only if the bytes that the other end's buffer was given for it are just those that were sent,** in order, with none missing or added, and none with an error. A character that's changed or spoiled, or an extra one, is placed at the line and column just after those that arrived. A damaged transfer stays damaged, at the same place. | This is proved of the comparison, given what the cable tells it. Only tested, against whole copies of both ends: that it's told of each character that's sent, received and taken, and so the count of GOOD. So are noticing a missed character, the damage done by leaving, telling both ends, the explanations, and that a working link is never called damaged. |
+| **`check` and `begin` change no port, wire or fault, and don't move the cable's clock.** A `begin` leaves the other end's transfer as it was. | When a `begin` is refused is only tested. |
+| **A `send`, a `begin` or a `plug` that the cable refuses leaves it exactly as it was.** | That a mistyped line changes nothing, and leaves you connected, is only tested. |
 | **An end has one port.** Plugging in is refused just when it's taken, and unplugging frees it and leaves the other end plugged in. | That hanging up unplugs within three seconds, and that a connection acts only on its own end, are only tested. |
 
 The protocol is only tested: reading commands and passing them to the cable, the escapes, writing notices as lines, making a `send` wait for room, and waiting for a caller that reads slowly or not at all. So is running a cable in real time. Characters are passed on about every 10 ms. The relay uses one core, and a cable that's busy in both directions at 115200 took about 6% of it on the machine where it was written. An overloaded relay slows its cables down.
