@@ -1,6 +1,9 @@
 // A queue of bytes. Every change to a cable works on a copy of it, so copies of a queue share their
 // bytes until one of them is added to.
 
+// This many removed bytes may stay, so that a queue that's often empty doesn't allocate for each.
+const max_spare = 256
+
 pub type ByteQueue { bytes: Frozen<List<u8>> = Frozen.of(List<u8>()), start: Size = 0 }
   where start <= bytes.size
 
@@ -35,6 +38,6 @@ pub fn ByteQueue.pop(edit self) -> u8? {
 
   byte = try @bytes.get(@start)
   @start += 1
-  if @start > @size() { self = ByteQueue { bytes: Frozen.of(copy @items()) } }
+  if @start > max(@size(), max_spare) { self = ByteQueue { bytes: Frozen.of(copy @items()) } }
   byte
 }
