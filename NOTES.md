@@ -1,8 +1,7 @@
 # Notes
 
 ## Open questions about the spec
-- **Can two machines share one intact transfer?** If a machine takes all that's been sent and leaves, the transfer is intact, and none of the listed kinds of damage applies. So if the sender goes on to a new machine without a `begin`, the transfer can be intact again, though each machine has only its own part.
-- **Should a loopback count as arriving?** A transfer is compared with what the *other* end receives. So what a port sends only to itself damages its own transfer, and as data that wasn't sent, the other end's too.
+None.
 
 ## Rules that must always hold
 1. With matching settings and a working handshake, every character arrives unchanged and in order, however slowly the machine reads, however long my program is and however far ahead I write it. This doesn't cover a caller that plugs in partway through a character or after an XOFF, which fares as on a real cable.
@@ -17,6 +16,10 @@
 10. `check` and `begin` never change what's sent or received.
 11. Within a second of a transfer's first damage, both ends are told once where it is and why, even a caller that's unplugging. A damaged transfer stays damaged, and goes on being sent.
 12. A transfer may have any length, and a long one takes no more memory.
+13. A transfer is judged by what the other end has taken, whoever was plugged in there at the time. So two machines, one after the other, can share an intact transfer.
+14. A loopback doesn't count as arriving. What a port sends only to itself damages its own transfer, and as data that wasn't sent, the other end's too.
+15. A port with a handshake asks for a stop once its buffer is up to its `stop` level. It then asks for more when its buffer is down to its `go` level, and no sooner.
+16. A `stop` that's left out is three quarters of the buffer, rounded up, and a `go` that's left out is a quarter, rounded down, whether or not the other is given.
 
 ## Other rules
 - There's no sign-in. Anyone who can reach the relay and knows a cable's name may take a free end, and either end may rewire it.
@@ -24,7 +27,10 @@
 - A receiver waits for the line to fall, and samples the middle of each bit up to the first stop bit. A sample that falls exactly between two bits reads the later one. A start bit that's gone by its middle is ignored.
 - A character with a framing or parity error is still delivered, but is never taken for XON or XOFF. Garbage that happens to be well formed is no fault, as on a real cable.
 - A fault is explained by the settings of whoever began that character, even if they have left since.
-- A port asks for a stop when its buffer is three quarters full, and for more at a quarter. A character that's already on the wire is finished. An overrun loses the newest character.
+- When a port asks for a stop, a character that's already on the wire is finished. An overrun loses the newest character.
+- `plug` refuses a `stop` that would break rule 1. With `xon-xoff`, that's one that leaves no room for what can arrive before the XOFF is heard, whatever the other end's stop bits.
+- The levels are checked once all the options have been read. If one is given twice, the last counts.
+- A stop that's over in the instant that it's asked for isn't signaled. So with `stop=1 go=0`, a caller that takes each character as it arrives never holds the other end.
 - A machine that plugs in during a character gets garbage until it falls into step.
 - XON and XOFF are sent once, ahead of any data. A sender that plugs in after an XOFF misses it, and one that has heard an XOFF waits for an XON even if the machine is replaced. Both are explained as faults, since the handshake isn't working then.
 - An input that nothing drives is off, or for RXD, idle. So a sender with a hardware handshake waits for the machine to plug in, and any other sends to nobody.
