@@ -58,7 +58,9 @@ Each command is a line of up to 4096 bytes, and is answered by `ok` or `error RE
 ## Did my program arrive?
 Each end has one *transfer*: all that it has queued by `send` since it plugged in, or since its last `begin`. A port's own XON and XOFF aren't part of it, and rewiring doesn't start a new one. It outlasts its caller, until another plugs in there. What the other end is already receiving, or holds in its buffer, doesn't count for or against a new one.
 
-A transfer is compared, in order, with what the other end receives. It's damaged when:
+A transfer is judged by what the other end has taken, whoever was plugged in there at the time. So type `begin` when the machine has been replaced, or the transfer can be intact though each machine has only part of it.
+
+A transfer is compared, in order, with what the other end receives, so a loopback doesn't count as arriving. It's damaged when:
 - a character arrives as another byte, or with a framing or parity error;
 - a character is lost: overrun, sent to nobody, missed by sampling, or taken for XON or XOFF;
 - something that wasn't sent arrives as data, even after the last character;

@@ -877,6 +877,18 @@ test "a machine that unplugs or hangs up damages what it hadn't taken" {
   })
 }
 
+test "two machines in turn share a transfer, unless the sender begins another" {
+  (begin, verdict): (Str, Str) = each(("", "intact 60 60"), ("begin\n", "intact 30 30"))
+  with_server(() => {
+    plug_both("9600 8N1", "9600 8N1")
+    _ = send("sender", send_program)
+    expect data_in(send("machine", "unplug\nplug lathe machine 9600 8N1\n")) == program
+    _ = send("sender", "{begin}{send_program}")
+    expect data_in(send("machine", "")) == program
+    expect_check("sender", verdict)
+  })
+}
+
 test "a character that's taken for XON is damage" {
   with_server(() => {
     plug_both("9600 8N1", "9600 8N1 flow=xon-xoff")
