@@ -5,6 +5,7 @@ import ./byte_queue { ByteQueue }
 import ./faults { FaultKind }
 import ./framing { Bits, Character }
 import ./handshake { Handshake, xoff, xon }
+import ./levels { Levels }
 import ./outbox { Outbox }
 import ./receive_buffer { Capacity, ReceiveBuffer }
 import ./ticks { Ticks }
@@ -25,7 +26,12 @@ pub data Setup {
   buffer_size: Capacity = 256,
   // How fast the caller takes characters from its buffer, or none for as soon as they arrive.
   pace: Pace? = none,
-}
+  levels: Levels = Levels {},
+} where levels.can_work(handshake, buffer_size)
+
+pub fn Setup.stop_level(self) -> Int { @levels.stop_for(@buffer_size) }
+
+pub fn Setup.go_level(self) -> Int { @levels.go_for(@buffer_size) }
 
 pub fn Setup.can_send(self, byte: u8) -> Bool {
   claim result
@@ -84,6 +90,11 @@ pub type Device {
     if @pins_on.has(pin) { pin.end == @end and not pin.signal.is_output }
   }
   claim @receiver.line == @setup.line and @buffer.capacity == @setup.buffer_size
+  claim @buffer.stop_level == @setup.stop_level() and @buffer.go_level == @setup.go_level()
+  // Unless its caller chose when, it asks for a stop by the time it has room for only four more.
+  claim if @setup.levels.stop is none {
+    @buffer.wants_stop or @buffer.capacity - @buffer.bytes.size() > 4
+  }
   claim every byte in @unsent.items() { @setup.can_send(byte) }
   claim @setup.handshake is :xon_xoff or not (@has_sent_xoff or @has_heard_xoff)
   // All that it sends is its caller's data, or its latest XON or XOFF.
@@ -99,7 +110,8 @@ pub type Device {
   }
 
 pub fn Device.new(end: End, setup: Setup) -> Device {
-  Device { end, setup, receiver: Receiver(setup.line), buffer: ReceiveBuffer(setup.buffer_size) }
+  buffer = ReceiveBuffer(setup.buffer_size, setup.stop_level(), setup.go_level())
+  Device { end, setup, receiver: Receiver(setup.line), buffer }
 }
 
 pub fn Device.caller(self) -> Caller { Caller { end: @end, setup: @setup } }

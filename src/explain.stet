@@ -149,7 +149,9 @@ fn why_no_go(circuit: Circuit, input: Pin) -> Text {
   }
 
   if not is_xon_awaited or (holder.setup.handshake is :xon_xoff and holder.buffer.wants_stop) {
-    return " The {name} has asked for a stop with {holder.buffer.bytes.size()} characters in its "
+    count = holder.buffer.bytes.size()
+    noun = if count == 1 { "character" } else { "characters" }
+    return " The {name} has asked for a stop with {count} {noun} in its "
       + "buffer of {holder.buffer.capacity}, as {why_slow(holder)}."
   }
 

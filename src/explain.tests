@@ -1,6 +1,7 @@
 import ./cable { Cable }
 import ./device { Setup }
 import ./faults { FaultKind }
+import ./levels { Levels }
 import ./rig { connected, damage_in, faults_in, fitted, setup, with_flow }
 import ./transfer { Damage }
 import ./uart { LineSettings }
@@ -113,6 +114,16 @@ test "a stall on a pin says what drives the pin, and why it's off" {
   cable.rewire(Wiring.parse("three-wire"))
   expect stall_of(edit cable)
     == "The sender is waiting for sender.cts, which no output is wired to."
+}
+
+test "a stall counts the characters at the machine's own stop level" {
+  (stop, count): (Int, Str) = each((1, "1 character"), (16, "16 characters"))
+  machine = Setup { ..with_flow(:rts_cts), levels: Levels { stop, go: 0 } }
+  var cable = connected(with_flow(:rts_cts), machine)
+  expect stall_of(edit cable) == ""
+
+  cable.set_paused(:machine, true)
+  expect stall_of(edit cable).ends_with("with {count} in its buffer of 16, as it has paused.")
 }
 
 test "a stall after an XOFF says why no XON has come" {

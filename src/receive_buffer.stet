@@ -1,21 +1,28 @@
 // Holds the characters that a port has received and its caller hasn't yet taken. It asks for a stop
-// at three quarters full, and for more at a quarter.
+// once it holds `stop_level` of them, and for more once it's down to `go_level`.
 import ./byte_queue { ByteQueue }
 
 pub type Capacity = Int where 16 <= it <= 65_536
 
 pub type ReceiveBuffer {
   pub readonly capacity: Capacity,
+  pub readonly stop_level: Int,
+  pub readonly go_level: Int,
   pub readonly bytes: ByteQueue = ByteQueue(),
   pub readonly wants_stop: Bool = false,
 }
   claim @bytes.size() <= @capacity
-  // It asks in time. Two more characters can arrive before an XOFF gets through.
-  claim @wants_stop or @capacity - @bytes.size() > 4
+  claim 0 <= @go_level < @stop_level <= @capacity
+  // It asks in time.
+  claim @wants_stop or @bytes.size() < @stop_level
   // It never leaves both ends waiting for each other.
   claim not (@wants_stop and @bytes.is_empty())
 
-pub fn ReceiveBuffer.new(capacity: Capacity) -> ReceiveBuffer { ReceiveBuffer { capacity } }
+pub fn ReceiveBuffer.new(capacity: Capacity, stop_level: Int, go_level: Int) -> ReceiveBuffer {
+  proved require 0 <= go_level < stop_level <= capacity
+
+  ReceiveBuffer { capacity, stop_level, go_level }
+}
 
 // Returns false for an overrun, which loses the new character and keeps the older ones.
 pub fn ReceiveBuffer.put(edit self, byte: u8) -> Bool {
@@ -24,7 +31,7 @@ pub fn ReceiveBuffer.put(edit self, byte: u8) -> Bool {
 
   if @bytes.size() == @capacity { return false }
   @bytes.extend([byte])
-  if @bytes.size() >= @capacity - @capacity / 4 { @wants_stop = true }
+  if @bytes.size() >= @stop_level { @wants_stop = true }
   true
 }
 
@@ -36,6 +43,6 @@ pub fn ReceiveBuffer.take_first(edit self) -> u8? {
   }
 
   byte = try @bytes.pop()
-  if @bytes.size() <= @capacity / 4 { @wants_stop = false }
+  if @bytes.size() <= @go_level { @wants_stop = false }
   byte
 }
