@@ -79,3 +79,18 @@ test "a stop that's over as soon as it's asked for isn't signaled" {
   cable.run_for(30 * millisecond)
   expect cable.take_notices(:sender) == [:sent(3)]
 }
+
+test "a slow machine's pin drops as the 21st character arrives, and rises as it takes the 16th" {
+  sender = Setup { ..setup(9600, "8N1"), handshake: :dtr_dsr }
+  machine = Setup { ..sender, buffer_size: 64, pace: 10, levels: Levels { stop: 20, go: 5 } }
+  var cable = connected(sender, machine)
+  cable.send(:sender, "X".repeat(30))
+  for (is_on, taken) in [(false, 1), (true, 16)] {
+    while cable.plugged(:machine).received_count < 21 or cable.check(:sender).good < taken {
+      expect cable.plugged(:sender).is_on(:dsr) != is_on
+      cable.run_for(cable.next_event() - cable.now())
+    }
+
+    expect cable.plugged(:sender).is_on(:dsr) == is_on
+  }
+}

@@ -984,3 +984,106 @@ test "checks don't hold up the program of a sender that isn't reading, and are a
     expect replies_in(told).size == 1 + 2 * 8000 + 40_000 + 1
   })
 }
+
+// ---- Stop and go levels
+
+// The other end pauses, and this one sends so many X's. Returns the `stall` line that both get.
+fn stall_after_sending(end: End, count: Size) -> Text {
+  _ = send(end.other().name, "pause\n")
+  _ = send(end.name, "send {"X".repeat(count)}\n")
+  heard = listen(end.name, 3s)
+  [stall] = heard.lines().filter(line => not line.starts_with("pin ")) else panic("not one stall")
+  expect send(end.other().name, "") == "{stall}\n"
+  stall
+}
+
+test "a machine holds the sender at its own stop level, and then gets everything" {
+  with_server(() => {
+    _ = send("machine", "plug lathe machine 9600 8N1 flow=rts-cts buffer=64 stop=40 go=8\n")
+    expect send("sender", "plug lathe sender 9600 8N1 flow=rts-cts\n")
+      .contains("\npeer 9600 8N1 flow=rts-cts buffer=64 stop=40 go=8\n")
+    stall = stall_after_sending(:sender, 100)
+    expect stall.starts_with("stall sender 60 ")
+    expect stall.contains("40 characters in its buffer of 64")
+    expect data_in(send("machine", "resume\n")) == "X".repeat(100)
+    _ = send("sender", "")
+    expect_check("sender", "intact 100 100")
+  })
+}
+
+// This adds no time of its own, as a scene's reads do.
+fn wait_to_hear(caller: net.Conn, line: Str) {
+  var heard = List<u8>()
+  tasks.limit_waits(5s, () => {
+    while not heard.contains(line) { expect Net.read(caller, edit heard, 4096) is :ok(_) }
+  })
+}
+
+test "a slow machine asks for more at its own go level" {
+  with_server(() => {
+    _ = send("machine", "plug lathe machine 9600 8N1 flow=dtr-dsr go=5 pace=10 stop=20 buffer=64\n")
+    sender = net.connect("127.0.0.1", 8090)
+    sender.add("plug lathe sender 9600 8N1 flow=dtr-dsr\n")
+    wait_to_hear(sender, "peer 9600 8N1 flow=dtr-dsr buffer=64 pace=10 stop=20 go=5\n")
+
+    start = Clock.monotonic()
+    sender.add("send {"X".repeat(30)}\n")
+    wait_to_hear(sender, "pin dsr off\n")
+    expect 21ms < Clock.monotonic() - start < 40ms
+    wait_to_hear(sender, "pin dsr on\n")
+    expect 1500ms < Clock.monotonic() - start < 1520ms
+    expect data_in(listen("machine", 2s)) == "X".repeat(30)
+  })
+}
+
+test "a sender has levels too, and go may be 0" {
+  with_server(() => {
+    plug_both("9600 8N1 flow=xon-xoff stop=100 go=0", "9600 8N1 flow=xon-xoff")
+    expect stall_after_sending(:machine, 200).starts_with("stall machine 99 ")
+    expect data_in(send("sender", "resume\n")) == "X".repeat(200)
+  })
+}
+
+test "a level that's left out keeps its default, and isn't in the peer line" {
+  (options, told, count, unsent): (Str, Str, Size, Int) = each(
+    ("buffer=64 go=40", "buffer=64 go=40", 100, 52),
+    ("stop=300 buffer=1000", "buffer=1000 stop=300", 400, 100),
+  )
+
+  with_server(() => {
+    _ = send("sender", "plug lathe sender 9600 8N1 flow=rts-cts\n")
+    _ = send("machine", "plug lathe machine 9600 8N1 flow=rts-cts {options}\n")
+    expect send("sender", "").starts_with("peer 9600 8N1 flow=rts-cts {told}\n")
+    expect stall_after_sending(:sender, count).starts_with("stall sender {unsent} ")
+  })
+}
+
+test "levels that can't work are refused, and the other end is told nothing" {
+  plug =
+    "plug lathe machine 9600 8N1 flow={each("rts-cts", "dtr-dsr", "xon-xoff", "none")} buffer=64"
+  with_server(() => {
+    _ = send("sender", "plug lathe sender 9600 8N1\n")
+    for levels in [
+      "stop=20 go=20", "stop=16", "go=48", "stop=100", "stop=0", "go=-1", "stop=many",
+    ] {
+      expect send("machine", "{plug} {levels}\n").starts_with("error ")
+    }
+
+    expect send("sender", "") == ""
+    expect send("machine", "{plug} stop=17\n").starts_with("ok\n")
+  })
+}
+
+test "with no handshake, a port has levels but never asks for anything" {
+  with_server(() => {
+    plug_both("9600 8N1", "9600 8N1 buffer=16 stop=8 go=2")
+    _ = send("machine", "pause\n")
+    heard = send("sender", "send {"X".repeat(30)}\n") + listen("sender", 3s)
+    expect heard.lines()
+        .filter(line => not line.starts_with("fault ") and not line.starts_with("damage "))
+      == ["ok", "sent 30"]
+    overruns = heard.lines().filter_map(line => line.strip_prefix("fault overrun machine "))
+    expect overruns.filter_map(rest => rest.cut(' ').0.to_int()).sum() == 14
+    _ = told_to_both(:sender, heard, "sender 1 17")
+  })
+}

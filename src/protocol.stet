@@ -4,6 +4,7 @@ import ./device { Control, Pace, Setup, Unsendable }
 import ./escapes
 import ./framing { Format }
 import ./handshake { Handshake }
+import ./levels { Levels, max_stop }
 import ./outbox { Notice }
 import ./receive_buffer { Capacity }
 import ./transfer { Damage, Report }
@@ -88,12 +89,17 @@ fn parse_setup(baud: Str, format: Str, options: [Text]) -> Setup fails BadLine {
     ),
   }
 
-  var setup = Setup { line }
-  for option in options { apply_option(edit setup, option) }
-  setup
+  // The levels are kept apart until the handshake and the buffer are known.
+  var setup = Setup { line }, levels = Levels {}
+  for option in options { apply_option(edit setup, edit levels, option) }
+  if not levels.can_work(setup.handshake, setup.buffer_size) {
+    fail BadLine.invalid(allowed_levels_text(setup, levels))
+  }
+
+  Setup { ..setup, levels }
 }
 
-fn apply_option(edit setup: Setup, option: Str) fails BadLine {
+fn apply_option(edit setup: Setup, edit levels: Levels, option: Str) fails BadLine {
   match option.cut('=') {
     ("flow", some(name)) => setup.handshake =
       Handshake.parse(name) else fail BadLine.invalid("flow is none, rts-cts, dtr-dsr or xon-xoff")
@@ -101,8 +107,19 @@ fn apply_option(edit setup: Setup, option: Str) fails BadLine {
       else fail BadLine.invalid("a buffer holds from 16 to 65536 characters")
     ("pace", some(pace)) => setup.pace = Pace.of(parse_number(pace))
       else fail BadLine.invalid("a pace is at least 1 character a second")
-    else => fail BadLine.invalid("the options are flow=HANDSHAKE, buffer=SIZE and pace=RATE")
+    ("stop", some(count)) => levels.stop = parse_number(count)
+    ("go", some(count)) => levels.go = parse_number(count)
+    else => fail BadLine.invalid(
+      "the options are flow=HANDSHAKE, buffer=SIZE, pace=RATE, stop=COUNT and go=COUNT"
+    )
   }
+}
+
+fn allowed_levels_text(setup: Setup, refused: Levels) -> Text {
+  Setup { handshake, buffer_size: size, .. } = setup
+  "with flow={handshake.label} buffer={size}, stop is from 1 to {max_stop(handshake, size)} and "
+    + "go is from 0 to one below stop, but you have stop={refused.stop_for(size)} "
+    + "go={refused.go_for(size)}"
 }
 
 fn parse_number(text: Str) -> Int fails BadLine {
@@ -111,8 +128,14 @@ fn parse_number(text: Str) -> Int fails BadLine {
 
 // In the form that `plug` takes.
 fn setup_text(setup: Setup) -> Text {
-  pace_text = if setup.pace is some(pace) { " pace={pace}" } else { "" }
-  "{setup.line} flow={setup.handshake.label} buffer={setup.buffer_size}{pace_text}"
+  "{setup.line} flow={setup.handshake.label} buffer={setup.buffer_size}"
+    + option_text("pace", setup.pace)
+    + option_text("stop", setup.levels.stop)
+    + option_text("go", setup.levels.go)
+}
+
+fn option_text(name: Str, given: Int?) -> Text {
+  if given is some(value) { " {name}={value}" } else { "" }
 }
 
 pub fn refusal_text(setup: Setup, refused: Unsendable) -> Text {
