@@ -1,7 +1,8 @@
 import ./framing { Format }
 import ./handshake { Handshake }
 import ./rig {
-  SlowPace, SmallCapacity, bytes_in, connected, fault_count, faults_in, fitted, setup, with_flow,
+  Margins, SlowPace, SmallCapacity, bytes_in, connected, fault_count, faults_in, fitted, setup,
+  with_flow, with_levels,
 }
 import ./uart { LineSettings }
 
@@ -106,11 +107,14 @@ type Step =
 
 test "with matching settings and a handshake, all arrives unchanged and in order, both ways" (
   line: LineSettings,
-  readers: [(SmallCapacity, SlowPace?); 2],
+  readers: [(SmallCapacity, SlowPace?, Margins); 2],
   steps: List<Step>,
 ) {
   for handshake in working_handshakes {
-    setups = readers.map(((buffer_size, pace)) => Setup { line, handshake, buffer_size, pace })
+    setups = readers.map(((buffer_size, pace, margins)) => {
+      with_levels(Setup { line, handshake, buffer_size, pace }, margins)
+    })
+
     var cable = connected(setups[0], setups[1])
     var sent = List.filled(2, List<u8>()), received = List.filled(2, List<u8>())
     for step in steps {
@@ -223,6 +227,7 @@ test "a handshake loses nothing between different stop bits, or from a port to i
   line: LineSettings,
   buffer_size: SmallCapacity,
   pace: SlowPace,
+  margins: Margins,
 ) {
   other_line = LineSettings {
     ..line,
@@ -231,7 +236,7 @@ test "a handshake loses nothing between different stop bits, or from a port to i
 
   loopback = Wiring.parse("sender.txd-sender.rxd sender.rts-sender.cts sender.dtr-sender.dsr")
   for handshake in working_handshakes {
-    sender = Setup { line, handshake, buffer_size, pace }
+    sender = with_levels(Setup { line, handshake, buffer_size, pace }, margins)
     text = fitted(List.filled_by(100, n => u8.wrap(37 * n)), line.format)
       .filter(byte => sender.can_send(byte))
     for is_looped in [false, true] {

@@ -4,6 +4,7 @@ import ./device { Setup }
 import ./faults { Fault, FaultKind }
 import ./framing { Format }
 import ./handshake { Handshake }
+import ./levels { Levels, max_stop }
 import ./outbox { Notice }
 import ./receive_buffer { Capacity }
 import ./ticks
@@ -22,6 +23,19 @@ pub fn setup(baud: Baud, format: Str) -> Setup {
 // A character takes 10 ms.
 pub fn with_flow(handshake: Handshake, buffer_size: Capacity = 16) -> Setup {
   Setup { ..setup(1000, "8N1"), handshake, buffer_size }
+}
+
+// How far each level is below the highest that it could be, or none to leave it out. Drawn numbers
+// lean toward 0, and so toward the levels that leave the least room.
+pub data Margins { stop: u8?, go: u8? }
+
+pub fn with_levels(port: Setup, margins: Margins) -> Setup {
+  highest = max_stop(port.handshake, port.buffer_size)
+  lowest_go = if margins.go is none { port.go_level() } else { 0 }
+  stop = margins.stop.map(margin => highest - margin % (highest - lowest_go))
+  stop_level = stop else port.stop_level()
+  go = margins.go.map(margin => stop_level - 1 - margin % stop_level)
+  Setup { ..port, levels: Levels { stop, go } }
 }
 
 pub fn connected(sender: Setup, machine: Setup) -> Cable {

@@ -4,7 +4,9 @@ import ./cable { Cable }
 import ./device { Control, Setup }
 import ./framing { Format }
 import ./handshake { Handshake }
-import ./rig { SlowPace, SmallCapacity, bytes_in, connected, damage_in, fitted, setup }
+import ./rig {
+  Margins, SlowPace, SmallCapacity, bytes_in, connected, damage_in, fitted, setup, with_levels,
+}
 import ./ticks { Ticks }
 import ./transfer { Damage, Place }
 import ./uart { LineSettings }
@@ -160,10 +162,10 @@ fn follow(sender: Setup, machine: Setup, steps: [Step]) -> Clerk {
   clerk
 }
 
-type Reader = (SmallCapacity, SlowPace?)
+type Reader = (SmallCapacity, SlowPace?, Margins)
 
 fn port_of(line: LineSettings, handshake: Handshake, reader: Reader) -> Setup {
-  Setup { line, handshake, buffer_size: reader.0, pace: reader.1 }
+  with_levels(Setup { line, handshake, buffer_size: reader.0, pace: reader.1 }, reader.2)
 }
 
 test "whatever callers do, a transfer is called just what comparing both copies shows" (
