@@ -93,9 +93,13 @@ pub spec fn Device.has_received(self, before: Device, now: Ticks) -> Bool {
     and @errors == before.errors.after(character, is_lost)
 }
 
+// It has just these bytes more, and has asked for a stop or for more only at its levels.
 spec fn Device.has_kept(self, before: Device, bytes: [u8]) -> Bool {
+  fullest = before.buffer.bytes.size() + bytes.size
+  has_asked = before.buffer.wants_stop or fullest >= before.buffer.stop_level
   @received() == before.received() + bytes
-    and @buffer.bytes.size() <= before.buffer.bytes.size() + bytes.size
+    and @buffer.bytes.size() <= fullest
+    and @buffer.wants_stop == (has_asked and @buffer.bytes.size() > before.buffer.go_level)
 }
 
 // ---- Stalls

@@ -17,6 +17,15 @@ pub type ReceiveBuffer {
   claim @wants_stop or @bytes.size() < @stop_level
   // It never leaves both ends waiting for each other.
   claim not (@wants_stop and @bytes.is_empty())
+  // Having asked for a stop, it asks for more when it's down to its go level, and no sooner.
+  claim if @wants_stop { @bytes.size() > @go_level }
+  claim every method {
+    if old @wants_stop and not @wants_stop { @bytes.size() == @go_level }
+  }
+  // Nor does it ask for a stop too soon.
+  claim every method {
+    if @wants_stop and not old @wants_stop { @bytes.size() == @stop_level }
+  }
 
 pub fn ReceiveBuffer.new(capacity: Capacity, stop_level: Int, go_level: Int) -> ReceiveBuffer {
   proved require 0 <= go_level < stop_level <= capacity
