@@ -25,7 +25,16 @@ fn main() {
   // This is more than the relay queues, in the longest lines and at the highest speed.
   size = 280_000
   ideal = size * 1s / characters_per_second
-  took = transfer(port, "long", "flow=rts-cts buffer=65536", size)
+  (took, _) = tasks.all(
+    () => transfer(port, "long", "flow=rts-cts buffer=65536", size),
+    // This one fills the largest buffer to its highest stop, and then keeps stopping and going.
+    () => transfer(
+      port,
+      "high",
+      "flow=xon-xoff buffer=65536 stop=65533 go=65532 pace=5000",
+      125_000,
+    ),
+  )
   if not (ideal - 1ms <= took <= ideal * 3 / 2) { panic("{size} characters took {took}") }
 
   // This is more than one core can keep up with, which may slow the cables but not change a byte.
