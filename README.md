@@ -46,6 +46,10 @@ Each command is a line of up to 4096 bytes, and is answered by `ok` or `error RE
 | `flow=` | The handshake: `none`, `rts-cts`, `dtr-dsr` or `xon-xoff` | `none` |
 | `buffer=` | How many received characters your port holds, from 16 to 65536 | 256 |
 | `pace=` | How many characters a second you take from that buffer | As they arrive |
+| `stop=` | Your port asks for a stop once its buffer holds this many characters. It's from 1 to the size of the buffer, or with `xon-xoff`, to 3 less than that size | Three quarters of the buffer, rounded up |
+| `go=` | Having asked for a stop, it asks for more once its buffer holds this many or fewer. It's from 0 to one below `stop` | A quarter of the buffer, rounded down |
+
+Options may come in any order. The limits apply to a level that you leave out too, so `buffer=64 stop=16` is refused, as `go` is 16. `xon-xoff` needs the spare room because three more characters can arrive before an XOFF takes effect. With `flow=none` the levels are checked, but nothing is ever asked.
 
 | Diagram | Wiring |
 |-|-|
@@ -95,7 +99,7 @@ These lines can come at any time, including just before a reply. NOTES.md says w
 | `sent COUNT` | Your queue is empty, and you've sent this many characters since you plugged in. |
 | `full COUNT` | Your `send` has waited for a second, with COUNT characters queued ahead of it. Only you are told, and again each second until it's answered. |
 | `pin NAME on`, `pin NAME off` | Your `cts`, `dsr` or `dcd` changed. They start off. |
-| `peer SETTINGS`, `peer gone` | Who is at the other end. |
+| `peer SETTINGS`, `peer gone` | Who is at the other end. SETTINGS ends with those of `stop=` and `go=` that they gave. |
 | `wiring DIAGRAM` | How the cable is wired. |
 | `fault KIND END COUNT WHY` | COUNT characters went wrong at END, and WHY explains the first. KIND is `framing`, `parity`, `overrun` or `unheard` (sent with no receiver wired to get them). Both ends are told, at once and then once a second. |
 | `stall END COUNT WHY` | The handshake has held END for two seconds, with COUNT characters waiting. Both ends are told, and again every ten seconds. |
@@ -105,15 +109,16 @@ These lines can come at any time, including just before a reply. NOTES.md says w
 NOTES.md has the finer points.
 
 ## What's proved, and what's tested
-The proofs are about the cable that the relay runs, for all settings and inputs. They start where a command is applied to a cable, and end where a caller's notices are collected. They say nothing of a call that panics, and don't rule one out. The main claims are at the top of src/cable.stet, and those about all the cables together are in src/bench.stet. Those about a transfer are in src/transfer.stet.
+The proofs are about the cable that the relay runs, for all settings and inputs. They start where a command is applied to a cable, and end where a caller's notices are collected. They say nothing of a call that panics, and don't rule one out. The main claims are at the top of src/cable.stet, and those about all the cables together are in src/bench.stet. Those about a transfer are in src/transfer.stet, and those about stop and go in src/receive_buffer.stet and src/levels.stet.
 
 | Proved | Where the proof stops |
 |-|-|
-| **Nothing is lost, changed, repeated or overtaken** between two ports with the same speed and format, and a handshake that's wired to work, as each is on a new cable. That holds through any sends, pauses and dropped pins, in both directions at once. A `send` is refused only for a byte that's no character of its settings. | It starts from a moment when both ports are quiet (between characters, with no stop asked for), as they are until something is sent. It ends at an unplug or a rewiring. Links with no handshake, with different stop bits or from a port to itself are only tested. |
+| **Nothing is lost, changed, repeated or overtaken** between two ports with the same speed and format, and a handshake that's wired to work, as each is on a new cable. That holds through any sends, pauses and dropped pins, in both directions at once, and at any levels that are allowed. A `send` is refused only for a byte that's no character of its settings. | It starts from a moment when both ports are quiet (between characters, with no stop asked for), as they are until something is sent. It ends at an unplug or a rewiring. Links with no handshake, with different stop bits or from a port to itself are only tested. |
 | **Such a link never jams.** While the receiving caller is reading, isn't paused and has dropped no pin, a port has work to do until all has been passed on. | That this work comes to an end is only tested. |
 | **What's received follows from sampling,** whatever the two ends' settings. A port that's free and not held starts its first queued byte, after any XON or XOFF that it owes. Its line shows that format's start, data, parity and stop bits, for one bit time each. The cable skips no edge and no sample. Each sample reads the wired line in the middle of a bit, counting from its fall, and the byte that the samples spell is kept in order, unless it's a sound XON or XOFF under that handshake, or the buffer is full. | This is proved of each step. Whole runs are tested against a separate, plain model, at any speeds and with gaps on the line. |
 | **A signal reaches only the pins that it's wired to.** At every tick, an input is on just when an output on its wire is. A port drives only its own outputs, and knows only its own inputs. A diagram that's accepted has exactly the wires that its text lists, with no pin on two, and no input with two outputs. Running or changing one cable leaves all the others alone. | Only tested: that different names give different cables, that a good diagram is accepted, the wires of the named diagrams (but for the null modem's data, CTS and DSR), the `pin` lines, and that `drop`, `raise`, `pause` and `resume` do what they say. |
-| **A held port starts no data.** It's held just when its CTS or DSR is off, or the last XON or XOFF that it heard was an XOFF, whichever its handshake uses. A buffer asks for a stop by the time it has room for only four more. | The exact levels for stop and go are only tested. |
+| **A held port starts no data.** It's held just when its CTS or DSR is off, or the last XON or XOFF that it heard was an XOFF, whichever its handshake uses. | A character that's already on the wire is finished. |
+| **A port asks for a stop just when its buffer is up to `stop`, and then for more just when it's down to `go`.** A level that's left out is three quarters or a quarter of the buffer. With no handshake, it drops no pin for that and sends no XOFF. | Only tested: reading the two options, which levels `plug` accepts, its errors, and the `peer` line. |
 | **A character keeps the line for as long as its bits need,** unless its port is unplugged. Its bits are exact at the exact speeds, and less than 0.0025% too long at the others. Catching up never moves a cable's clock by more than the real time that has passed. | Each command also moves it by one tick, of 0.1 ns. How promptly characters are passed on is only tested. |
 | **Each framing error, parity error and overrun is counted once for each caller,** and is reported within a second of cable time. **Each stall is reported to both,** after two seconds and then every ten. A caller that isn't reading loses no count, and one that unplugs is given the rest of its own. | Only tested: the explanations, `unheard` faults, the count in a stall, and the counts of the caller who stays while another plugs in or leaves. |
 | **A transfer is `intact` only if the bytes that the other end's buffer was given for it are just those that were sent,** in order, with none missing or added, and none with an error. A character that's changed or spoiled, or an extra one, is placed at the line and column just after those that arrived. A damaged transfer stays damaged, at the same place. | This is proved of the comparison, given what the cable tells it. Only tested, against whole copies of both ends: that it's told of each character that's sent, received and taken, and so the count of GOOD. So are noticing a missed character, the damage done by leaving, telling both ends, the explanations, and that a working link is never called damaged. |
