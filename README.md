@@ -109,21 +109,33 @@ These lines can come at any time, including just before a reply. NOTES.md says w
 NOTES.md has the finer points.
 
 ## What's proved, and what's tested
-The proofs are about the cable that the relay runs, for all settings and inputs. They start where a command is applied to a cable, and end where a caller's notices are collected. They say nothing of a call that panics, and don't rule one out. The main claims are at the top of src/cable.stet, and those about all the cables together are in src/bench.stet. Those about a transfer are in src/transfer.stet, and those about stop and go in src/receive_buffer.stet and src/levels.stet.
+The proofs are about the cable that the relay runs, for all settings and inputs. They don't rule out a panic, and say nothing of a call that has one.
+
+All that lies between your connection and the cable is only tested, for every rule below:
+- reading your commands and their options, setting up your port as they say, and acting only on your own end;
+- that `pace`, `pause`, `resume`, `drop` and `raise` do what they say;
+- writing the lines that you're told, and their order among the replies;
+- the `sent`, `pin` and `peer` lines, and every explanation;
+- making a `send` wait for room, and waiting for a caller that reads slowly or not at all;
+- keeping up with real time.
+
+A *working link* is two ports with the same speed and format, and a handshake that's wired to work. On a new cable, each handshake is wired to work if both ends choose that same one.
 
 | Proved | Where the proof stops |
 |-|-|
-| **Nothing is lost, changed, repeated or overtaken** between two ports with the same speed and format, and a handshake that's wired to work, as each is on a new cable. That holds through any sends, pauses and dropped pins, in both directions at once, and at any levels that are allowed. A `send` is refused only for a byte that's no character of its settings. | It starts from a moment when both ports are quiet (between characters, with no stop asked for), as they are until something is sent. It ends at an unplug or a rewiring. Links with no handshake, with different stop bits or from a port to itself are only tested. |
-| **Such a link never jams.** While the receiving caller is reading, isn't paused and has dropped no pin, a port has work to do until all has been passed on. | That this work comes to an end is only tested. |
-| **What's received follows from sampling,** whatever the two ends' settings. A port that's free and not held starts its first queued byte, after any XON or XOFF that it owes. Its line shows that format's start, data, parity and stop bits, for one bit time each. The cable skips no edge and no sample. Each sample reads the wired line in the middle of a bit, counting from its fall, and the byte that the samples spell is kept in order, unless it's a sound XON or XOFF under that handshake, or the buffer is full. | This is proved of each step. Whole runs are tested against a separate, plain model, at any speeds and with gaps on the line. |
-| **A signal reaches only the pins that it's wired to.** At every tick, an input is on just when an output on its wire is. A port drives only its own outputs, and knows only its own inputs. A diagram that's accepted has exactly the wires that its text lists, with no pin on two, and no input with two outputs. Running or changing one cable leaves all the others alone. | Only tested: that different names give different cables, that a good diagram is accepted, the wires of the named diagrams (but for the null modem's data, CTS and DSR), the `pin` lines, and that `drop`, `raise`, `pause` and `resume` do what they say. |
-| **A held port starts no data.** It's held just when its CTS or DSR is off, or the last XON or XOFF that it heard was an XOFF, whichever its handshake uses. | A character that's already on the wire is finished. |
-| **A port asks for a stop just when its buffer is up to `stop`, and then for more just when it's down to `go`.** A level that's left out is three quarters or a quarter of the buffer. With no handshake, it drops no pin for that and sends no XOFF. | Only tested: reading the two options, which levels `plug` accepts, its errors, and the `peer` line. |
-| **A character keeps the line for as long as its bits need,** unless its port is unplugged. Its bits are exact at the exact speeds, and less than 0.0025% too long at the others. Catching up never moves a cable's clock by more than the real time that has passed. | Each command also moves it by one tick, of 0.1 ns. How promptly characters are passed on is only tested. |
-| **Each framing error, parity error and overrun is counted once for each caller,** and is reported within a second of cable time. **Each stall is reported to both,** after two seconds and then every ten. A caller that isn't reading loses no count, and one that unplugs is given the rest of its own. | Only tested: the explanations, `unheard` faults, the count in a stall, and the counts of the caller who stays while another plugs in or leaves. |
-| **A transfer is `intact` only if the bytes that the other end's buffer was given for it are just those that were sent,** in order, with none missing or added, and none with an error. A character that's changed or spoiled, or an extra one, is placed at the line and column just after those that arrived. A damaged transfer stays damaged, at the same place. | This is proved of the comparison, given what the cable tells it. Only tested, against whole copies of both ends: that it's told of each character that's sent, received and taken, and so the count of GOOD. So are noticing a missed character, the damage done by leaving, telling both ends, the explanations, and that a working link is never called damaged. |
-| **`check` and `begin` change no port, wire or fault, and don't move the cable's clock.** A `begin` leaves the other end's transfer as it was. | When a `begin` is refused is only tested. |
+| **On a working link, nothing is lost, changed, repeated or overtaken.** That holds in both directions at once, through any sends, pauses and dropped pins, and at any allowed `stop` and `go`. A `send` is refused only for a byte that your settings can't carry. | It holds from a moment when both ports are between characters with no stop asked for, as they are until something is sent. It ends at an unplug or a rewiring. Only tested: links with no handshake, with different stop bits, or from a port to itself. |
+| **A working link never jams.** The cable doesn't go idle with characters still to deliver, so long as the receiving caller is reading, isn't paused and has dropped no pin. | That it gets to the end of them is only tested. |
+| **What you receive follows from sampling,** whatever the two ends' settings. Queued bytes go out in order, as the bits of the sender's format. The receiver samples the middle of each of its own bits, and keeps the bytes in order. It leaves one out only if its buffer is full, or it uses `xon-xoff` and that's an XON or XOFF with no error. | This is proved of each step of the cable. Whole runs are tested against a separate model. |
+| **A signal reaches only the pins that it's wired to.** An input is on just when an output on its wire is. A diagram of your own gives exactly the wires that you list, with no pin on two, and no input with two outputs. Running or changing one cable leaves all the others alone. | Only tested: that different names give different cables, that a good diagram is accepted, and the wires of the named diagrams, apart from a new cable's data, CTS and DSR. |
+| **A port that's told to stop starts no more data.** Depending on its handshake, that's while its CTS is off, while its DSR is off, or from an XOFF until an XON. | A character that's already on the wire is finished. |
+| **A port asks for a stop just when its buffer is up to its stop level, and then for more just when it's down to its go level.** With no handshake, it never asks. | Only tested: that those levels are the `stop` and `go` that you gave, or the defaults, and which ones `plug` accepts. A stop that's over before it can be signaled isn't signaled, and an XON or XOFF waits for the port's own character to end. |
+| **A character keeps the line for as long as its bits need,** unless its port is unplugged. Its bits are exact at the exact speeds, and less than 0.0025% too long at the others. | This is by the cable's clock, which never gains on real time, except by 0.1 ns for each command. |
+| **Both callers are told of each framing error, parity error and overrun,** within a second, and each is counted once. **Both are told of each stall,** after two seconds and then every ten. You lose no count by not reading, or by `unplug`. | These times are by the cable's clock too. Only tested: `unheard` faults, the count in a stall, and your counts at the moment that the other caller plugs in or leaves. |
+| **The comparison behind `check` says `intact` only if what arrived is just what was sent,** in order, with nothing missing or added, and with no error. It puts a wrong or extra character just after those that arrived, and never moves or forgets that first damage. | The rest of a transfer is only tested: that the comparison is told of each character that's sent, received and taken, or missed, or dropped by leaving; the count of GOOD; when `check` says `damaged` or `running`; that a program that has arrived is called `intact`; that only `begin` or a new caller starts a new transfer; and telling both ends. |
+| **`check` and `begin` change nothing that's sent or received.** A `begin` leaves the other end's transfer as it was. | When a `begin` is refused is only tested. |
 | **A `send`, a `begin` or a `plug` that the cable refuses leaves it exactly as it was.** | That a mistyped line changes nothing, and leaves you connected, is only tested. |
-| **An end has one port.** Plugging in is refused just when it's taken, and unplugging frees it and leaves the other end plugged in. | That hanging up unplugs within three seconds, and that a connection acts only on its own end, are only tested. |
+| **Nobody can take your end while you're plugged in.** A free end can be taken, and unplugging frees yours and leaves the other plugged in. | That hanging up unplugs you within three seconds is only tested. |
 
-The protocol is only tested: reading commands and passing them to the cable, the escapes, writing notices as lines, making a `send` wait for room, and waiting for a caller that reads slowly or not at all. So is running a cable in real time. Characters are passed on about every 10 ms. The relay uses one core, and a cable that's busy in both directions at 115200 took about 6% of it on the machine where it was written. An overloaded relay slows its cables down.
+The main claims are at the top of src/cable.stet, and those about all the cables together are in src/bench.stet. Those about a transfer are in src/transfer.stet, and those about stop and go in src/receive_buffer.stet and src/levels.stet.
+
+Characters are passed on about every 10 ms. The relay uses one core, and a cable that's busy in both directions at 115200 took about 6% of it on the machine where it was written. An overloaded relay slows its cables down.
