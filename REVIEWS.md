@@ -45,3 +45,40 @@ Each was tried. They're described in README.md or NOTES.md, or look deliberate, 
 
 ### What's called proved
 In a scratch copy, all 234 claims were still proved with five slips in at once: a port used half of its `go` level, `pace` ran at double speed, `sent` came with characters still queued, `check` called some damaged transfers `running`, and rewiring forgot both transfers. The program has none of these slips, but README.md didn't say that those things are only tested.
+
+## 2027-01-07, second review, at 99dfb6a
+One more bug, seen on the built relay over real sockets. The code hasn't changed since the review above, so its two bugs still stand.
+
+### Bug
+**On a sound `xon-xoff` link, a stall can be blamed on a lost XON or an earlier caller, when there was neither.**
+
+On a new cable:
+1. As the machine, type `plug lathe machine 4800 7E2 flow=xon-xoff pace=64`.
+2. As the sender, type `plug lathe sender 4800 7E2 flow=xon-xoff`, and then `send` with 1,000 X's.
+
+*The right answer:* each stall is put down to the machine, which asked for a stop as it takes only 64 characters a second. Rule 5 in NOTES.md says that every stall is reported "with its cause". All six stalls say that with `pace=60`.
+
+*What it did:* the first stall was explained in that way. For the other five, with 624, 474, 324, 174 and 24 characters waiting, both ends were told:
+
+    stall sender 624 The sender is waiting for an XON on sender.rxd, which is wired to machine.txd. The machine wants more, so its XON was lost, or the XOFF came from an earlier caller.
+
+Nobody else had been on the cable, and no XON was lost: the sender went on by itself each time, and `check sender` gave `intact 1000 1000`. So no data is lost, but the user is sent to look for a fault that isn't there. It was the same in 20 runs of 20.
+
+It happened with 12 of 900 ordinary choices of speed, format, buffer and pace. Two others are `2400 7E2` with `buffer=128 pace=32` (11 stalls of 12), and `1200 8N1` with `buffer=64 pace=16` (19 of 20).
+
+### For the owner to decide
+Each was tried. README.md or NOTES.md allows them, but they could hurt a user. In the first two, the caller that doesn't read had a 4 KB socket buffer, so that its connection filled sooner.
+- **`intact` can reach a machine before the end of the program does.** At 115200 with `rts-cts`, a machine read nothing while 270,000 characters were sent, and then wrote `check sender` and read up to the `ok`. It had `intact 270000 270000`, but only 243,887 characters. The rest came after the `ok`, so a machine that stops reading at `intact` goes without them. With 230,000, all came before it.
+- **One refused line stops the program of a sender that isn't reading, and the machine isn't told.** At 7E1, such a sender wrote 90,000 short lines, one with `Ø`, and then more. Nothing after that line arrived in the 200 seconds before the sender read. There was no `stall`, and in a second run the machine's `check sender` said `intact 270000 270000`. NOTES.md gives this rule, but README.md says with no exception that you can write any length of program without reading any replies.
+- **A program that's cut off by a long line can be `intact`.** After `send N10\n` had gone, a `send` of 5,000 X's closed the sender's connection. The machine's `check sender` said `intact 4 4`.
+- **Changing your settings while you're alone undoes your wiring.** After `wire three-wire`, `unplug` and a new `plug`, the cable is a `null-modem` again. Only the `wiring` line shows it.
+
+### Tried, with nothing found
+- 5,000 random cables with diagrams of their own, loopbacks, mixed handshakes and settings, and pauses. Checked: the `pin` lines against the diagram, GOOD and the damage's LINE and COLUMN against both copies, that both ends got the same reports, and that none blamed a replugging. One explanation of each form was read by hand.
+- 5,462,590 characters in 330,000 lines under `xon-xoff`, with a `check` after each and no reply read until the end. All arrived, every `ok` came, and the relay stayed under 12 MB.
+- A machine that left its full connection unread for ten minutes, and a relay that was frozen for 15 seconds during a program. All arrived.
+- 48,000 lines cut into random pieces, with both line endings. Lines typed at one byte in ten seconds, and five minutes of input that always ended partway through a line.
+- A line's speed while the other end polls or floods, and 800,000 alternating commands with no reply read.
+- Hanging up behind a waiting `send` beside as many as 300 cables busy both ways at 115200. The end was free within two seconds.
+- 12,050 callers at once, after which the next was told that the relay is full. Making and dropping 120,000 cables, with no growth in memory.
+- README.md's "Try it" as written, a port that's in use, and a restart on the same port after a kill.
