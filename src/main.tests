@@ -1087,3 +1087,81 @@ test "with no handshake, a port has levels but never asks for anything" {
     _ = told_to_both(:sender, heard, "sender 1 17")
   })
 }
+
+// ---- Waiting for `sent`
+
+// Reads as far as the next line that starts this way, and returns it. This adds no time of its own.
+fn next_line(caller: net.Conn, start: Str) -> Text {
+  tasks.limit_waits(5s, () => {
+    loop {
+      var line = List<u8>()
+      while not line.ends_with("\n") { expect Net.read(caller, edit line, 1) is :ok(_) }
+      if line.starts_with(start) { return line.trim().utf8_lossy() }
+    }
+  })
+}
+
+fn command(caller: net.Conn, line: Str) {
+  caller.add("{line}\n")
+  expect next_line(caller, "ok") == "ok"
+}
+
+fn read_for(caller: net.Conn, time: Duration) -> Text {
+  var heard = List<u8>()
+  tasks.limit_waits(time, () => {
+    while Net.read(caller, edit heard, 64 << 10) is :ok(_) {}
+  })
+
+  heard.utf8_lossy()
+}
+
+// The answers to these are more than a scene's connection and the backlog hold.
+fn fall_behind(sender: net.Conn) { sender.add("check sender\n".repeat(6000)) }
+
+test "a sender that unplugs on reading `sent` loses nothing" {
+  rest = "N10 G0 X0 Y0\nN20 G1 X50 F200\nN30 M30\n"
+  with_server(() => {
+    sender = plug_unread_sender("9600 8N1 flow=rts-cts")
+    _ = next_line(sender, "ok")
+    command(sender, `send %\n`)
+    _ = tasks.sleep(5ms)
+    command(sender, "send {escapes.escape(rest)}")
+    expect next_line(sender, "sent ") == "sent 39"
+    sender.add("unplug\n")
+    expect read_for(sender, 1s) == "ok\n"
+
+    heard = send("machine", "check sender\n")
+    expect data_in(heard) == "%\n{rest}" and damage_lines(heard).is_empty()
+    expect heard.ends_with("transfer sender intact 39 39\nok\n")
+  })
+}
+
+test "a sender that goes line by line can begin again as soon as it reads `sent`" {
+  gap = each(0ms, 5ms, 16ms, 17ms, 18ms, 20ms, 30ms)
+  with_server(() => {
+    sender = plug_unread_sender("9600 8N1 flow=rts-cts")
+    _ = next_line(sender, "ok")
+    for _ in 0..10 {
+      _ = tasks.sleep(gap)
+      command(sender, `send N10 G1 X50 F200\n`)
+    }
+
+    expect next_line(sender, "sent ") == "sent 160"
+    sender.add("begin\n")
+    expect next_line(sender, "") == "ok"
+  })
+}
+
+test "a sender that's far behind in reading gets no old `sent` after its last ok" {
+  with_server(() => {
+    sender = plug_unread_sender("9600 8N1")
+    fall_behind(sender)
+    sender.add("send AB\n")
+    expect data_in(listen("machine", 200ms)) == "AB"
+    sender.add("send {"X".repeat(2000)}\n")
+    expect data_in(listen("machine", 50ms)).starts_with("X")
+
+    heard = read_for(sender, 5s).lines().filter(line => line == "ok" or line.starts_with("sent "))
+    expect heard.last_items(2) == ["ok", "sent 2002"]
+  })
+}
