@@ -104,8 +104,8 @@ pub fn Cable.plug(edit self, end: End, setup: Setup) -> Bool {
   edit circuit = @circuit
   circuit.report_all()
   var device = Device(end, setup)
-  device.outbox.add(:wiring(circuit.wiring.diagram))
-  if circuit.device(end.other()) is some(peer) { device.outbox.add(:peer(peer.setup)) }
+  device.tell(:wiring(circuit.wiring.diagram))
+  if circuit.device(end.other()) is some(peer) { device.tell(:peer(peer.setup)) }
   circuit.tell_all(:peer(setup))
   circuit.begin_transfer(device.caller())
   circuit.devices.push(device)
@@ -130,7 +130,7 @@ pub fn Cable.unplug(edit self, end: End) -> List<Notice> {
 
   @circuit.report_all()
   @circuit.note_leaving(end)
-  notices = @circuit.plugged(end).outbox.take_all()
+  notices = @circuit.plugged(end).take_notices()
   spec before = @circuit.devices
   prove every at, device in before { device.is_set_like(old @circuit.devices[at]) }
   @circuit.devices.retain(device => device.end != end)
@@ -213,7 +213,7 @@ pub fn Cable.take_notices(edit self, end: End) -> List<Notice> {
 
   claim @circuit.keeps_link(old @circuit, end)
 
-  @circuit.plugged(end).outbox.take_all()
+  @circuit.plugged(end).take_notices()
 }
 
 // When something next happens by itself, or `ticks.far_future`.

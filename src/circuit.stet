@@ -35,14 +35,14 @@ pub fn Circuit.talker(self, end: End) -> Caller {
 }
 
 pub fn Circuit.tell_all(edit self, notice: Notice) {
-  proved require notice is not :received(_)
+  proved require notice is not :received(_) | :sent(_)
   claim @works_like(old self) and @has_told(old self, notice.faults())
   claim if notice is not :fault(_) { @has_reported_since(old self) }
   claim if notice is :stall(end, _, _) {
     every device in @devices { device.outbox.has_stall(end) }
   }
 
-  for edit device in @devices { device.outbox.add(notice) }
+  for edit device in @devices { device.tell(notice) }
 }
 
 fn Circuit.report(edit self, take faults: List<Fault>) {

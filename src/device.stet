@@ -6,7 +6,7 @@ import ./faults { FaultKind }
 import ./framing { Bits, Character }
 import ./handshake { Handshake, xoff, xon }
 import ./levels { Levels }
-import ./outbox { Outbox }
+import ./outbox { Notice, Outbox }
 import ./receive_buffer { Capacity, ReceiveBuffer }
 import ./ticks { Ticks }
 import ./uart { LineSettings, Receiver, Transmission }
@@ -62,7 +62,7 @@ pub fn Arrival.is_kept(self) -> Bool { not @is_lost and not @is_signal }
 pub type Device {
   pub readonly end: End,
   pub readonly setup: Setup,
-  pub outbox: Outbox = Outbox(),
+  pub readonly outbox: Outbox = Outbox(),
 
   unsent: ByteQueue = ByteQueue(),
   pub readonly transmission: Transmission? = none,
@@ -96,6 +96,8 @@ pub type Device {
     @buffer.wants_stop or @buffer.capacity - @buffer.bytes.size() > 4
   }
   claim every byte in @unsent.items() { @setup.can_send(byte) }
+  // However late its caller collects a `sent`, nothing is queued or on the wire by then.
+  claim if @outbox.has_sent() { @unsent.is_empty() and not @is_sending_data }
   claim @setup.handshake is :xon_xoff or not (@has_sent_xoff or @has_heard_xoff)
   // All that it sends is its caller's data, or its latest XON or XOFF.
   claim if @transmission is some(sending) {
@@ -115,6 +117,15 @@ pub fn Device.new(end: End, setup: Setup) -> Device {
 }
 
 pub fn Device.caller(self) -> Caller { Caller { end: @end, setup: @setup } }
+
+pub fn Device.tell(edit self, take notice: Notice) {
+  // Only the port knows when that's true.
+  proved require notice is not :sent(_)
+
+  @outbox.add(notice)
+}
+
+pub fn Device.take_notices(edit self) -> List<Notice> { @outbox.take_all() }
 
 pub fn Device.unsent_count(self) -> Size { @unsent.size() }
 

@@ -1115,8 +1115,10 @@ fn read_for(caller: net.Conn, time: Duration) -> Text {
   heard.utf8_lossy()
 }
 
-// The answers to these are more than a scene's connection and the backlog hold.
-fn fall_behind(sender: net.Conn) { sender.add("check sender\n".repeat(6000)) }
+// The answers to this many checks are more than a scene's connection and the backlog hold.
+const behind_count = 6000
+
+fn fall_behind(sender: net.Conn) { sender.add("check sender\n".repeat(behind_count)) }
 
 test "a sender that unplugs on reading `sent` loses nothing" {
   rest = "N10 G0 X0 Y0\nN20 G1 X50 F200\nN30 M30\n"
@@ -1163,5 +1165,52 @@ test "a sender that's far behind in reading gets no old `sent` after its last ok
 
     heard = read_for(sender, 5s).lines().filter(line => line == "ok" or line.starts_with("sent "))
     expect heard.last_items(2) == ["ok", "sent 2002"]
+  })
+}
+
+// The gaps are near to how long a few characters take, and how often a cable is run.
+type Gap = Int where 0 <= it <= 30
+type ShortSize = Int where 0 <= it <= 8
+type Sending = text(ShortSize) | refused | check
+
+test "each `sent` counts every send that was answered before it, and one follows the last" (
+  flow: Flow,
+  is_behind: Bool,
+  steps: [(Gap, Sending); 30],
+) {
+  with_server(() => {
+    sender = plug_unread_sender("9600 7E1 flow={flow.name.replace("_", "-")}")
+    _ = next_line(sender, "ok")
+    if is_behind { fall_behind(sender) }
+
+    // How many characters each `ok` stands for.
+    var sizes = List.filled(if is_behind { behind_count } else { 0 }, 0)
+    for (gap, step) in steps {
+      _ = tasks.sleep(gap * 1ms)
+      match step {
+        :text(size) => {
+          sender.add("send {"X".repeat(size)}\n")
+          sizes.push(size)
+        }
+        :refused => sender.add("send Ø\n")
+        :check => {
+          sender.add("check machine\n")
+          sizes.push(0)
+        }
+      }
+    }
+
+    var ok_count = 0, queued = 0, last_sent = 0
+    for line in read_for(sender, 5s).lines() {
+      if line == "ok" {
+        queued += sizes[ok_count]
+        ok_count += 1
+      } else if line.starts_with("sent ") {
+        expect line == "sent {queued}"
+        last_sent = queued
+      }
+    }
+
+    expect ok_count == sizes.size and last_sent == queued
   })
 }

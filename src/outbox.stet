@@ -60,6 +60,10 @@ pub spec fn Outbox.has_stall(self, end: End) -> Bool {
   any notice in @notices { notice is :stall(stalled, _, _) and stalled == end }
 }
 
+pub spec fn Outbox.has_sent(self) -> Bool {
+  any notice in @notices { notice is :sent(_) }
+}
+
 // Whether it has these faults more than before, and still tells of each stall.
 pub spec fn Outbox.has_gained(self, before: Outbox, added: [Fault]) -> Bool {
   every end: End {
@@ -81,6 +85,7 @@ pub fn Outbox.is_backed_up(self) -> Bool {
 
 pub fn Outbox.add_byte(edit self, byte: u8) {
   claim @data() == (old self).data() + [byte] and @keeps_reports(old self)
+  claim if @has_sent() { (old self).has_sent() }
 
   @byte_count += 1
   if edit @notices.last() is some(:received(bytes)) {
@@ -97,6 +102,7 @@ pub fn Outbox.add(edit self, take notice: Notice) {
   claim if notice is not :received(_) { @data() == (old self).data() }
   claim @has_gained(old self, notice.faults())
   claim if notice is :stall(end, _, _) { @has_stall(end) }
+  claim if @has_sent() { (old self).has_sent() or notice is :sent(_) }
 
   if @is_backed_up() and @notices.find_last_where(other => notice.supersedes(other)) is some(at) {
     if @notices.remove(at) is :fault(first) and notice is :fault(later) {
