@@ -20,6 +20,7 @@ None.
 14. A loopback doesn't count as arriving. What a port sends only to itself damages its own transfer, and as data that wasn't sent, the other end's too.
 15. A port with a handshake asks for a stop once its buffer is up to its `stop` level. It then asks for more when its buffer is down to its `go` level, and no sooner.
 16. A `stop` that's left out is three quarters of the buffer, rounded up, and a `go` that's left out is a quarter, rounded down, whether or not the other is given.
+17. If I read the `ok` of my last `send` and then a `sent`, all that I queued has been sent, and unplugging drops none of it.
 
 ## Other rules
 - There's no sign-in. Anyone who can reach the relay and knows a cable's name may take a free end, and either end may rewire it.
@@ -36,7 +37,7 @@ None.
 - An input that nothing drives is off, or for RXD, idle. So a sender with a hardware handshake waits for the machine to plug in, and any other sends to nobody.
 - A diagram is refused if it names a pin twice, has a wire with one pin, joins a data pin to a handshake pin, or joins two outputs to an input.
 - With further words, `pause`, `resume` and `unplug` answer `error usage:` and their name, whether or not the caller is plugged in.
-- A `send` with a space and no text is accepted, and isn't followed by `sent`.
+- A `send` with a space and no text is accepted, and draws no `sent` of its own.
 - A cable's name is any bytes but white space, in any encoding. Two names are one cable only if their bytes are the same.
 - A cable and its wiring are forgotten when its last caller leaves. Unplugging also drops what's in your buffer, and closing just the sending side of a connection counts as hanging up.
 - A `send` with a bad escape is refused at once. One with a byte that the settings can't carry first waits for room, like any other.

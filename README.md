@@ -96,7 +96,7 @@ These lines can come at any time, including just before a reply. NOTES.md says w
 | Line | Meaning |
 |-|-|
 | `data TEXT` | Characters that you received, with the same escapes as `send`. Where the lines break means nothing. |
-| `sent COUNT` | Your queue is empty, and you've sent this many characters since you plugged in. |
+| `sent COUNT` | Your queue is empty, and you've sent this many characters since you plugged in. It counts every `send` whose `ok` came before it, however far behind you are in reading. An older one comes before that `ok`, or not at all. |
 | `full COUNT` | Your `send` has waited for a second, with COUNT characters queued ahead of it. Only you are told, and again each second until it's answered. |
 | `pin NAME on`, `pin NAME off` | Your `cts`, `dsr` or `dcd` changed. They start off. |
 | `peer SETTINGS`, `peer gone` | Who is at the other end. SETTINGS ends with those of `stop=` and `go=` that they gave. |
@@ -115,7 +115,7 @@ All that lies between your connection and the cable is only tested, for every ru
 - reading your commands and their options, setting up your port as they say, and acting only on your own end;
 - that `pace`, `pause`, `resume`, `drop` and `raise` do what they say;
 - writing the lines that you're told, and their order among the replies;
-- the `sent`, `pin` and `peer` lines, and every explanation;
+- the `pin` and `peer` lines, and every explanation;
 - making a `send` wait for room, and waiting for a caller that reads slowly or not at all;
 - keeping up with real time.
 
@@ -134,8 +134,9 @@ A *working link* is two ports with the same speed and format, and a handshake th
 | **The comparison behind `check` says `intact` only if what arrived is just what was sent,** in order, with nothing missing or added, and with no error. It puts a wrong or extra character just after those that arrived, and never moves or forgets that first damage. | The rest of a transfer is only tested: that the comparison is told of each character that's sent, received and taken, or missed, or dropped by leaving; the count of GOOD; when `check` says `damaged` or `running`; that a program that has arrived is called `intact`; that only `begin` or a new caller starts a new transfer; and telling both ends. |
 | **`check` and `begin` change nothing that's sent or received.** A `begin` leaves the other end's transfer as it was. | When a `begin` is refused is only tested. |
 | **A `send`, a `begin` or a `plug` that the cable refuses leaves it exactly as it was.** | That a mistyped line changes nothing, and leaves you connected, is only tested. |
+| **A `sent` that's waiting to be passed on to you is still true:** your port has nothing queued, and none of your characters on the wire. | Only tested: that one comes, its count, and its place among the replies. |
 | **Nobody can take your end while you're plugged in.** A free end can be taken, and unplugging frees yours and leaves the other plugged in. | That hanging up unplugs you within three seconds is only tested. |
 
-The main claims are at the top of src/cable.stet, and those about all the cables together are in src/bench.stet. Those about a transfer are in src/transfer.stet, and those about stop and go in src/receive_buffer.stet and src/levels.stet.
+The main claims are at the top of src/cable.stet, and those about all the cables together are in src/bench.stet. Those about a transfer are in src/transfer.stet, those about stop and go in src/receive_buffer.stet and src/levels.stet, and the one about `sent` in src/device.stet.
 
 Characters are passed on about every 10 ms. The relay uses one core, and a cable that's busy in both directions at 115200 took about 6% of it on the machine where it was written. An overloaded relay slows its cables down.

@@ -135,11 +135,13 @@ pub fn Device.first_unsent(self) -> u8? { @unsent.items().first() }
 pub fn Device.queue(edit self, bytes: [u8]) fails Unsendable {
   claim succeeds == every byte in bytes { @setup.can_send(byte) }
   claim @unsent.items() == (old @unsent).items() + if succeeds { bytes } else { [] }
+  claim @outbox.data() == (old @outbox).data() and @outbox.keeps_reports(old @outbox)
 
   if bytes.find_where(byte => not @setup.can_send(byte)) is some(position) {
     fail Unsendable { position, byte: bytes[position] }
   }
 
+  if not bytes.is_empty() { @outbox.withdraw_sent() }
   @unsent.extend(bytes)
 }
 

@@ -113,6 +113,18 @@ pub fn Outbox.add(edit self, take notice: Notice) {
   @notices.push(notice)
 }
 
+// A `sent` that the caller hasn't collected is out of date once it queues more.
+pub fn Outbox.withdraw_sent(edit self) {
+  claim not @has_sent()
+  claim @data() == (old self).data() and @keeps_reports(old self)
+
+  while @notices.find_last_where(notice => notice is :sent(_)) is some(at) {
+    invariant @data() == (old self).data() and @keeps_reports(old self)
+
+    _ = @notices.remove(at)
+  }
+}
+
 pub fn Outbox.take_all(edit self) -> List<Notice> {
   claim result == old @notices and @notices.is_empty() and not @is_backed_up()
 
