@@ -147,6 +147,19 @@ test "a stall after an XOFF says why no XON has come" {
   expect stall_of(edit cable) == ""
 }
 
+// The sender plugs in during the seventh bit, and the ten bits after that read as an XOFF.
+test "a stall after garbage isn't put down to an earlier caller, if there was none" {
+  var cable = Cable()
+  expect cable.plug(:machine, with_flow(:xon_xoff))
+  cable.send(:machine, [0xA2, 0xA2])
+  cable.run_for(ticks.second * 13 / 2000)
+  expect cable.plug(:sender, with_flow(:xon_xoff))
+  cable.run_for(ticks.second)
+  expect stall_of(edit cable).ends_with(
+    "The machine wants more. The XOFF was garbage, as the sender plugged in partway through a character."
+  )
+}
+
 test "three differences read as a list" {
   var cable = connected(setup(4800, "8N1"), setup(9600, "7E2"))
   cable.send(:sender, [0])

@@ -1214,3 +1214,43 @@ test "each `sent` counts every send that was answered before it, and one follows
     expect ok_count == sizes.size and last_sent == queued
   })
 }
+
+// ---- What a stall is put down to
+
+// Returns the `stall` lines that both ends get in this time.
+fn stalls_within(time: Duration) -> List<Text> {
+  told = [listen("sender", time), send("machine", "")].map(
+    heard => heard.lines().filter(line => line.starts_with("stall ")).map(line => copy line)
+  )
+  expect told[0] == told[1]
+  told[0]
+}
+
+// The second stall comes due while the XON is on the wire.
+test "each stall by a slow machine is put down to its stop" {
+  with_server(() => {
+    plug_both("4800 7E2 flow=xon-xoff", "4800 7E2 flow=xon-xoff pace=64")
+    _ = send("sender", "send {"X".repeat(400)}\n")
+    [first, second] = stalls_within(10s) else panic("not two stalls")
+    expect first.starts_with("stall sender 174 ") and second.starts_with("stall sender 24 ")
+    for stall in [first, second] {
+      expect stall.ends_with("as it takes only 64 characters a second.")
+      expect not stall.contains("lost") and not stall.contains("earlier caller")
+    }
+
+    expect_check("sender", "intact 400 400")
+  })
+}
+
+test "a stall that outlasts the machine may be put down to an earlier caller" {
+  with_server(() => {
+    plug_both("9600 8N1 flow=xon-xoff", "9600 8N1 flow=xon-xoff buffer=16")
+    _ = send("machine", "pause\n")
+    _ = send("sender", "send {"X".repeat(40)}\n")
+    wait(200ms)
+    _ = send("machine", "unplug\nplug lathe machine 9600 8N1 flow=xon-xoff buffer=16\n")
+    [stall] = stalls_within(3s) else panic("not one stall")
+    expect stall.starts_with("stall sender 27 ")
+    expect stall.ends_with("or the XOFF came from an earlier caller.")
+  })
+}
