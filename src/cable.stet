@@ -72,6 +72,15 @@ pub proof fn a_link_never_jams(cable: Cable, from: End) {
   }
 }
 
+// A working link loses no XON, so whenever a port is waiting for one, the other's stop explains it.
+pub proof fn a_link_loses_no_xon(cable: Cable, from: End) {
+  require cable.circuit.is_linked(from)
+
+  claim cable.device(from) is some(talker)
+    and cable.device(from.other()) is some(listener)
+    and if talker.setup.handshake is :xon_xoff and talker.is_held() { listener.has_xoff_in_force() }
+}
+
 pub fn Cable.new() -> Cable {
   claim result.circuit.is_empty() and result.circuit.wiring.is_crossed()
 

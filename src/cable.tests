@@ -1,3 +1,4 @@
+import ./explain
 import ./framing { Format }
 import ./handshake { Handshake }
 import ./rig {
@@ -254,6 +255,53 @@ test "a handshake loses nothing between different stop bits, or from a port to i
       cable.run_for(3600 * ticks.second)
       expect cable.take_bytes(:sender) == text
       expect cable.take_bytes(:machine) == if is_looped { [] } else { text }
+    }
+  }
+}
+
+// Calls `check` with the other port and what a stall would say, at each event while a port is held.
+fn Cable.explain_holds(edit self, time: Ticks, check: fn(Device, Text)) {
+  until = @now() + time
+  while @now() < until {
+    @run_for(min(@next_event(), until) - @now())
+    for end in End.all {
+      if @plugged(end).is_held() {
+        check(@plugged(end.other()), explain.stall(@circuit, @plugged(end)))
+      }
+    }
+  }
+}
+
+type Burst = Int where 0 <= it <= 60
+type Crawl = Int where 10 <= it <= 90
+
+// A stall can come due at any moment of a hold. Each port sends too, so an XON may have to wait.
+test "on a working link, every hold is put down to the other port's stop, and why it's slow" (
+  readers: [(SmallCapacity, Crawl?, Margins); 2],
+  has_more_stop_bits: Bool,
+  rounds: [(End, Burst, Bool); 4],
+) {
+  feed_hold: List<(End, Burst, Bool)> = [(:sender, 60, true), (:sender, 0, false)]
+  for handshake in working_handshakes {
+    setups = readers.map(((buffer_size, pace, margins)) => {
+      with_levels(Setup { ..with_flow(handshake, buffer_size), pace }, margins)
+    })
+
+    line = setup(1000, if has_more_stop_bits { "8N2" } else { "8N1" }).line
+    var cable = connected(setups[0], Setup { ..setups[1], line })
+    for (end, count, is_paused) in feed_hold + rounds[..] {
+      cable.set_paused(end.other(), is_paused)
+      cable.send(end, "X".repeat(count))
+      cable.explain_holds(ticks.second / 2, (holder, text) => {
+        slowness: Text = match holder.setup.pace {
+          _ if holder.is_paused => "it has paused"
+          some(pace) => "it takes only {pace} characters a second"
+          none => "it has only just resumed"
+        }
+
+        expect text.contains(". The {holder.end.name} has asked for a stop ")
+        expect text.ends_with(", as {slowness}.")
+      })
     }
   }
 }

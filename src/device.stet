@@ -245,6 +245,11 @@ pub fn Device.signal_on_wire(self) -> u8? {
   if @has_sent_xoff { xoff } else { xon }
 }
 
+// Whether this port's own stop is reason enough for the other to be waiting for an XON.
+pub fn Device.has_xoff_in_force(self) -> Bool {
+  @setup.handshake is :xon_xoff and @buffer.wants_stop
+}
+
 fn Device.finish_character(edit self) {
   @transmission = none
   if not @is_sending_data { return }

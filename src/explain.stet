@@ -148,7 +148,7 @@ fn why_no_go(circuit: Circuit, input: Pin) -> Text {
     return " The {name} has dropped that pin by hand."
   }
 
-  if not is_xon_awaited or (holder.setup.handshake is :xon_xoff and holder.buffer.wants_stop) {
+  if not is_xon_awaited or holder.has_xoff_in_force() {
     count = holder.buffer.bytes.size()
     noun = if count == 1 { "character" } else { "characters" }
     return " The {name} has asked for a stop with {count} {noun} in its "
