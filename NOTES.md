@@ -21,6 +21,7 @@ None.
 15. A port with a handshake asks for a stop once its buffer is up to its `stop` level. It then asks for more when its buffer is down to its `go` level, and no sooner.
 16. A `stop` that's left out is three quarters of the buffer, rounded up, and a `go` that's left out is a quarter, rounded down, whether or not the other is given.
 17. If I read the `ok` of my last `send` and then a `sent`, all that I queued has been sent, and unplugging drops none of it.
+18. On a working link that nobody has replugged or rewired, no stall blames a lost XON or an earlier caller.
 
 ## Other rules
 - There's no sign-in. Anyone who can reach the relay and knows a cable's name may take a free end, and either end may rewire it.
@@ -34,6 +35,7 @@ None.
 - A stop that's over in the instant that it's asked for isn't signaled. So with `stop=1 go=0`, a caller that takes each character as it arrives never holds the other end.
 - A machine that plugs in during a character gets garbage until it falls into step.
 - XON and XOFF are sent once, ahead of any data. A sender that plugs in after an XOFF misses it, and one that has heard an XOFF waits for an XON even if the machine is replaced. Both are explained as faults, since the handshake isn't working then.
+- A stall is put down to a port's stop until that port has finished sending its XON, so its buffer may be down to its `go` level by then.
 - An input that nothing drives is off, or for RXD, idle. So a sender with a hardware handshake waits for the machine to plug in, and any other sends to nobody.
 - A diagram is refused if it names a pin twice, has a wire with one pin, joins a data pin to a handshake pin, or joins two outputs to an input.
 - With further words, `pause`, `resume` and `unplug` answer `error usage:` and their name, whether or not the caller is plugged in.

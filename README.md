@@ -128,6 +128,7 @@ A *working link* is two ports with the same speed and format, and a handshake th
 | **What you receive follows from sampling,** whatever the two ends' settings. Queued bytes go out in order, as the bits of the sender's format. The receiver samples the middle of each of its own bits, and keeps the bytes in order. It leaves one out only if its buffer is full, or it uses `xon-xoff` and that's an XON or XOFF with no error. | This is proved of each step of the cable. Whole runs are tested against a separate model. |
 | **A signal reaches only the pins that it's wired to.** An input is on just when an output on its wire is. A diagram of your own gives exactly the wires that you list, with no pin on two, and no input with two outputs. Running or changing one cable leaves all the others alone. | Only tested: that different names give different cables, that a good diagram is accepted, and the wires of the named diagrams, apart from a new cable's data, CTS and DSR. |
 | **A port that's told to stop starts no more data.** Depending on its handshake, that's while its CTS is off, while its DSR is off, or from an XOFF until an XON. | A character that's already on the wire is finished. |
+| **A working link loses no XON.** Whenever a port is waiting for one, the other port wants a stop, or has yet to finish sending that XON. | That a stall then gives this as its cause is only tested. |
 | **A port asks for a stop just when its buffer is up to its stop level, and then for more just when it's down to its go level.** With no handshake, it never asks. | Only tested: that those levels are the `stop` and `go` that you gave, or the defaults, and which ones `plug` accepts. A stop that's over before it can be signaled isn't signaled, and an XON or XOFF waits for the port's own character to end. |
 | **A character keeps the line for as long as its bits need,** unless its port is unplugged. Its bits are exact at the exact speeds, and less than 0.0025% too long at the others. | This is by the cable's clock, which never gains on real time, except by 0.1 ns for each command. |
 | **Both callers are told of each framing error, parity error and overrun,** within a second, and each is counted once. **Both are told of each stall,** after two seconds and then every ten. You lose no count by not reading, or by `unplug`. | These times are by the cable's clock too. Only tested: `unheard` faults, the count in a stall, and your counts at the moment that the other caller plugs in or leaves. |

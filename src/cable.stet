@@ -145,6 +145,7 @@ pub fn Cable.unplug(edit self, end: End) -> List<Notice> {
   @circuit.devices.retain(device => device.end != end)
   prove @circuit.devices
     == if before.size == 1 { [] } else if before[0].end == end { [before[1]] } else { [before[0]] }
+  @circuit.was_unplugged_or_rewired = true
   @circuit.tell_all(:peer(none))
   @circuit.react()
   notices
@@ -188,6 +189,7 @@ pub fn Cable.rewire(edit self, take wiring: Wiring) {
   @circuit.report_all()
   @circuit.tell_all(:wiring(wiring.diagram))
   @circuit.wiring = wiring
+  @circuit.was_unplugged_or_rewired = true
   @circuit.react()
 }
 

@@ -19,6 +19,8 @@ pub data Circuit {
   talkers: [Caller?; 2] = [none, none],
   // For each end, once someone has plugged in there. It outlasts its caller.
   transfers: [Transfer?; 2] = [none, none],
+  // Until then, there's no earlier caller or cut wire to put a stall down to.
+  was_unplugged_or_rewired: Bool = false,
 }
 
 pub fn Circuit.device(self, end: End) -> read Device? {

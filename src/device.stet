@@ -245,9 +245,11 @@ pub fn Device.signal_on_wire(self) -> u8? {
   if @has_sent_xoff { xoff } else { xon }
 }
 
-// Whether this port's own stop is reason enough for the other to be waiting for an XON.
+// Whether this port's own stop is reason enough for the other to be waiting for an XON. The stop
+// outlasts the wish for it, as the XON has to wait for the line and then to cross it.
 pub fn Device.has_xoff_in_force(self) -> Bool {
-  @setup.handshake is :xon_xoff and @buffer.wants_stop
+  @setup.handshake is :xon_xoff
+    and (@buffer.wants_stop or @has_sent_xoff or @signal_on_wire() == xon)
 }
 
 fn Device.finish_character(edit self) {

@@ -157,10 +157,13 @@ fn why_no_go(circuit: Circuit, input: Pin) -> Text {
 
   if mismatch(holder.caller(), circuit.plugged(input.end).caller()) is some(text) {
     " The XOFF may have been garbage, or the XON garbled, because {text}."
-  } else if holder.setup.handshake is :xon_xoff {
+  } else if holder.setup.handshake is not :xon_xoff {
+    " The {name} doesn't use xon-xoff, so it has to send the XON as data."
+  } else if circuit.was_unplugged_or_rewired {
     " The {name} wants more, so its XON was lost, or the XOFF came from an earlier caller."
   } else {
-    " The {name} doesn't use xon-xoff, so it has to send the XON as data."
+    " The {name} wants more. The XOFF was garbage, as the {input.end.name} plugged in partway "
+      + "through a character."
   }
 }
 

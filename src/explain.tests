@@ -147,6 +147,17 @@ test "a stall after an XOFF says why no XON has come" {
   expect stall_of(edit cable) == ""
 }
 
+test "a stall is put down to a lost XON, if its wire was cut" {
+  var cable = connected(with_flow(:xon_xoff), with_flow(:xon_xoff))
+  cable.set_paused(:machine, true)
+  _ = stall_of(edit cable)
+  cable.rewire(Wiring.parse("sender.txd-machine.rxd"))
+  cable.set_paused(:machine, false)
+  cable.run_for(ticks.second)
+  cable.rewire(Wiring.null_modem())
+  expect stall_of(edit cable).contains("The machine wants more, so its XON was lost")
+}
+
 // The sender plugs in during the seventh bit, and the ten bits after that read as an XOFF.
 test "a stall after garbage isn't put down to an earlier caller, if there was none" {
   var cable = Cable()
