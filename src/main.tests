@@ -1234,11 +1234,24 @@ test "each stall by a slow machine is put down to its stop" {
     [first, second] = stalls_within(10s) else panic("not two stalls")
     expect first.starts_with("stall sender 174 ") and second.starts_with("stall sender 24 ")
     for stall in [first, second] {
-      expect stall.ends_with("as it takes only 64 characters a second.")
+      expect stall.contains("a stop at 192, its stop level, and asks for more at 64, its go level.")
+      expect stall.ends_with("in its buffer of 256, as it takes only 64 characters a second.")
       expect not stall.contains("lost") and not stall.contains("earlier caller")
     }
 
     expect_check("sender", "intact 400 400")
+  })
+}
+
+test "a stall gives the levels that the machine was set to, apart from what it now holds" {
+  with_server(() => {
+    plug_both("9600 8N1 flow=rts-cts", "9600 8N1 flow=rts-cts buffer=64 stop=40 go=0 pace=10")
+    _ = send("sender", "send {"X".repeat(100)}\n")
+    expect stalls_within(3s) == [
+      "stall sender 59 The sender is waiting for sender.cts, which is wired to machine.rts. The "
+        + "machine has asked for a stop at 40, its stop level, and asks for more at 0, its go level. "
+        + "It now holds 20 characters in its buffer of 64, as it takes only 10 characters a second.",
+    ]
   })
 }
 
