@@ -276,7 +276,7 @@ type Burst = Int where 0 <= it <= 60
 type Crawl = Int where 10 <= it <= 90
 
 // A stall can come due at any moment of a hold. Each port sends too, so an XON may have to wait.
-test "on a working link, every hold is put down to the other port's stop, and why it's slow" (
+test "on a working link, every hold is put down to the other port's stop, with its numbers" (
   readers: [(SmallCapacity, Crawl?, Margins); 2],
   has_more_stop_bits: Bool,
   rounds: [(End, Burst, Bool); 4],
@@ -299,8 +299,13 @@ test "on a working link, every hold is put down to the other port's stop, and wh
           none => "it has only just resumed"
         }
 
-        expect text.contains(". The {holder.end.name} has asked for a stop ")
-        expect text.ends_with(", as {slowness}.")
+        chosen = setups[Int(holder.end)]
+        held = holder.buffer.bytes.size().with_noun("character", "characters")
+        expect text.ends_with(
+          ". The {holder.end.name} has asked for a stop at {chosen.stop_level()}, its stop level, "
+            + "and asks for more at {chosen.go_level()}, its go level. It now holds {held} in its "
+            + "buffer of {chosen.buffer_size}, as {slowness}."
+        )
       })
     }
   }
