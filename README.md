@@ -102,7 +102,7 @@ These lines can come at any time, including just before a reply. NOTES.md says w
 | `peer SETTINGS`, `peer gone` | Who is at the other end. SETTINGS ends with those of `stop=` and `go=` that they gave. |
 | `wiring DIAGRAM` | How the cable is wired. |
 | `fault KIND END COUNT WHY` | COUNT characters went wrong at END, and WHY explains the first. KIND is `framing`, `parity`, `overrun` or `unheard` (sent with no receiver wired to get them). Both ends are told, at once and then once a second. |
-| `stall END COUNT WHY` | The handshake has held END for two seconds, with COUNT characters waiting. Both ends are told, and again every ten seconds. |
+| `stall END COUNT WHY` | The handshake has held END for two seconds, with COUNT characters waiting. Both ends are told, and again every ten seconds. If a port's stop is the cause, WHY gives its `stop` and `go` levels, what its buffer holds now, that buffer's size, and why it's slow. |
 | `damage END LINE COLUMN WHY` | END's transfer has been damaged, as above. |
 | `bye REASON` | The relay is closing the connection. |
 

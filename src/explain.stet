@@ -148,13 +148,7 @@ fn why_no_go(circuit: Circuit, input: Pin) -> Text {
     return " The {name} has dropped that pin by hand."
   }
 
-  if not is_xon_awaited or holder.has_xoff_in_force() {
-    count = holder.buffer.bytes.size()
-    noun = if count == 1 { "character" } else { "characters" }
-    return " The {name} has asked for a stop with {count} {noun} in its "
-      + "buffer of {holder.buffer.capacity}, as {why_slow(holder)}."
-  }
-
+  if not is_xon_awaited or holder.has_xoff_in_force() { return " {why_stopped(holder)}." }
   if mismatch(holder.caller(), circuit.plugged(input.end).caller()) is some(text) {
     " The XOFF may have been garbage, or the XON garbled, because {text}."
   } else if holder.setup.handshake is not :xon_xoff {
@@ -165,6 +159,15 @@ fn why_no_go(circuit: Circuit, input: Pin) -> Text {
     " The {name} wants more. The XOFF was garbage, as the {input.end.name} plugged in partway "
       + "through a character."
   }
+}
+
+fn why_stopped(holder: Device) -> Text {
+  buffer = holder.buffer
+  count = buffer.bytes.size()
+  noun = if count == 1 { "character" } else { "characters" }
+  "The {holder.end.name} has asked for a stop at {buffer.stop_level}, its stop level, and asks for "
+    + "more at {buffer.go_level}, its go level. It now holds {count} {noun} in its buffer of "
+    + "{buffer.capacity}, as {why_slow(holder)}"
 }
 
 fn sampled(listener: Device, arrival: Arrival) -> Text {

@@ -106,7 +106,8 @@ test "a stall on a pin says what drives the pin, and why it's off" {
   cable.set_paused(:machine, true)
   expect stall_of(edit cable)
     == "The sender is waiting for sender.cts, which is wired to machine.rts. The machine has asked "
-      + "for a stop with 12 characters in its buffer of 16, as it has paused."
+      + "for a stop at 12, its stop level, and asks for more at 4, its go level. It now holds 12 "
+      + "characters in its buffer of 16, as it has paused."
   cable.set_control(:machine, :rts, false)
   expect stall_of(edit cable).ends_with("The machine has dropped that pin by hand.")
   _ = cable.unplug(:machine)
@@ -123,7 +124,7 @@ test "a stall counts the characters at the machine's own stop level" {
   expect stall_of(edit cable) == ""
 
   cable.set_paused(:machine, true)
-  expect stall_of(edit cable).ends_with("with {count} in its buffer of 16, as it has paused.")
+  expect stall_of(edit cable).ends_with("holds {count} in its buffer of 16, as it has paused.")
 }
 
 test "a stall after an XOFF says why no XON has come" {
