@@ -1267,3 +1267,21 @@ test "a stall that outlasts the machine may be put down to an earlier caller" {
     expect stall.ends_with("or the XOFF came from an earlier caller.")
   })
 }
+
+// ---- Unplugging while far behind in reading
+
+const replug: Text = "unplug\nplug lathe sender 9600 8N1\n"
+
+test "an unplug doesn't hold up the lines behind it" {
+  with_server(() => {
+    sender = plug_unread_sender("9600 8N1")
+    _ = next_line(sender, "ok")
+    fall_behind(sender)
+    sender.add("{replug}send M30\n")
+    heard = listen("machine", 1s)
+    expect heard.lines().filter(line => line.starts_with("peer "))
+      == ["peer gone", "peer 9600 8N1 flow=none buffer=256"]
+    expect data_in(heard) == "M30"
+    expect replies_in(read_for(sender, 2s)) == List.filled(behind_count + 3, "ok")
+  })
+}
