@@ -1285,3 +1285,28 @@ test "an unplug doesn't hold up the lines behind it" {
     expect replies_in(read_for(sender, 2s)) == List.filled(behind_count + 3, "ok")
   })
 }
+
+// Each command that can get an `ok`, and what the machine is told of it.
+table Deed | line: Str                           | told: Str {
+  send     | "send G"                            | "data G"
+  wire     | "wire null-modem"                   | "wiring null-modem"
+  blink    | "drop rts\nraise rts"               | "pin cts on"
+  hold     | "pause\nresume"                     | ""
+  begin    | "begin\ncheck machine"              | ""
+  replug   | "unplug\nplug lathe sender 600 8N1" | "peer 600 8N1 flow=none buffer=256"
+}
+
+test "every line that gets an ok takes effect without its caller reading" (deeds: [Deed; 12]) {
+  with_server(() => {
+    sender = plug_unread_sender("600 8N1")
+    _ = next_line(sender, "ok")
+    fall_behind(sender)
+    for deed in deeds {
+      sender.add("{deed.line}\n")
+      expect listen("machine", 100ms).contains(deed.told)
+    }
+
+    count = behind_count + deeds.sum(deed => deed.line.lines().size)
+    expect replies_in(read_for(sender, 2s)) == List.filled(count, "ok")
+  })
+}
