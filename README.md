@@ -88,6 +88,8 @@ A speed is exact if it divides 4,752,000,000. These all do: 50, 75, 110, 150, 20
 ## Long programs
 You can write a program of any length without waiting for replies, or reading any. Commands take effect and are answered in order. While 262,144 or more of your characters are queued, a `send` waits for room, and so do the lines behind it. Any other line is answered at once.
 
+You can also unplug and plug in again without reading. What you're told as you unplug is kept for you, and there's one limit: an `unplug` that finds more than 1 MB of that still waiting in the relay, from your earlier ones, frees your end but holds up the lines behind it until you read.
+
 While your `send` waits, you can hang up, which frees your end within three seconds and drops the rest of your program. Or if the cable has stalled, you can have the other end rewire it or resume.
 
 ## What the relay tells you

@@ -1,5 +1,5 @@
-// What has yet to be written to a plugged-in caller. It may write a whole program before it reads
-// anything, so waiting for it to read could leave each side waiting for the other.
+// What has yet to be written to a caller. It may write a whole program before it reads anything, so
+// waiting for it to read could leave each side waiting for the other.
 import server/listener
 
 const max_size = 64 << 10
@@ -8,8 +8,15 @@ const max_size = 64 << 10
 // that the oldest are cut down to their `ok`.
 const max_answers_size = 1 << 20
 
+// How much more is kept of what a caller is told as it unplugs. None of that may be cut, so after
+// that an `unplug` waits for the caller to read.
+const max_last_notices_size = 1 << 20
+
 // `count` replies in a row, each of which is these lines and an `ok`.
 type Replies { answer: Text, count: Int }
+
+// These lines go just before the `ok` of an `unplug`, which was deferred after `position` others.
+type LastNotices { lines: Text, position: Int }
 
 // `ok_count` more `ok` lines follow the bytes, and then `later` does, so replies that repeat take
 // no more memory. There are none unless the backlog is full, which is why nothing can overtake
@@ -19,6 +26,12 @@ pub type Backlog {
   ok_count: Int = 0,
   later: Deque<Replies> = Deque(),
   answers_size: Size = 0,
+
+  // How many replies have ever been deferred in that way, and how many have since joined the bytes.
+  deferred_count: Int = 0,
+  released_count: Int = 0,
+  last_notices: Deque<LastNotices> = Deque(),
+  last_notices_size: Size = 0,
 }
 
 pub fn Backlog.new() -> Backlog { Backlog {} }
@@ -43,8 +56,22 @@ pub fn Backlog.add_reply(edit self, edit connection: listener.Connection, reply:
   }
 }
 
+// Adds these lines and an `ok`.
+pub fn Backlog.add_unplug_reply(edit self, edit connection: listener.Connection, lines: Str) {
+  if @last_notices_size > max_last_notices_size { @write_all(edit connection) }
+  @add_last_notices(lines)
+}
+
+fn Backlog.add_last_notices(edit self, lines: Str) {
+  if not @is_full() { return @add_ok(lines) }
+  @last_notices.push_back(LastNotices { lines, position: @deferred_count })
+  @last_notices_size += lines.size
+  @add_ok("")
+}
+
 fn Backlog.add_ok(edit self, answer: Str) {
   if not @is_full() { return @add("{answer}ok\n") }
+  @deferred_count += 1
   if edit @later.last() is some(last) and last.answer == answer {
     last.count += 1
     return
@@ -61,22 +88,28 @@ fn Backlog.take_oldest(edit self) -> Replies {
   oldest
 }
 
-fn Backlog.top_up(edit self) {
-  while @ok_count > 0 and not @is_full() {
-    @add("ok\n")
-    @ok_count -= 1
+fn Backlog.release_reply(edit self) {
+  if @last_notices.first()?.position == @released_count and @last_notices.pop_front() is some(due) {
+    @bytes.extend(due.lines)
+    @last_notices_size -= due.lines.size
   }
 
-  while not @is_full() and edit @later.first() is some(oldest) {
-    @bytes.extend("{oldest.answer}ok\n")
+  if @ok_count > 0 {
+    @ok_count -= 1
+  } else {
+    edit oldest = @later.first() else panic("no reply is waiting")
+    @bytes.extend(oldest.answer)
     oldest.count -= 1
     if oldest.count == 0 { _ = @take_oldest() }
   }
+
+  @bytes.extend("ok\n")
+  @released_count += 1
 }
 
 fn Backlog.remove(edit self, count: Size) {
   @bytes.remove_range(0, count)
-  @top_up()
+  while not @is_full() and @released_count < @deferred_count { @release_reply() }
 }
 
 // Writes as much as the connection takes without waiting.

@@ -9,7 +9,7 @@ fn Backlog.read_all(edit self) -> Text {
 }
 
 // There are only two answers, so that they often repeat.
-type Step = reply(answer: Bool?, count: u8) | read(u8)
+type Step = reply(answer: Bool?, count: u8) | unplug(notice_count: u8) | read(u8)
 
 test "replies are written in order, whenever their caller reads" (steps: List<Step>) {
   var backlog = Backlog(), expected = "x".repeat(max_size), written = ""
@@ -20,6 +20,10 @@ test "replies are written in order, whenever their caller reads" (steps: List<St
         answer = choice.map(which => "{which}\n") else ""
         backlog.add_ok(answer)
         expected.add("{answer}ok\n")
+      }
+      :unplug(count) => {
+        backlog.add_last_notices("notice\n".repeat(count))
+        expected.add("{"notice\n".repeat(count)}ok\n")
       }
       :read(count) => {
         part = backlog.bytes.first_items(count).utf8_lossy()
@@ -45,4 +49,20 @@ test "a caller that never reads keeps every ok, and its newest answers" {
     == "\n".repeat(max_size)
       + "ok\n".repeat(2 * (3000 - 1024))
       + answers.last_items(1024).map(answer => "{answer}ok\nok\n").join("")
+}
+
+test "what a caller is told as it unplugs keeps its place, while the answers around it are cut" {
+  var backlog = Backlog()
+  backlog.add("\n".repeat(max_size))
+  var expected = "\n".repeat(max_size)
+  for n in 0..3000 {
+    answer = "{n}\n".pad_start(1024)
+    backlog.add_ok(answer)
+    backlog.add_last_notices("sent {n}\n")
+    if n >= 3000 - 1024 { expected.add(answer) }
+    expected.add("ok\nsent {n}\nok\n")
+  }
+
+  expect backlog.read_all() == expected
+  expect backlog.last_notices_size == 0
 }

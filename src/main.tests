@@ -1118,7 +1118,10 @@ fn read_for(caller: net.Conn, time: Duration) -> Text {
 // The answers to this many checks are more than a scene's connection and the backlog hold.
 const behind_count = 6000
 
-fn fall_behind(sender: net.Conn) { sender.add("check sender\n".repeat(behind_count)) }
+fn fall_behind(sender: net.Conn) {
+  sender.add("check sender\n".repeat(behind_count))
+  _ = tasks.sleep(100ms)  // The relay takes a little while to answer them.
+}
 
 test "a sender that unplugs on reading `sent` loses nothing" {
   rest = "N10 G0 X0 Y0\nN20 G1 X50 F200\nN30 M30\n"
@@ -1308,5 +1311,57 @@ test "every line that gets an ok takes effect without its caller reading" (deeds
 
     count = behind_count + deeds.sum(deed => deed.line.lines().size)
     expect replies_in(read_for(sender, 2s)) == List.filled(count, "ok")
+  })
+}
+
+test "a caller that has unplugged may read much later, and has all that it was told in order" {
+  with_server(() => {
+    sender = plug_unread_sender("9600 8N1")
+    fall_behind(sender)
+    _ = send("machine", "send A\n")
+    sender.add("{replug}send B\n")
+    _ = send("machine", "")
+    sender.add("unplug\n")
+    wait(1h)
+    expect read_for(sender, 2s).ends_with(
+      "transfer sender empty 0 0\nok\ndata A\nok\nok\nok\nwiring null-modem\n"
+        + "peer 9600 8N1 flow=none buffer=256\npin cts on\npin dsr on\npin dcd on\nsent 1\nok\n"
+    )
+    expect read_for(sender, 2m) == "bye you were silent for too long\n"
+  })
+}
+
+// Each unplug leaves 240 KB of data lines, so the sixth finds more than 1 MB waiting.
+test "past the limit, an unplug frees its end but holds up the lines behind it" {
+  settings = "115200 8N1"
+  with_server(() => {
+    sender = plug_unread_sender(settings)
+    _ = next_line(sender, "ok")
+    fall_behind(sender)
+    for round in 1..=6 {
+      _ = send("machine", "send {`\xff`.repeat(1000)}\n".repeat(60)) + listen("machine", 6s)
+      sender.add("unplug\nplug lathe sender {settings}\n")
+      heard = listen("machine", 1s)
+      expect heard.starts_with("peer gone\n") and heard.contains("peer {settings}") == (round < 6)
+    }
+
+    told = read_for(sender, 5s)
+    expect data_in(told) == List.filled(6 * 60_000, u8(0xFF))
+    expect replies_in(told) == List.filled(behind_count + 2 * 6, "ok")
+    expect send("machine", "").starts_with("peer {settings}")
+  })
+}
+
+test "a caller that has unplugged without reading doesn't hold up a shutdown for long" {
+  with_server(() => {
+    sender = plug_unread_sender("9600 8N1")
+    fall_behind(sender)
+    sender.add("unplug\n")
+    expect send("machine", "").starts_with("peer gone\n")
+    since = checkpoint()
+    send_sigterm()
+    expect since.exit_codes() == [0]
+    expect checkpoint().at - since.at <= 4000
+    Net.close(sender)
   })
 }

@@ -27,7 +27,7 @@ pub const options: listener.Options = listener.Options {
   shutdown_timeout: 4s,
   files_per_connection: 0,
   memory_per_connection: 1 << 20,
-  limits: tasks.Limits { cpu: :per_slice(10s), memory: 16 << 20 },
+  limits: tasks.Limits { cpu: :per_slice(10s), memory: 20 << 20 },
 }
 
 // However a connection ends, its Plug is dropped, which frees the seat.
@@ -52,39 +52,50 @@ fn plug_in(seat: Seat, setup: Setup) -> Plug? {
 fn unplug(seat: Seat) -> List<Notice> { change(seat, (bench, now) => bench.unplug(seat, now)) }
 
 pub fn handle_connection(edit connection: listener.Connection) fails listener.EndReason {
+  var backlog = Backlog()
+  serve(edit connection, edit backlog) catch reason {
+    backlog.write_all(edit connection)
+    fail reason
+  }
+}
+
+fn serve(edit connection: listener.Connection, edit backlog: Backlog) fails listener.EndReason {
   loop {
     connection.mark_idle()
+    write_until_line(edit connection, edit backlog)
     command = read_command(edit connection) catch BadLine(problem) {
-      connection.send("{problem.reply()}\n")
-      if problem is not :unknown { continue }
+      backlog.add_reply(edit connection, problem.reply())
 
       // The caller may be speaking some other protocol.
-      connection.flush()
-      connection.mark_idle()
-      fail listener.EndReason.closed
+      if problem is :unknown { fail listener.EndReason.closed }
+      continue
     }
 
     if command is none { continue }
     some(:plug(seat, setup)) = command else {
-      connection.send("error plug in first\n")
+      backlog.add_reply(edit connection, "error plug in first")
       continue
     }
 
     plug = plug_in(seat, setup) else {
-      connection.send("error that end is taken\n")
+      backlog.add_reply(edit connection, "error that end is taken")
       continue
     }
 
-    connection.send("ok\n")
-    connection.flush()
-    var backlog = Backlog()
-    last_notices = serve_until_unplugged(edit connection, edit backlog, plug) catch reason {
-      backlog.write_all(edit connection)
-      fail reason
-    }
+    backlog.add_reply(edit connection, "ok")
+    last_notices = serve_until_unplugged(edit connection, edit backlog, plug)
+    backlog.add_unplug_reply(edit connection, protocol.notice_lines(last_notices))
+  }
+}
 
-    backlog.write_all(edit connection)
-    connection.send("{protocol.notice_lines(last_notices)}ok\n")
+// Returns once a line can be read without waiting, or there's nothing left to write.
+fn write_until_line(edit connection: listener.Connection, edit backlog: Backlog) {
+  while not has_line(connection) {
+    backlog.write_some(connection)
+    if backlog.is_empty() { return }
+
+    timeout = prepare_to_wait(edit connection, backlog, Clock.monotonic() + write_retry_interval)
+    _ = connection.wait_for_more_input_or(cable_changed, timeout, () => false)
   }
 }
 
