@@ -21,6 +21,7 @@ fn main() {
   })
 
   hang_up_after_blank_lines(port)
+  _ = tasks.all(() => go_on_without_reading(port), () => replug_past_the_limit(port))
 
   // This is more than the relay queues, in the longest lines and at the highest speed.
   size = 280_000
@@ -100,6 +101,61 @@ fn hang_up_after_blank_lines(port: net.Port) {
   sender.add("\n".repeat(4_000_000))
   leave(sender, machine, "blank")
   if Clock.monotonic() - start > 3s { panic("blank lines hid a hang-up") }
+}
+
+// The answers to this many checks are more than a real connection holds.
+const check_count = 200_000
+
+fn go_on_without_reading(port: net.Port) {
+  machine = plug(port, "behind machine 9600 8N1")
+  sender = plug(port, "behind sender 9600 8N1")
+  sender.add("check sender\n".repeat(check_count))
+  sender.add("unplug\nplug behind sender 9600 8N1\nsend AB\n")
+  if not listen(machine, 30s, heard => heard.ends_with("B\n")) { panic("an unplug held up a send") }
+
+  _ = tasks.sleep(100ms)
+  sender.add("send {"X".repeat(2000)}\n")
+  _ = receive(machine, 1)
+  var rest = read_oks(sender, check_count + 4)
+  while not rest.contains("sent 2002\n") {
+    rest.extend(sender.next() else panic("the relay hung up"))
+  }
+
+  if rest.contains("sent 2\n") { panic("an old sent came after the last ok") }
+}
+
+// This keeps as much as it can in the relay: answers that all differ, and the shortest last
+// notices.
+fn replug_past_the_limit(port: net.Port) {
+  caller = plug(port, "replug sender 9600 8N1")
+  lines = "check sender\nresume\n".repeat(check_count)
+    + "check sender\nunplug\nplug replug sender 9600 8N1\n".repeat(70_000)
+  _ = tasks.all(
+    () => Net.write(caller, lines),
+    () => {
+      _ = tasks.sleep(5s)
+      _ = read_oks(caller, lines.count("\n"))
+    },
+  )
+}
+
+// Reads this many `ok` lines and no error, and returns what had arrived behind the last of them.
+fn read_oks(caller: net.Conn, count: Int) -> List<u8> {
+  var input = List<u8>(), left = count
+  while left > 0 {
+    input.extend(caller.next() else panic("the relay hung up"))
+    var start = 0
+    while left > 0 and input[start..].find('\n') is some(size) {
+      line = input[start..start + size]
+      if line.starts_with("error ") { panic("{line.utf8_lossy()}") }
+      if line == "ok" { left -= 1 }
+      start += size + 1
+    }
+
+    input.remove_range(0, start)
+  }
+
+  input
 }
 
 fn leave(sender: net.Conn, machine: net.Conn, cable: Str) {
