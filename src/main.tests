@@ -1365,3 +1365,28 @@ test "a caller that has unplugged without reading doesn't hold up a shutdown for
     Net.close(sender)
   })
 }
+
+// ---- Bad numbers
+
+test "a bad number gets an error that names its setting and what's allowed, and changes nothing" {
+  huge = "99999999999999999999999"
+  stops = "with flow=none buffer=256, stop is from 1 to 256"
+  with_server(() => {
+    for (settings, reason) in [
+      ("9600 8N1 stop=", "{stops}, and has to be a whole number"),
+      ("9600 8N1 stop=many", "{stops}, and has to be a whole number"),
+      ("{huge} 8N1", "a speed is from 50 to 115200"),
+      ("9600 8N1 buffer={huge}", "a buffer holds from 16 to 65536 characters"),
+      (
+        "9600 8N1 pace={huge}",
+        "a pace is at least 1 character a second, and at most 9223372036854775807",
+      ),
+      ("9600 8N1 stop={huge}", stops),
+      ("9600 8N1 go={huge}", "go is from 0 to one below stop"),
+    ] {
+      expect send("ann", "plug lathe sender {settings}\n") == "error {reason}\n"
+    }
+
+    expect send("ann", "plug lathe sender 9600 8N1\n") == plugged_alone
+  })
+}
