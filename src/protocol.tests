@@ -52,3 +52,50 @@ test "of a level that's given twice, the last counts" {
 
 expect reply_to_plug("color=red")
   == "error the options are flow=HANDSHAKE, buffer=SIZE, pace=RATE, stop=COUNT and go=COUNT"
+
+// Each number in a `plug`, which goes in place of the `_`, and what its error has to say.
+table Setting | words: Str                      | low: Int | high: Int       | allowed: Str {
+  speed       | "_ 8N1"                         | 50       | 115_200         | "speed is from 50 to 115200"
+  buffer      | "600 8N1 buffer=_"              | 16       | 65_536          | "buffer holds from 16 to 65536"
+  pace        | "600 8N1 pace=_"                | 1        | Int.max_value() | "pace is at least 1 "
+  stop        | "600 8N1 stop=_ go=0 buffer=99" | 1        | 99              | "stop is from 1 to 99"
+  go          | "600 8N1 go=_ stop=30"          | 0        | 29              | "go is from 0 to one below stop"
+}
+
+fn Setting.line(self, value: Str) -> Text { "plug lathe machine {@words.replace("_", value)}" }
+
+fn Setting.expect_refusal(self, line: Str, is_whole: Bool) {
+  _ = parse_command(line) catch problem {
+    expect problem.reply().contains(@allowed)
+    expect problem.reply().contains("whole number") == not is_whole
+    return
+  }
+
+  panic("{line} was accepted")
+}
+
+test "a number is accepted just in its range, and otherwise its error says what's allowed" (
+  digits: List<u8>,
+  junk: Text,
+) {
+  huge = "1" + "0".repeat(19) + digits.map(digit => "{digit % 10}").join("")
+  for setting in Setting.all {
+    (low, high) = (setting.low, setting.high)
+    for good in ["{low}", "{high}", "+{low}", "00{high}"] {
+      expect parse_command(setting.line(good)) is :plug(_, _)
+    }
+
+    for whole in ["{low - 1}", "{i128(high) + 1}", huge, "-{huge}"] {
+      setting.expect_refusal(setting.line(whole), is_whole: true)
+    }
+
+    for word in ["", "-", "{low}.5", "{huge}x", "x{junk.words().list().join("")}"] {
+      setting.expect_refusal(setting.line(word), is_whole: false)
+    }
+
+    setting.expect_refusal(
+      setting.line("_").replace("=_", "").replace("_ 8N1", ""),
+      is_whole: false,
+    )
+  }
+}
