@@ -31,7 +31,7 @@ None.
 - A fault is explained by the settings of whoever began that character, even if they have left since.
 - When a port asks for a stop, a character that's already on the wire is finished. An overrun loses the newest character.
 - `plug` refuses a `stop` that would break rule 1. With `xon-xoff`, that's one that leaves no room for what can arrive before the XOFF is heard, whatever the other end's stop bits.
-- The levels are checked once all the options have been read. If one is given twice, the last counts.
+- The levels are checked once all the options have been read. If one is given twice, the last counts, though each has to be a whole number that fits in 64 bits.
 - A stop that's over in the instant that it's asked for isn't signaled. So with `stop=1 go=0`, a caller that takes each character as it arrives never holds the other end.
 - A machine that plugs in during a character gets garbage until it falls into step.
 - XON and XOFF are sent once, ahead of any data. A sender that plugs in after an XOFF misses it, and one that has heard an XOFF waits for an XON even if the machine is replaced. Both are explained as faults, since the handshake isn't working then.

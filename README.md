@@ -45,9 +45,11 @@ Each command is a line of up to 4096 bytes, and is answered by `ok` or `error RE
 |-|-|-|
 | `flow=` | The handshake: `none`, `rts-cts`, `dtr-dsr` or `xon-xoff` | `none` |
 | `buffer=` | How many received characters your port holds, from 16 to 65536 | 256 |
-| `pace=` | How many characters a second you take from that buffer | As they arrive |
+| `pace=` | How many characters a second you take from that buffer, from 1 to 9223372036854775807 | As they arrive |
 | `stop=` | Your port asks for a stop once its buffer holds this many characters. It's from 1 to the size of the buffer, or with `xon-xoff`, to 3 less than that size | Three quarters of the buffer, rounded up |
 | `go=` | Having asked for a stop, it asks for more once its buffer holds this many or fewer. It's from 0 to one below `stop` | A quarter of the buffer, rounded down |
+
+A number that's missing, isn't a whole number or is out of range gets an error that names its setting and says what's allowed.
 
 Options may come in any order. The limits apply to a level that you leave out too, so `buffer=64 stop=16` is refused, as `go` is 16. `xon-xoff` needs the spare room because three more characters can arrive before an XOFF takes effect. With `flow=none` the levels are checked, but nothing is ever asked.
 

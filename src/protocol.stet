@@ -16,6 +16,11 @@ pub const max_line_size = 4096
 // At four bytes for an escape, this keeps a `data` line within max_line_size too.
 const max_data_per_line = 1000
 
+const allowed_speeds = "a speed is from 50 to 115200"
+const allowed_buffers = "a buffer holds from 16 to 65536 characters"
+const allowed_paces = "a pace is at least 1 character a second, and at most 9223372036854775807"
+const allowed_go_levels = "go is from 0 to one below stop"
+
 pub type Command = plug(Seat, Setup) | unplug | operate(Operation)
 
 // What a caller can do while it's plugged in.
@@ -46,7 +51,11 @@ pub fn parse_command(line: [u8]) -> Command fails BadLine {
   match words {
     ["plug", cable, end, baud, format, ..] =>
       :plug(parse_seat(cable, end), parse_setup(baud, format, words[5..]))
-    ["plug", ..] => fail BadLine.invalid("usage: plug CABLE END BAUD FORMAT [OPTION=VALUE ...]")
+    ["plug", ..] => {
+      // If the line gets as far as its end, it may be the speed that's missing.
+      if words is [_, _, "sender" | "machine", ..] { _ = parse_speed(words.get(3) else "") }
+      fail BadLine.invalid("usage: plug CABLE END BAUD FORMAT [OPTION=VALUE ...]")
+    }
     ["unplug"] => :unplug
     ["send", ..] => fail BadLine.invalid("usage: send TEXT")
     ["wire", ..] => :operate(:wire(parse_wiring(words[1..])))
@@ -81,49 +90,68 @@ fn parse_seat(cable: Str, end: Str) -> Seat fails BadLine {
   Seat { cable, end: End.from_name(end) else fail BadLine.invalid("an end is sender or machine") }
 }
 
+fn parse_speed(text: Str) -> Baud fails BadLine {
+  Baud.of(parse_number(text, allowed_speeds)) else fail BadLine.invalid(allowed_speeds)
+}
+
 fn parse_setup(baud: Str, format: Str, options: [Text]) -> Setup fails BadLine {
   line = LineSettings {
-    baud: Baud.of(parse_number(baud)) else fail BadLine.invalid("a speed is from 50 to 115200"),
+    baud: parse_speed(baud),
     format: Format.parse(format) else fail BadLine.invalid(
       "a format is 5 to 8 data bits, parity N, E, O, M or S, and 1 or 2 stop bits, as in 7E2"
     ),
   }
 
-  // The levels are kept apart until the handshake and the buffer are known.
-  var setup = Setup { line }, levels = Levels {}
-  for option in options { apply_option(edit setup, edit levels, option) }
-  if not levels.can_work(setup.handshake, setup.buffer_size) {
-    fail BadLine.invalid(allowed_levels_text(setup, levels))
-  }
-
-  Setup { ..setup, levels }
+  var setup = Setup { line }
+  for option in options { apply_option(edit setup, option) }
+  Setup { ..setup, levels: parse_levels(setup, options) }
 }
 
-fn apply_option(edit setup: Setup, edit levels: Levels, option: Str) fails BadLine {
+fn apply_option(edit setup: Setup, option: Str) fails BadLine {
   match option.cut('=') {
     ("flow", some(name)) => setup.handshake =
       Handshake.parse(name) else fail BadLine.invalid("flow is none, rts-cts, dtr-dsr or xon-xoff")
-    ("buffer", some(size)) => setup.buffer_size = Capacity.of(parse_number(size))
-      else fail BadLine.invalid("a buffer holds from 16 to 65536 characters")
-    ("pace", some(pace)) => setup.pace = Pace.of(parse_number(pace))
-      else fail BadLine.invalid("a pace is at least 1 character a second")
-    ("stop", some(count)) => levels.stop = parse_number(count)
-    ("go", some(count)) => levels.go = parse_number(count)
+    ("buffer", size) => setup.buffer_size =
+      Capacity.of(parse_number(size, allowed_buffers)) else fail BadLine.invalid(allowed_buffers)
+    ("pace", pace) => setup.pace =
+      Pace.of(parse_number(pace, allowed_paces)) else fail BadLine.invalid(allowed_paces)
+    ("stop" | "go", _) => {}
     else => fail BadLine.invalid(
       "the options are flow=HANDSHAKE, buffer=SIZE, pace=RATE, stop=COUNT and go=COUNT"
     )
   }
 }
 
-fn allowed_levels_text(setup: Setup, refused: Levels) -> Text {
+// These are read last, since what's allowed goes by the handshake and the buffer.
+fn parse_levels(setup: Setup, options: [Text]) -> Levels fails BadLine {
   Setup { handshake, buffer_size: size, .. } = setup
-  "with flow={handshake.label} buffer={size}, stop is from 1 to {max_stop(handshake, size)} and "
-    + "go is from 0 to one below stop, but you have stop={refused.stop_for(size)} "
-    + "go={refused.go_for(size)}"
+  allowed_stop_levels =
+    "with flow={handshake.label} buffer={size}, stop is from 1 to {max_stop(handshake, size)}"
+
+  var levels = Levels {}
+  for option in options {
+    (name, count) = option.cut('=')
+    if name == "stop" { levels.stop = parse_number(count, allowed_stop_levels) }
+    if name == "go" { levels.go = parse_number(count, allowed_go_levels) }
+  }
+
+  if not levels.can_work(handshake, size) {
+    fail BadLine.invalid(
+      "{allowed_stop_levels} and {allowed_go_levels}, but you have stop={levels.stop_for(size)} "
+        + "go={levels.go_for(size)}"
+    )
+  }
+
+  levels
 }
 
-fn parse_number(text: Str) -> Int fails BadLine {
-  text.to_int() else fail BadLine.invalid("{text.first_bytes(40)} isn't a whole number")
+// `allowed` names the setting, and says what it may be.
+fn parse_number(text: Str?, allowed: Str) -> Int fails BadLine {
+  (text else "").parse_int() catch e {
+    fail BadLine.invalid(
+      if e is :malformed { "{allowed}, and has to be a whole number" } else { allowed }
+    )
+  }
 }
 
 // In the form that `plug` takes.

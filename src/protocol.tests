@@ -99,3 +99,8 @@ test "a number is accepted just in its range, and otherwise its error says what'
     )
   }
 }
+
+test "a short plug that isn't just missing its speed gets the usage" {
+  line: Str = each("plug", "plug lathe 9600 8N1", "plug lathe sender 9600")
+  expect parse_command(line) fails :invalid("usage: plug CABLE END BAUD FORMAT [OPTION=VALUE ...]")
+}
