@@ -66,6 +66,10 @@ Each end has one *transfer*: all that it has queued by `send` since it plugged i
 
 A transfer is judged by what the other end has taken, whoever was plugged in there at the time. So type `begin` when the machine has been replaced, or the transfer can be intact though each machine has only part of it.
 
+Don't read too much into `intact`:
+- A refused line, or one that's too long, is no part of a transfer. So `intact` means that your whole program arrived only if each `send` got its `ok`.
+- It doesn't mean that the other caller has read it all. One that's far behind in reading can be told `intact` ahead of its last `data`.
+
 A transfer is compared, in order, with what the other end receives, so a loopback doesn't count as arriving. It's damaged when:
 - a character arrives as another byte, or with a framing or parity error;
 - a character is lost: overrun, sent to nobody, missed by sampling, or taken for XON or XOFF;
@@ -88,7 +92,7 @@ Both ends are told of the first damage, once, even a caller that's unplugging. T
 A speed is exact if it divides 4,752,000,000. These all do: 50, 75, 110, 150, 200, 300, 600, 1200, 1800, 2400, 4800, 7200, 9600, 14400, 19200, 28800, 38400, 57600, 76800, 86400 and 115200. At any other speed, such as 56000, a bit lasts less than 0.0025% too long, which can change the garbage where a sample falls between two bits.
 
 ## Long programs
-You can write a program of any length without waiting for replies, or reading any. Commands take effect and are answered in order. While 262,144 or more of your characters are queued, a `send` waits for room, and so do the lines behind it. Any other line is answered at once.
+You can write a program of any length without waiting for replies, or reading any. Commands take effect and are answered in order. While 262,144 or more of your characters are queued, a `send` waits for room, and so do the lines behind it. Any other line is answered at once. But if you're far behind in reading, a line that gets an error holds up those behind it until you read.
 
 You can also unplug and plug in again without reading. What you're told as you unplug is kept for you, and there's one limit: an `unplug` that finds more than 1 MB of that still waiting in the relay, from your earlier ones, frees your end but holds up the lines behind it until you read.
 
