@@ -44,7 +44,7 @@ None.
 - A cable and its wiring are forgotten when its last caller leaves. Unplugging also drops what's in your buffer, and closing just the sending side of a connection counts as hanging up.
 - A `send` with a bad escape is refused at once. One with a byte that the settings can't carry first waits for room, like any other.
 - A caller that stops reading its connection is treated as paused once 65,536 characters or 4,096 notices are waiting in the relay. Later notices on one subject then replace each other, and fault counts add up. It keeps its end for as long as it stays connected.
-- Such a caller's commands still take effect, and every `ok` is kept for it, even once it has unplugged. But once its connection is full and 64 KB more is waiting, it's told no more `full`, and a line that gets an error holds up the lines behind it until the caller reads.
+- Such a caller's commands still take effect, and every `ok` is kept for it, even once it has unplugged. But once its connection is full and 64 KB more is waiting, it's told no more `full`, and a line that gets an error holds up the lines behind it until the caller reads. So does an `unplug` that's past the limit in README.md.
 - A `check` never holds up such a caller's program. About 1 MB more of its answers are kept, and after that the oldest are cut down to their `ok`.
 - A character is missed by sampling if it has ended, and the receiver isn't partway through one that could be it.
 - Something that wasn't sent does no damage if it's taken for XON or XOFF, or is lost to an overrun.

@@ -136,14 +136,14 @@ A *working link* is two ports with the same speed and format, and a handshake th
 | **What you receive follows from sampling,** whatever the two ends' settings. Queued bytes go out in order, as the bits of the sender's format. The receiver samples the middle of each of its own bits, and keeps the bytes in order. It leaves one out only if its buffer is full, or it uses `xon-xoff` and that's an XON or XOFF with no error. | This is proved of each step of the cable. Whole runs are tested against a separate model. |
 | **A signal reaches only the pins that it's wired to.** An input is on just when an output on its wire is. A diagram of your own gives exactly the wires that you list, with no pin on two, and no input with two outputs. Running or changing one cable leaves all the others alone. | Only tested: that different names give different cables, that a good diagram is accepted, and the wires of the named diagrams, apart from a new cable's data, CTS and DSR. |
 | **A port that's told to stop starts no more data.** Depending on its handshake, that's while its CTS is off, while its DSR is off, or from an XOFF until an XON. | A character that's already on the wire is finished. |
-| **A working link loses no XON.** Whenever a port is waiting for one, the other port wants a stop, or has yet to finish sending that XON. | That a stall then gives this as its cause is only tested. |
+| **A working link loses no XON.** Whenever a port is waiting for one, the other port wants a stop, or has yet to finish sending that XON. | It holds for as long as the first rule above does. That a stall then gives this as its cause is only tested. |
 | **A port asks for a stop just when its buffer is up to its stop level, and then for more just when it's down to its go level.** With no handshake, it never asks. | Only tested: that those levels are the `stop` and `go` that you gave, or the defaults, and which ones `plug` accepts. A stop that's over before it can be signaled isn't signaled, and an XON or XOFF waits for the port's own character to end. |
 | **A character keeps the line for as long as its bits need,** unless its port is unplugged. Its bits are exact at the exact speeds, and less than 0.0025% too long at the others. | This is by the cable's clock, which never gains on real time, except by 0.1 ns for each command. |
 | **Both callers are told of each framing error, parity error and overrun,** within a second, and each is counted once. **Both are told of each stall,** after two seconds and then every ten. You lose no count by not reading, or by `unplug`. | These times are by the cable's clock too. Only tested: `unheard` faults, the count in a stall, and your counts at the moment that the other caller plugs in or leaves. |
 | **The comparison behind `check` says `intact` only if what arrived is just what was sent,** in order, with nothing missing or added, and with no error. It puts a wrong or extra character just after those that arrived, and never moves or forgets that first damage. | The rest of a transfer is only tested: that the comparison is told of each character that's sent, received and taken, or missed, or dropped by leaving; the count of GOOD; when `check` says `damaged` or `running`; that a program that has arrived is called `intact`; that only `begin` or a new caller starts a new transfer; and telling both ends. |
 | **`check` and `begin` change nothing that's sent or received.** A `begin` leaves the other end's transfer as it was. | When a `begin` is refused is only tested. |
 | **A `send`, a `begin` or a `plug` that the cable refuses leaves it exactly as it was.** | That a mistyped line changes nothing, and leaves you connected, is only tested. |
-| **A `sent` that's waiting to be passed on to you is still true:** your port has nothing queued, and none of your characters on the wire. | Only tested: that one comes, its count, and its place among the replies. |
+| **A `sent` is still true when the cable hands it over,** however long it has waited: your port has nothing queued, and none of your characters on the wire. | Only tested: that one comes, its count, and its place among the replies. |
 | **Nobody can take your end while you're plugged in.** A free end can be taken, and unplugging frees yours and leaves the other plugged in. | That hanging up unplugs you within three seconds is only tested. |
 
 The main claims are at the top of src/cable.stet, and those about all the cables together are in src/bench.stet. Those about a transfer are in src/transfer.stet, those about stop and go in src/receive_buffer.stet and src/levels.stet, and the one about `sent` in src/device.stet.

@@ -248,6 +248,11 @@ pub fn Device.signal_on_wire(self) -> u8? {
 // Whether this port's own stop is reason enough for the other to be waiting for an XON. The stop
 // outlasts the wish for it, as the XON has to wait for the line and then to cross it.
 pub fn Device.has_xoff_in_force(self) -> Bool {
+  // Once its XON has gone, a port that wants more holds nobody.
+  claim if result and not @buffer.wants_stop {
+    @owes_xon_or_xoff() or (@transmission is some(sending) and sending.byte == 0x11)
+  }
+
   @setup.handshake is :xon_xoff
     and (@buffer.wants_stop or @has_sent_xoff or @signal_on_wire() == xon)
 }
