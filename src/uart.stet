@@ -244,8 +244,9 @@ pub proof fn matching_settings_carry(
     } else if sent.start == now {
       prove not after.last_level
     } else if then >= sent.arrival() {
+      // Once a character has arrived, only its stop bits are left.
       prove sent.line.format.stop_position() <= (now - sent.start) / sent.bit_time
-      prove after.last_level
+      prove after.last_level  // So the line can't fall.
     }
   }
 }
