@@ -23,6 +23,13 @@ fn listen(connection: Str, time: Duration) -> Text {
   write_bytes_until(connection, [], time, _ => false).bytes().utf8_lossy()
 }
 
+// Leaves out the lines whose first word is one of these.
+fn lines_without(lines: Str, kinds: [Str]) -> List<Text> {
+  lines.lines()
+    .filter(line => not kinds.any(kind => line.starts_with("{kind} ")))
+    .map(line => copy line)
+}
+
 fn data_in(lines: Str) -> List<u8> {
   texts = lines.lines().filter_map(line => line.strip_prefix("data "))
   escapes.unescape(texts.join("")) else panic("a bad escape")
@@ -219,7 +226,7 @@ test "a paused machine keeps what fits in its buffer, and gets it on resuming" {
 }
 
 test "a program reaches a slow machine whole, with each handshake" {
-  flow = each("rts-cts", "dtr-dsr", "xon-xoff")
+  flow = each(Flow.all).label
   with_server(() => {
     plug_both("9600 7E2 flow={flow}", "9600 7E2 flow={flow} buffer=16 pace=100")
     blocks = List.filled_by(20, n => "N{n} G1 X{n}.5\r\n")
@@ -333,7 +340,13 @@ test "a machine that leaves its connection unread for an hour still gets the who
   })
 }
 
-type Flow = rts_cts | dtr_dsr | xon_xoff
+// The handshakes that work on a new cable, as a caller writes them.
+table Flow | label: Str {
+  rts_cts  | "rts-cts"
+  dtr_dsr  | "dtr-dsr"
+  xon_xoff | "xon-xoff"
+}
+
 type Minutes = Int where 0 <= it <= 10
 type Blocks = Int where 0 <= it <= 24
 
@@ -344,7 +357,7 @@ test "however long a caller goes without reading, a handshake loses nothing" (
   rounds: [(Blocks, Minutes); 2],
 ) {
   with_server(() => {
-    settings = "115200 8N1 flow={flow.name.replace("_", "-")}"
+    settings = "115200 8N1 flow={flow.label}"
     plug_both(settings, settings)
     for (count, minutes) in rounds {
       blocks = List.filled_by(count, at => List.filled_by(1000, n => u8(0x80 + (at + n) % 128)))
@@ -420,7 +433,7 @@ test "a send that waits is explained each second, to its caller alone, and goes 
 
     heard = send("machine", "wire null-modem\n") + listen("machine", 25s)
     expect data_in(heard) == "X".repeat(264_000) and not heard.contains("full")
-    expect send("sender", "").lines().filter(line => not line.starts_with("pin "))
+    expect lines_without(send("sender", ""), ["pin"])
       == ["wiring null-modem", "ok", "ok", "sent 264000"]
   })
 }
@@ -524,7 +537,7 @@ test "a typing slip is answered, and the program goes on" {
       == "error usage: resume\nerror usage: unplug\nerror unknown command\n"
 
     heard = send("machine", "pause 5\n") + listen("machine", 2s)
-    expect heard.lines().filter(line => not line.starts_with("data ")) == ["error usage: pause"]
+    expect lines_without(heard, ["data"]) == ["error usage: pause"]
     expect data_in(heard) == "X".repeat(1000)
     expect send("sender", "") == "sent 1000\n"
   })
@@ -597,7 +610,7 @@ test "any wrong line from a plugged-in caller gets one error, and changes nothin
     for at, told in End.all {
       all_lines = heard[at] + listen(told.name, 2s)
       expect data_in(all_lines) == "X".repeat(1000)
-      others = all_lines.lines().filter(line => not line.starts_with("data "))
+      others = lines_without(all_lines, ["data"])
       expect others.filter(line => not line.starts_with("error ")) == ["ok", "sent 1000"]
       expect others.size == 2 + if told == end { lines.size } else { 0 }
     }
@@ -644,7 +657,7 @@ test "whatever a sender leaves unread, its program arrives, and its replies keep
   ends_with_slip: Bool,
 ) {
   with_server(() => {
-    sender = plug_unread_sender("115200 8N1 flow={flow.name.replace("_", "-")}")
+    sender = plug_unread_sender("115200 8N1 flow={flow.label}")
     var replies: List<Text> = ["ok"], echo = List<u8>()
     match chatter {
       :replies => {
@@ -673,13 +686,9 @@ test "whatever a sender leaves unread, its program arrives, and its replies keep
 
     sender.add("unplug\n")
     replies.push("ok")
-    var heard = List<u8>()
-    tasks.limit_waits(2s, () => {
-      while Net.read(sender, edit heard, 64 << 10) is :ok(_) {}
-    })
-
-    expect replies_in(heard.utf8_lossy()) == replies
-    expect data_in(heard.utf8_lossy()) == echo
+    heard = read_for(sender, 2s)
+    expect replies_in(heard) == replies
+    expect data_in(heard) == echo
   })
 }
 
@@ -743,9 +752,14 @@ fn damage_lines(lines: Str) -> List<Text> {
   lines.lines().filter(line => line.starts_with("damage ")).map(line => "{line}\n")
 }
 
+fn the_damage_line(lines: Str) -> Text {
+  [line] = damage_lines(lines) else panic("not one damage line")
+  line
+}
+
 // `heard` is what this end has just been told. Returns the one `damage` line that both ends got.
 fn told_to_both(end: End, heard: Str, place: Str) -> Text {
-  [line] = damage_lines(heard) else panic("not one damage line")
+  line = the_damage_line(heard)
   expect line.starts_with("damage {place} ")
   expect damage_lines(send(end.other().name, "")) == [line]
   line
@@ -780,13 +794,13 @@ test "a byte that changes without a fault is found" {
   with_server(() => {
     plug_both("9600 7E1", "9600 8N1")
     heard = send("sender", `send N30G0\nN50X5\n` + "\n")
-    [damage] = damage_lines(heard) else panic("not one damage line")
+    damage = the_damage_line(heard)
     expect heard == "ok\n{damage}sent 12\n" and damage.starts_with("damage sender 2 4 ")
     expect ["X", `\xd8`, "7E1", "8N1"].all(word => damage.contains(word))
 
     received = send("machine", "")
     expect data_in(received) == concat(["N30G0\nN50", [0xD8], "5\n"])
-    expect received.lines().filter(line => not line.starts_with("data ")) == [damage.trim()]
+    expect lines_without(received, ["data"]) == [damage.trim()]
     expect_check("sender", "damaged 9 12", damage)
   })
 }
@@ -870,7 +884,7 @@ test "a machine that unplugs or hangs up damages what it hadn't taken" {
       send("machine", "unplug\n")
     }
 
-    [damage] = damage_lines(send("sender", "")) else panic("not one damage line")
+    damage = the_damage_line(send("sender", ""))
     expect damage.starts_with("damage sender 1 1 ") and damage.contains("the machine left")
     expect hangs_up or told == "{damage}ok\n"
     expect send("sender", "check sender\n") == "transfer sender damaged 0 30\n{damage}ok\n"
@@ -892,7 +906,7 @@ test "two machines in turn share a transfer, unless the sender begins another" {
 test "a character that's taken for XON is damage" {
   with_server(() => {
     plug_both("9600 8N1", "9600 8N1 flow=xon-xoff")
-    [damage] = damage_lines(send("sender", `send N1\x11X` + "\n")) else panic("not one damage line")
+    damage = the_damage_line(send("sender", `send N1\x11X` + "\n"))
     expect damage.starts_with("damage sender 1 3 ") and damage.contains("xon-xoff")
     heard = send("machine", "")
     expect data_in(heard) == "N1X" and damage_lines(heard) == [damage]
@@ -972,12 +986,7 @@ test "checks don't hold up the program of a sender that isn't reading, and are a
     (_, received) = tasks.all(() => Net.write(sender, lines), () => listen("machine", 2s))
     expect data_in(received) == "X".repeat(8000) + "Y"
 
-    var heard = List<u8>()
-    tasks.limit_waits(5s, () => {
-      while Net.read(sender, edit heard, 64 << 10) is :ok(_) {}
-    })
-
-    told = heard.utf8_lossy()
+    told = read_for(sender, 5s)
     totals =
       told.lines().filter_map(line => line.strip_prefix("transfer ")?.cut_last(' ').1?.to_int())
     expect totals == List.filled_by(8000, n => n + 1) + List.filled(40_000, 0)
@@ -987,14 +996,10 @@ test "checks don't hold up the program of a sender that isn't reading, and are a
 
 // ---- Stop and go levels
 
-// The other end pauses, and this one sends so many X's. Returns the `stall` line that both get.
-fn stall_after_sending(end: End, count: Size) -> Text {
-  _ = send(end.other().name, "pause\n")
-  _ = send(end.name, "send {"X".repeat(count)}\n")
-  heard = listen(end.name, 3s)
-  [stall] = heard.lines().filter(line => not line.starts_with("pin ")) else panic("not one stall")
-  expect send(end.other().name, "") == "{stall}\n"
-  stall
+// The other end pauses, and this one sends so many X's.
+fn send_to_paused(from: End, count: Size) {
+  _ = send(from.other().name, "pause\n")
+  _ = send(from.name, "send {"X".repeat(count)}\n")
 }
 
 test "a machine holds the sender at its own stop level, and then gets everything" {
@@ -1002,7 +1007,8 @@ test "a machine holds the sender at its own stop level, and then gets everything
     _ = send("machine", "plug lathe machine 9600 8N1 flow=rts-cts buffer=64 stop=40 go=8\n")
     expect send("sender", "plug lathe sender 9600 8N1 flow=rts-cts\n")
       .contains("\npeer 9600 8N1 flow=rts-cts buffer=64 stop=40 go=8\n")
-    stall = stall_after_sending(:sender, 100)
+    send_to_paused(:sender, 100)
+    stall = the_stall_line(:sender)
     expect stall.starts_with("stall sender 60 ")
     expect stall.contains("40 characters in its buffer of 64")
     expect data_in(send("machine", "resume\n")) == "X".repeat(100)
@@ -1011,26 +1017,18 @@ test "a machine holds the sender at its own stop level, and then gets everything
   })
 }
 
-// This adds no time of its own, as a scene's reads do.
-fn wait_to_hear(caller: net.Conn, line: Str) {
-  var heard = List<u8>()
-  tasks.limit_waits(5s, () => {
-    while not heard.contains(line) { expect Net.read(caller, edit heard, 4096) is :ok(_) }
-  })
-}
-
 test "a slow machine asks for more at its own go level" {
   with_server(() => {
     _ = send("machine", "plug lathe machine 9600 8N1 flow=dtr-dsr go=5 pace=10 stop=20 buffer=64\n")
     sender = net.connect("127.0.0.1", 8090)
     sender.add("plug lathe sender 9600 8N1 flow=dtr-dsr\n")
-    wait_to_hear(sender, "peer 9600 8N1 flow=dtr-dsr buffer=64 pace=10 stop=20 go=5\n")
+    _ = next_line(sender, "peer 9600 8N1 flow=dtr-dsr buffer=64 pace=10 stop=20 go=5\n")
 
     start = Clock.monotonic()
     sender.add("send {"X".repeat(30)}\n")
-    wait_to_hear(sender, "pin dsr off\n")
+    _ = next_line(sender, "pin dsr off\n")
     expect 21ms < Clock.monotonic() - start < 40ms
-    wait_to_hear(sender, "pin dsr on\n")
+    _ = next_line(sender, "pin dsr on\n")
     expect 1500ms < Clock.monotonic() - start < 1520ms
     expect data_in(listen("machine", 2s)) == "X".repeat(30)
   })
@@ -1039,7 +1037,8 @@ test "a slow machine asks for more at its own go level" {
 test "a sender has levels too, and go may be 0" {
   with_server(() => {
     plug_both("9600 8N1 flow=xon-xoff stop=100 go=0", "9600 8N1 flow=xon-xoff")
-    expect stall_after_sending(:machine, 200).starts_with("stall machine 99 ")
+    send_to_paused(:machine, 200)
+    expect the_stall_line(:machine).starts_with("stall machine 99 ")
     expect data_in(send("sender", "resume\n")) == "X".repeat(200)
   })
 }
@@ -1054,7 +1053,8 @@ test "a level that's left out keeps its default, and isn't in the peer line" {
     _ = send("sender", "plug lathe sender 9600 8N1 flow=rts-cts\n")
     _ = send("machine", "plug lathe machine 9600 8N1 flow=rts-cts {options}\n")
     expect send("sender", "").starts_with("peer 9600 8N1 flow=rts-cts {told}\n")
-    expect stall_after_sending(:sender, count).starts_with("stall sender {unsent} ")
+    send_to_paused(:sender, count)
+    expect the_stall_line(:sender).starts_with("stall sender {unsent} ")
   })
 }
 
@@ -1079,9 +1079,7 @@ test "with no handshake, a port has levels but never asks for anything" {
     plug_both("9600 8N1", "9600 8N1 buffer=16 stop=8 go=2")
     _ = send("machine", "pause\n")
     heard = send("sender", "send {"X".repeat(30)}\n") + listen("sender", 3s)
-    expect heard.lines()
-        .filter(line => not line.starts_with("fault ") and not line.starts_with("damage "))
-      == ["ok", "sent 30"]
+    expect lines_without(heard, ["fault", "damage"]) == ["ok", "sent 30"]
     overruns = heard.lines().filter_map(line => line.strip_prefix("fault overrun machine "))
     expect overruns.filter_map(rest => rest.cut(' ').0.to_int()).sum() == 14
     _ = told_to_both(:sender, heard, "sender 1 17")
@@ -1182,7 +1180,7 @@ test "each `sent` counts every send that was answered before it, and one follows
   steps: [(Gap, Sending); 30],
 ) {
   with_server(() => {
-    sender = plug_unread_sender("9600 7E1 flow={flow.name.replace("_", "-")}")
+    sender = plug_unread_sender("9600 7E1 flow={flow.label}")
     _ = next_line(sender, "ok")
     if is_behind { fall_behind(sender) }
 
@@ -1220,13 +1218,19 @@ test "each `sent` counts every send that was answered before it, and one follows
 
 // ---- What a stall is put down to
 
-// Returns the `stall` lines that both ends get in this time.
-fn stalls_within(time: Duration) -> List<Text> {
-  told = [listen("sender", time), send("machine", "")].map(
-    heard => heard.lines().filter(line => line.starts_with("stall ")).map(line => copy line)
-  )
-  expect told[0] == told[1]
-  told[0]
+// Returns the `stall` lines that both ends get in this time. They may be told nothing else, apart
+// from the held end's pins and the kinds of line that are listed.
+fn stalls_within(held: End, time: Duration, apart_from: [Str] = []) -> List<Text> {
+  stalls = lines_without(listen(held.name, time), apart_from + ["pin"])
+  expect stalls.all(line => line.starts_with("stall "))
+  expect lines_without(send(held.other().name, ""), apart_from) == stalls
+  stalls
+}
+
+// Waits for the first report of a hold that has just begun.
+fn the_stall_line(held: End, apart_from: [Str] = []) -> Text {
+  [line] = stalls_within(held, 3s, apart_from) else panic("not one stall")
+  line
 }
 
 // The second stall comes due while the XON is on the wire.
@@ -1234,7 +1238,8 @@ test "each stall by a slow machine is put down to its stop" {
   with_server(() => {
     plug_both("4800 7E2 flow=xon-xoff", "4800 7E2 flow=xon-xoff pace=64")
     _ = send("sender", "send {"X".repeat(400)}\n")
-    [first, second] = stalls_within(10s) else panic("not two stalls")
+    [first, second] =
+      stalls_within(:sender, 10s, apart_from: ["data", "sent"]) else panic("not two stalls")
     expect first.starts_with("stall sender 174 ") and second.starts_with("stall sender 24 ")
     for stall in [first, second] {
       expect stall.contains("a stop at 192, its stop level, and asks for more at 64, its go level.")
@@ -1250,7 +1255,7 @@ test "a stall gives the levels that the machine was set to, apart from what it n
   with_server(() => {
     plug_both("9600 8N1 flow=rts-cts", "9600 8N1 flow=rts-cts buffer=64 stop=40 go=0 pace=10")
     _ = send("sender", "send {"X".repeat(100)}\n")
-    expect stalls_within(3s) == [
+    expect stalls_within(:sender, 3s, apart_from: ["data"]) == [
       "stall sender 59 The sender is waiting for sender.cts, which is wired to machine.rts. The "
         + "machine has asked for a stop at 40, its stop level, and asks for more at 0, its go level. "
         + "It now holds 20 characters in its buffer of 64, as it takes only 10 characters a second.",
@@ -1261,11 +1266,10 @@ test "a stall gives the levels that the machine was set to, apart from what it n
 test "a stall that outlasts the machine may be put down to an earlier caller" {
   with_server(() => {
     plug_both("9600 8N1 flow=xon-xoff", "9600 8N1 flow=xon-xoff buffer=16")
-    _ = send("machine", "pause\n")
-    _ = send("sender", "send {"X".repeat(40)}\n")
+    send_to_paused(:sender, 40)
     wait(200ms)
     _ = send("machine", "unplug\nplug lathe machine 9600 8N1 flow=xon-xoff buffer=16\n")
-    [stall] = stalls_within(3s) else panic("not one stall")
+    stall = the_stall_line(:sender, apart_from: ["damage", "peer"])
     expect stall.starts_with("stall sender 27 ")
     expect stall.ends_with("or the XOFF came from an earlier caller.")
   })
