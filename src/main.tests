@@ -7,11 +7,11 @@ import ./wiring { End }
 
 with scenarios
 
-const plugged_alone: Text = "ok\nwiring null-modem\n"
-
 fn with_server(scenario: fn()) {
   scenarios.run(main, settings: ["--listen", "127.0.0.1:8090"], scenario)
 }
+
+// ---- Callers that read all that they're told
 
 // Sends text on the named connection, which stays open, and returns what arrives before a pause.
 fn send(connection: Str, text: Str) -> Text {
@@ -22,6 +22,82 @@ fn send(connection: Str, text: Str) -> Text {
 fn listen(connection: Str, time: Duration) -> Text {
   write_bytes_until(connection, [], time, _ => false).bytes().utf8_lossy()
 }
+
+// Plugs two callers into a cable. Their connections are named for their ends.
+fn plug_both(sender: Str, machine: Str) {
+  expect send("machine", "plug lathe machine {machine}\n").starts_with("ok\n")
+  expect send("sender", "plug lathe sender {sender}\n").starts_with("ok\n")
+  _ = send("machine", "")
+}
+
+// Leaves the sender with a queue that a three-wire cable holds up.
+fn plug_both_stalled() {
+  plug_both("115200 8N1 flow=rts-cts", "115200 8N1 flow=rts-cts")
+  _ = send("sender", "wire three-wire\n")
+  _ = send("machine", "")
+}
+
+// The other end pauses, and this one sends so many X's.
+fn send_to_paused(from: End, count: Size) {
+  _ = send(from.other().name, "pause\n")
+  _ = send(from.name, "send {"X".repeat(count)}\n")
+}
+
+// ---- Callers that read only when a test says so
+
+// Plugs in a machine, and a sender whose connection is read only when a test says so.
+fn plug_unread_sender(settings: Str) -> net.Conn {
+  expect send("machine", "plug lathe machine {settings}\n").starts_with("ok\n")
+  sender = net.connect("127.0.0.1", 8090)
+  sender.add("plug lathe sender {settings}\n")
+  expect send("machine", "").starts_with("peer ")
+  sender
+}
+
+// Reads as far as the next line that starts this way, and returns it. This adds no time of its own.
+fn next_line(caller: net.Conn, start: Str) -> Text {
+  tasks.limit_waits(5s, () => {
+    loop {
+      var line = List<u8>()
+      while not line.ends_with("\n") { expect Net.read(caller, edit line, 1) is :ok(_) }
+      if line.starts_with(start) { return line.trim().utf8_lossy() }
+    }
+  })
+}
+
+fn read_for(caller: net.Conn, time: Duration) -> Text {
+  var heard = List<u8>()
+  tasks.limit_waits(time, () => {
+    while Net.read(caller, edit heard, 64 << 10) is :ok(_) {}
+  })
+
+  heard.utf8_lossy()
+}
+
+// The answers to this many checks are more than a scene's connection and the backlog hold.
+const behind_count = 6000
+
+fn fall_behind(sender: net.Conn) {
+  sender.add("check sender\n".repeat(behind_count))
+  _ = tasks.sleep(100ms)  // The relay takes a little while to answer them.
+}
+
+// ---- What callers write
+
+// The handshakes that work on a new cable, as a caller writes them.
+table Flow | label: Str {
+  rts_cts  | "rts-cts"
+  dtr_dsr  | "dtr-dsr"
+  xon_xoff | "xon-xoff"
+}
+
+const long_line: Text = "send {"X".repeat(1000)}\n"
+
+type LineSize = Int where 1 <= it <= 4091
+
+// ---- What callers are told
+
+const plugged_alone: Text = "ok\nwiring null-modem\n"
 
 // Leaves out the lines whose first word is one of these.
 fn lines_without(lines: Str, kinds: [Str]) -> List<Text> {
@@ -35,12 +111,58 @@ fn data_in(lines: Str) -> List<u8> {
   escapes.unescape(texts.join("")) else panic("a bad escape")
 }
 
-// Plugs two callers into a cable. Their connections are named for their ends.
-fn plug_both(sender: Str, machine: Str) {
-  expect send("machine", "plug lathe machine {machine}\n").starts_with("ok\n")
-  expect send("sender", "plug lathe sender {sender}\n").starts_with("ok\n")
-  _ = send("machine", "")
+fn replies_in(lines: Str) -> List<Text> {
+  lines.lines().filter_map(line => {
+    if line == "ok" {
+      some("ok")
+    } else if line.starts_with("error ") {
+      some("error")
+    } else {
+      none
+    }
+  })
 }
+
+fn damage_lines(lines: Str) -> List<Text> {
+  lines.lines().filter(line => line.starts_with("damage ")).map(line => "{line}\n")
+}
+
+fn the_damage_line(lines: Str) -> Text {
+  [line] = damage_lines(lines) else panic("not one damage line")
+  line
+}
+
+// `heard` is what this end has just been told. Returns the one `damage` line that both ends got.
+fn told_to_both(end: End, heard: Str, place: Str) -> Text {
+  line = the_damage_line(heard)
+  expect line.starts_with("damage {place} ")
+  expect damage_lines(send(end.other().name, "")) == [line]
+  line
+}
+
+// Both ends get the same answer, and neither hears of the other's.
+fn expect_check(end: Str, verdict: Str, damage: Str = "") {
+  for asker in End.all {
+    expect send(asker.name, "check {end}\n") == "transfer {end} {verdict}\n{damage}ok\n"
+  }
+}
+
+// Returns the `stall` lines that both ends get in this time. They may be told nothing else, apart
+// from the held end's pins and the kinds of line that are listed.
+fn stalls_within(held: End, time: Duration, apart_from: [Str] = []) -> List<Text> {
+  stalls = lines_without(listen(held.name, time), apart_from + ["pin"])
+  expect stalls.all(line => line.starts_with("stall "))
+  expect lines_without(send(held.other().name, ""), apart_from) == stalls
+  stalls
+}
+
+// Waits for the first report of a hold that has just begun.
+fn the_stall_line(held: End, apart_from: [Str] = []) -> Text {
+  [line] = stalls_within(held, 3s, apart_from) else panic("not one stall")
+  line
+}
+
+// ---- Scenes
 
 test "an end has one caller, until that caller unplugs or hangs up" {
   with_server(() => {
@@ -340,13 +462,6 @@ test "a machine that leaves its connection unread for an hour still gets the who
   })
 }
 
-// The handshakes that work on a new cable, as a caller writes them.
-table Flow | label: Str {
-  rts_cts  | "rts-cts"
-  dtr_dsr  | "dtr-dsr"
-  xon_xoff | "xon-xoff"
-}
-
 type Minutes = Int where 0 <= it <= 10
 type Blocks = Int where 0 <= it <= 24
 
@@ -398,15 +513,6 @@ test "a caller that isn't reading doesn't hold up a shutdown for long" {
   })
 }
 
-const long_line: Text = "send {"X".repeat(1000)}\n"
-
-// Leaves the sender with a queue that a three-wire cable holds up.
-fn plug_both_stalled() {
-  plug_both("115200 8N1 flow=rts-cts", "115200 8N1 flow=rts-cts")
-  _ = send("sender", "wire three-wire\n")
-  _ = send("machine", "")
-}
-
 test "a sender with a full queue can still rewire" {
   with_server(() => {
     plug_both_stalled()
@@ -444,18 +550,6 @@ type NearTheLimit = Int where -2 <= it <= 2
 fn queue(count: Size) {
   lines = List.filled(count, u8('X')).chunks(4000).map(chunk => concat(["send ", chunk, "\n"]))
   expect write_bytes("sender", lines.join([]), 200ms).bytes() == "ok\n".repeat(lines.size)
-}
-
-fn replies_in(lines: Str) -> List<Text> {
-  lines.lines().filter_map(line => {
-    if line == "ok" {
-      some("ok")
-    } else if line.starts_with("error ") {
-      some("error")
-    } else {
-      none
-    }
-  })
 }
 
 table Typed | line: Str                    | reply: Str {
@@ -508,7 +602,6 @@ test "only a send waits for room, with the lines behind it, and all are answered
 }
 
 type Speed = Int where 50 <= it <= 9600
-type LineSize = Int where 1 <= it <= 4091
 
 // Only a write can show that a caller has gone, if its close is behind input that isn't being read.
 test "a caller with a send unanswered is written to every second, at any speed" (
@@ -615,15 +708,6 @@ test "any wrong line from a plugged-in caller gets one error, and changes nothin
       expect others.size == 2 + if told == end { lines.size } else { 0 }
     }
   })
-}
-
-// Plugs in a machine, and a sender whose connection is read only when a test says so.
-fn plug_unread_sender(settings: Str) -> net.Conn {
-  expect send("machine", "plug lathe machine {settings}\n").starts_with("ok\n")
-  sender = net.connect("127.0.0.1", 8090)
-  sender.add("plug lathe sender {settings}\n")
-  expect send("machine", "").starts_with("peer ")
-  sender
 }
 
 test "a program goes through whole from a sender that reads none of its replies" {
@@ -743,34 +827,8 @@ test "both callers can have a send waiting at once, and a shutdown doesn't wait 
   })
 }
 
-// ---- Transfers
-
 const program: Text = "%\r\nN10 G0 X0\r\nN20 G1 X5\r\nM30\r\n"
 const send_program: Text = "send {escapes.escape(program)}\n"
-
-fn damage_lines(lines: Str) -> List<Text> {
-  lines.lines().filter(line => line.starts_with("damage ")).map(line => "{line}\n")
-}
-
-fn the_damage_line(lines: Str) -> Text {
-  [line] = damage_lines(lines) else panic("not one damage line")
-  line
-}
-
-// `heard` is what this end has just been told. Returns the one `damage` line that both ends got.
-fn told_to_both(end: End, heard: Str, place: Str) -> Text {
-  line = the_damage_line(heard)
-  expect line.starts_with("damage {place} ")
-  expect damage_lines(send(end.other().name, "")) == [line]
-  line
-}
-
-// Both ends get the same answer, and neither hears of the other's.
-fn expect_check(end: Str, verdict: Str, damage: Str = "") {
-  for asker in End.all {
-    expect send(asker.name, "check {end}\n") == "transfer {end} {verdict}\n{damage}ok\n"
-  }
-}
 
 test "a transfer that arrives is intact, and grows until the next begin" {
   with_server(() => {
@@ -994,14 +1052,6 @@ test "checks don't hold up the program of a sender that isn't reading, and are a
   })
 }
 
-// ---- Stop and go levels
-
-// The other end pauses, and this one sends so many X's.
-fn send_to_paused(from: End, count: Size) {
-  _ = send(from.other().name, "pause\n")
-  _ = send(from.name, "send {"X".repeat(count)}\n")
-}
-
 test "a machine holds the sender at its own stop level, and then gets everything" {
   with_server(() => {
     _ = send("machine", "plug lathe machine 9600 8N1 flow=rts-cts buffer=64 stop=40 go=8\n")
@@ -1086,39 +1136,9 @@ test "with no handshake, a port has levels but never asks for anything" {
   })
 }
 
-// ---- Waiting for `sent`
-
-// Reads as far as the next line that starts this way, and returns it. This adds no time of its own.
-fn next_line(caller: net.Conn, start: Str) -> Text {
-  tasks.limit_waits(5s, () => {
-    loop {
-      var line = List<u8>()
-      while not line.ends_with("\n") { expect Net.read(caller, edit line, 1) is :ok(_) }
-      if line.starts_with(start) { return line.trim().utf8_lossy() }
-    }
-  })
-}
-
 fn command(caller: net.Conn, line: Str) {
   caller.add("{line}\n")
   expect next_line(caller, "ok") == "ok"
-}
-
-fn read_for(caller: net.Conn, time: Duration) -> Text {
-  var heard = List<u8>()
-  tasks.limit_waits(time, () => {
-    while Net.read(caller, edit heard, 64 << 10) is :ok(_) {}
-  })
-
-  heard.utf8_lossy()
-}
-
-// The answers to this many checks are more than a scene's connection and the backlog hold.
-const behind_count = 6000
-
-fn fall_behind(sender: net.Conn) {
-  sender.add("check sender\n".repeat(behind_count))
-  _ = tasks.sleep(100ms)  // The relay takes a little while to answer them.
 }
 
 test "a sender that unplugs on reading `sent` loses nothing" {
@@ -1216,23 +1236,6 @@ test "each `sent` counts every send that was answered before it, and one follows
   })
 }
 
-// ---- What a stall is put down to
-
-// Returns the `stall` lines that both ends get in this time. They may be told nothing else, apart
-// from the held end's pins and the kinds of line that are listed.
-fn stalls_within(held: End, time: Duration, apart_from: [Str] = []) -> List<Text> {
-  stalls = lines_without(listen(held.name, time), apart_from + ["pin"])
-  expect stalls.all(line => line.starts_with("stall "))
-  expect lines_without(send(held.other().name, ""), apart_from) == stalls
-  stalls
-}
-
-// Waits for the first report of a hold that has just begun.
-fn the_stall_line(held: End, apart_from: [Str] = []) -> Text {
-  [line] = stalls_within(held, 3s, apart_from) else panic("not one stall")
-  line
-}
-
 // The second stall comes due while the XON is on the wire.
 test "each stall by a slow machine is put down to its stop" {
   with_server(() => {
@@ -1274,8 +1277,6 @@ test "a stall that outlasts the machine may be put down to an earlier caller" {
     expect stall.ends_with("or the XOFF came from an earlier caller.")
   })
 }
-
-// ---- Unplugging while far behind in reading
 
 const replug: Text = "unplug\nplug lathe sender 9600 8N1\n"
 
@@ -1369,8 +1370,6 @@ test "a caller that has unplugged without reading doesn't hold up a shutdown for
     Net.close(sender)
   })
 }
-
-// ---- Bad numbers
 
 test "a bad number gets an error that names its setting and what's allowed, and changes nothing" {
   huge = "99999999999999999999999"
