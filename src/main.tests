@@ -1,4 +1,5 @@
-// These tests run the real main on a simulated network and clock.
+// A scene runs the real main on a simulated network and clock. Each subject has a file of them in
+// scenes/, and these are the helpers that those files share.
 import net
 import tasks
 import server/scenarios { checkpoint, close, send_sigterm, wait, write_bytes, write_bytes_until }
@@ -7,38 +8,38 @@ import ./wiring { End }
 
 with scenarios
 
-fn with_server(scenario: fn()) {
+pub fn with_server(scenario: fn()) {
   scenarios.run(main, settings: ["--listen", "127.0.0.1:8090"], scenario)
 }
 
 // ---- Callers that read all that they're told
 
 // Sends text on the named connection, which stays open, and returns what arrives before a pause.
-fn send(connection: Str, text: Str) -> Text {
+pub fn send(connection: Str, text: Str) -> Text {
   write_bytes(connection, text, 200ms).bytes().utf8_lossy()
 }
 
 // Returns all that arrives on the named connection in this time.
-fn listen(connection: Str, time: Duration) -> Text {
+pub fn listen(connection: Str, time: Duration) -> Text {
   write_bytes_until(connection, [], time, _ => false).bytes().utf8_lossy()
 }
 
 // Plugs two callers into a cable. Their connections are named for their ends.
-fn plug_both(sender: Str, machine: Str) {
+pub fn plug_both(sender: Str, machine: Str) {
   expect send("machine", "plug lathe machine {machine}\n").starts_with("ok\n")
   expect send("sender", "plug lathe sender {sender}\n").starts_with("ok\n")
   _ = send("machine", "")
 }
 
 // Leaves the sender with a queue that a three-wire cable holds up.
-fn plug_both_stalled() {
+pub fn plug_both_stalled() {
   plug_both("115200 8N1 flow=rts-cts", "115200 8N1 flow=rts-cts")
   _ = send("sender", "wire three-wire\n")
   _ = send("machine", "")
 }
 
 // The other end pauses, and this one sends so many X's.
-fn send_to_paused(from: End, count: Size) {
+pub fn send_to_paused(from: End, count: Size) {
   _ = send(from.other().name, "pause\n")
   _ = send(from.name, "send {"X".repeat(count)}\n")
 }
@@ -46,7 +47,7 @@ fn send_to_paused(from: End, count: Size) {
 // ---- Callers that read only when a test says so
 
 // Plugs in a machine, and a sender whose connection is read only when a test says so.
-fn plug_unread_sender(settings: Str) -> net.Conn {
+pub fn plug_unread_sender(settings: Str) -> net.Conn {
   expect send("machine", "plug lathe machine {settings}\n").starts_with("ok\n")
   sender = net.connect("127.0.0.1", 8090)
   sender.add("plug lathe sender {settings}\n")
@@ -55,7 +56,7 @@ fn plug_unread_sender(settings: Str) -> net.Conn {
 }
 
 // Reads as far as the next line that starts this way, and returns it. This adds no time of its own.
-fn next_line(caller: net.Conn, start: Str) -> Text {
+pub fn next_line(caller: net.Conn, start: Str) -> Text {
   tasks.limit_waits(5s, () => {
     loop {
       var line = List<u8>()
@@ -65,7 +66,7 @@ fn next_line(caller: net.Conn, start: Str) -> Text {
   })
 }
 
-fn read_for(caller: net.Conn, time: Duration) -> Text {
+pub fn read_for(caller: net.Conn, time: Duration) -> Text {
   var heard = List<u8>()
   tasks.limit_waits(time, () => {
     while Net.read(caller, edit heard, 64 << 10) is :ok(_) {}
@@ -75,9 +76,9 @@ fn read_for(caller: net.Conn, time: Duration) -> Text {
 }
 
 // The answers to this many checks are more than a scene's connection and the backlog hold.
-const behind_count = 6000
+pub const behind_count = 6000
 
-fn fall_behind(sender: net.Conn) {
+pub fn fall_behind(sender: net.Conn) {
   sender.add("check sender\n".repeat(behind_count))
   _ = tasks.sleep(100ms)  // The relay takes a little while to answer them.
 }
@@ -85,33 +86,33 @@ fn fall_behind(sender: net.Conn) {
 // ---- What callers write
 
 // The handshakes that work on a new cable, as a caller writes them.
-table Flow | label: Str {
-  rts_cts  | "rts-cts"
-  dtr_dsr  | "dtr-dsr"
-  xon_xoff | "xon-xoff"
+pub table Flow | label: Str {
+  rts_cts      | "rts-cts"
+  dtr_dsr      | "dtr-dsr"
+  xon_xoff     | "xon-xoff"
 }
 
-const long_line: Text = "send {"X".repeat(1000)}\n"
+pub const long_line: Text = "send {"X".repeat(1000)}\n"
 
-type LineSize = Int where 1 <= it <= 4091
+pub type LineSize = Int where 1 <= it <= 4091
 
 // ---- What callers are told
 
-const plugged_alone: Text = "ok\nwiring null-modem\n"
+pub const plugged_alone: Text = "ok\nwiring null-modem\n"
 
 // Leaves out the lines whose first word is one of these.
-fn lines_without(lines: Str, kinds: [Str]) -> List<Text> {
+pub fn lines_without(lines: Str, kinds: [Str]) -> List<Text> {
   lines.lines()
     .filter(line => not kinds.any(kind => line.starts_with("{kind} ")))
     .map(line => copy line)
 }
 
-fn data_in(lines: Str) -> List<u8> {
+pub fn data_in(lines: Str) -> List<u8> {
   texts = lines.lines().filter_map(line => line.strip_prefix("data "))
   escapes.unescape(texts.join("")) else panic("a bad escape")
 }
 
-fn replies_in(lines: Str) -> List<Text> {
+pub fn replies_in(lines: Str) -> List<Text> {
   lines.lines().filter_map(line => {
     if line == "ok" {
       some("ok")
@@ -123,17 +124,17 @@ fn replies_in(lines: Str) -> List<Text> {
   })
 }
 
-fn damage_lines(lines: Str) -> List<Text> {
+pub fn damage_lines(lines: Str) -> List<Text> {
   lines.lines().filter(line => line.starts_with("damage ")).map(line => "{line}\n")
 }
 
-fn the_damage_line(lines: Str) -> Text {
+pub fn the_damage_line(lines: Str) -> Text {
   [line] = damage_lines(lines) else panic("not one damage line")
   line
 }
 
 // `heard` is what this end has just been told. Returns the one `damage` line that both ends got.
-fn told_to_both(end: End, heard: Str, place: Str) -> Text {
+pub fn told_to_both(end: End, heard: Str, place: Str) -> Text {
   line = the_damage_line(heard)
   expect line.starts_with("damage {place} ")
   expect damage_lines(send(end.other().name, "")) == [line]
@@ -141,7 +142,7 @@ fn told_to_both(end: End, heard: Str, place: Str) -> Text {
 }
 
 // Both ends get the same answer, and neither hears of the other's.
-fn expect_check(end: Str, verdict: Str, damage: Str = "") {
+pub fn expect_check(end: Str, verdict: Str, damage: Str = "") {
   for asker in End.all {
     expect send(asker.name, "check {end}\n") == "transfer {end} {verdict}\n{damage}ok\n"
   }
@@ -149,7 +150,7 @@ fn expect_check(end: Str, verdict: Str, damage: Str = "") {
 
 // Returns the `stall` lines that both ends get in this time. They may be told nothing else, apart
 // from the held end's pins and the kinds of line that are listed.
-fn stalls_within(held: End, time: Duration, apart_from: [Str] = []) -> List<Text> {
+pub fn stalls_within(held: End, time: Duration, apart_from: [Str] = []) -> List<Text> {
   stalls = lines_without(listen(held.name, time), apart_from + ["pin"])
   expect stalls.all(line => line.starts_with("stall "))
   expect lines_without(send(held.other().name, ""), apart_from) == stalls
@@ -157,7 +158,7 @@ fn stalls_within(held: End, time: Duration, apart_from: [Str] = []) -> List<Text
 }
 
 // Waits for the first report of a hold that has just begun.
-fn the_stall_line(held: End, apart_from: [Str] = []) -> Text {
+pub fn the_stall_line(held: End, apart_from: [Str] = []) -> Text {
   [line] = stalls_within(held, 3s, apart_from) else panic("not one stall")
   line
 }
@@ -451,68 +452,6 @@ test "two names that aren't UTF-8 are two cables" {
   })
 }
 
-test "a machine that leaves its connection unread for an hour still gets the whole program" {
-  with_server(() => {
-    plug_both("115200 8N1 flow=rts-cts", "115200 8N1 flow=rts-cts")
-    block = List.filled_by(1000, n => u8(0x80 + n % 128))
-    for _ in 0..30 { _ = send("sender", "send {escapes.escape(block)}\n") }
-    wait(1h)
-    expect not listen("sender", 1s).contains("peer gone")
-    expect data_in(listen("machine", 10s)) == List.filled(30, block).join([])
-  })
-}
-
-type Minutes = Int where 0 <= it <= 10
-type Blocks = Int where 0 <= it <= 24
-
-// A block takes 4 KB to write, so 17 of them are more than a scene's connection holds.
-test "however long a caller goes without reading, a handshake loses nothing" (
-  reader: End,
-  flow: Flow,
-  rounds: [(Blocks, Minutes); 2],
-) {
-  with_server(() => {
-    settings = "115200 8N1 flow={flow.label}"
-    plug_both(settings, settings)
-    for (count, minutes) in rounds {
-      blocks = List.filled_by(count, at => List.filled_by(1000, n => u8(0x80 + (at + n) % 128)))
-      for block in blocks {
-        _ = send(reader.other().name, "send {escapes.escape(block)}\n")
-      }
-
-      wait(minutes * 1m)
-      expect data_in(listen(reader.name, 3s)) == blocks.join([])
-    }
-  })
-}
-
-// Sends the machine more than its connection holds, so that the relay's write to it is blocked.
-fn block_the_machine() {
-  plug_both("115200 8N1", "115200 8N1")
-  for _ in 0..20 { _ = send("sender", "send {`\xff`.repeat(1000)}\n") }
-  wait(5m)
-}
-
-test "a caller that isn't reading frees its end by hanging up" {
-  with_server(() => {
-    block_the_machine()
-    expect send("next", "plug lathe machine 9600 8N1\n") == "error that end is taken\n"
-    close("machine")
-    wait(10ms)
-    expect send("next", "plug lathe machine 9600 8N1\n").starts_with("ok\n")
-  })
-}
-
-test "a caller that isn't reading doesn't hold up a shutdown for long" {
-  with_server(() => {
-    block_the_machine()
-    since = checkpoint()
-    send_sigterm()
-    expect since.exit_codes() == [0]
-    expect checkpoint().at - since.at <= 4000
-  })
-}
-
 test "a sender with a full queue can still rewire" {
   with_server(() => {
     plug_both_stalled()
@@ -710,90 +649,11 @@ test "any wrong line from a plugged-in caller gets one error, and changes nothin
   })
 }
 
-test "a program goes through whole from a sender that reads none of its replies" {
-  with_server(() => {
-    sender = plug_unread_sender("115200 8N1 flow=rts-cts")
-    (_, heard) =
-      tasks.all(() => Net.write(sender, "send X\n".repeat(80_000)), () => listen("machine", 10s))
-
-    expect data_in(heard).size == 80_000
-  })
-}
-
-test "so it does after hours of being told that a send is waiting" {
-  with_server(() => {
-    sender = plug_unread_sender("115200 8N1 flow=rts-cts")
-    _ = send("machine", "wire three-wire\n")
-    sender.add(long_line.repeat(270))
-    for _ in 0..12 { _ = listen("machine", 10m) }
-    heard = send("machine", "wire null-modem\n") + listen("machine", 25s)
-    expect data_in(heard) == "X".repeat(270_000)
-  })
-}
-
-// What fills the sender's connection before its program begins.
-type Chatter = replies | pins | data
-
-test "whatever a sender leaves unread, its program arrives, and its replies keep their order" (
-  chatter: Chatter,
-  flow: Flow,
-  blocks: [(LineSize, u8); 3],
-  ends_with_slip: Bool,
-) {
-  with_server(() => {
-    sender = plug_unread_sender("115200 8N1 flow={flow.label}")
-    var replies: List<Text> = ["ok"], echo = List<u8>()
-    match chatter {
-      :replies => {
-        sender.add("resume\n".repeat(50_000))
-        replies.append(List.filled(50_000, "ok"))
-      }
-      :pins => _ = send("machine", "drop dtr\nraise dtr\n".repeat(4000))
-      :data => {
-        echo = List.filled(40_000, u8(0xFF))
-        _ = send("machine", "send {`\xff`.repeat(1000)}\n".repeat(40)) + listen("machine", 4s)
-      }
-    }
-
-    texts = blocks.map(((size, letter)) => "{Char('A' + letter % 26)}".repeat(size))
-    for text in texts {
-      sender.add("send {text}\n")
-      replies.push("ok")
-    }
-
-    if ends_with_slip {
-      sender.add("sned\n")
-      replies.push("error")
-    }
-
-    expect data_in(listen("machine", 2s)) == texts.join("")
-
-    sender.add("unplug\n")
-    replies.push("ok")
-    heard = read_for(sender, 2s)
-    expect replies_in(heard) == replies
-    expect data_in(heard) == echo
-  })
-}
-
 test "the replies to earlier lines come before the goodbye for a line that's too long" {
   with_server(() => {
     plug_both("9600 8N1", "9600 8N1")
     expect send("sender", "pause\n{"x".repeat(4096)}\n{"x".repeat(4097)}\n")
       == "ok\nerror unknown command\nbye a line may have 4096 bytes at most\n"
-  })
-}
-
-test "a caller that isn't reading frees its end by closing just its sending side" {
-  with_server(() => {
-    sender = plug_unread_sender("9600 8N1")
-    sender.add("resume\n".repeat(50_000))
-    Net.shutdown(sender)
-    expect listen("machine", 1s).starts_with("peer gone\n")
-
-    var heard = List<u8>()
-    while sender.next() is some(bytes) { heard.extend(bytes) }
-    expect replies_in(heard.utf8_lossy()).size == 1 + 50_000
   })
 }
 
@@ -1037,21 +897,6 @@ test "both ends can send and check at once, and a machine has all that it's told
   })
 }
 
-test "checks don't hold up the program of a sender that isn't reading, and are all answered" {
-  with_server(() => {
-    sender = plug_unread_sender("115200 8N1 flow=rts-cts")
-    lines = "send X\ncheck sender\n".repeat(8000) + "check machine\n".repeat(40_000) + "send Y\n"
-    (_, received) = tasks.all(() => Net.write(sender, lines), () => listen("machine", 2s))
-    expect data_in(received) == "X".repeat(8000) + "Y"
-
-    told = read_for(sender, 5s)
-    totals =
-      told.lines().filter_map(line => line.strip_prefix("transfer ")?.cut_last(' ').1?.to_int())
-    expect totals == List.filled_by(8000, n => n + 1) + List.filled(40_000, 0)
-    expect replies_in(told).size == 1 + 2 * 8000 + 40_000 + 1
-  })
-}
-
 test "a machine holds the sender at its own stop level, and then gets everything" {
   with_server(() => {
     _ = send("machine", "plug lathe machine 9600 8N1 flow=rts-cts buffer=64 stop=40 go=8\n")
@@ -1275,99 +1120,6 @@ test "a stall that outlasts the machine may be put down to an earlier caller" {
     stall = the_stall_line(:sender, apart_from: ["damage", "peer"])
     expect stall.starts_with("stall sender 27 ")
     expect stall.ends_with("or the XOFF came from an earlier caller.")
-  })
-}
-
-const replug: Text = "unplug\nplug lathe sender 9600 8N1\n"
-
-test "an unplug doesn't hold up the lines behind it" {
-  with_server(() => {
-    sender = plug_unread_sender("9600 8N1")
-    _ = next_line(sender, "ok")
-    fall_behind(sender)
-    sender.add("{replug}send M30\n")
-    heard = listen("machine", 1s)
-    expect heard.lines().filter(line => line.starts_with("peer "))
-      == ["peer gone", "peer 9600 8N1 flow=none buffer=256"]
-    expect data_in(heard) == "M30"
-    expect replies_in(read_for(sender, 2s)) == List.filled(behind_count + 3, "ok")
-  })
-}
-
-// Each command that can get an `ok`, and what the machine is told of it.
-table Deed | line: Str                           | told: Str {
-  send     | "send G"                            | "data G"
-  wire     | "wire null-modem"                   | "wiring null-modem"
-  blink    | "drop rts\nraise rts"               | "pin cts on"
-  hold     | "pause\nresume"                     | ""
-  begin    | "begin\ncheck machine"              | ""
-  replug   | "unplug\nplug lathe sender 600 8N1" | "peer 600 8N1 flow=none buffer=256"
-}
-
-test "every line that gets an ok takes effect without its caller reading" (deeds: [Deed; 12]) {
-  with_server(() => {
-    sender = plug_unread_sender("600 8N1")
-    _ = next_line(sender, "ok")
-    fall_behind(sender)
-    for deed in deeds {
-      sender.add("{deed.line}\n")
-      expect listen("machine", 100ms).contains(deed.told)
-    }
-
-    count = behind_count + deeds.sum(deed => deed.line.lines().size)
-    expect replies_in(read_for(sender, 2s)) == List.filled(count, "ok")
-  })
-}
-
-test "a caller that has unplugged may read much later, and has all that it was told in order" {
-  with_server(() => {
-    sender = plug_unread_sender("9600 8N1")
-    fall_behind(sender)
-    _ = send("machine", "send A\n")
-    sender.add("{replug}send B\n")
-    _ = send("machine", "")
-    sender.add("unplug\n")
-    wait(1h)
-    expect read_for(sender, 2s).ends_with(
-      "transfer sender empty 0 0\nok\ndata A\nok\nok\nok\nwiring null-modem\n"
-        + "peer 9600 8N1 flow=none buffer=256\npin cts on\npin dsr on\npin dcd on\nsent 1\nok\n"
-    )
-    expect read_for(sender, 2m) == "bye you were silent for too long\n"
-  })
-}
-
-// Each unplug leaves 240 KB of data lines, so the sixth finds more than 1 MB waiting.
-test "past the limit, an unplug frees its end but holds up the lines behind it" {
-  settings = "115200 8N1"
-  with_server(() => {
-    sender = plug_unread_sender(settings)
-    _ = next_line(sender, "ok")
-    fall_behind(sender)
-    for round in 1..=6 {
-      _ = send("machine", "send {`\xff`.repeat(1000)}\n".repeat(60)) + listen("machine", 6s)
-      sender.add("unplug\nplug lathe sender {settings}\n")
-      heard = listen("machine", 1s)
-      expect heard.starts_with("peer gone\n") and heard.contains("peer {settings}") == (round < 6)
-    }
-
-    told = read_for(sender, 5s)
-    expect data_in(told) == List.filled(6 * 60_000, u8(0xFF))
-    expect replies_in(told) == List.filled(behind_count + 2 * 6, "ok")
-    expect send("machine", "").starts_with("peer {settings}")
-  })
-}
-
-test "a caller that has unplugged without reading doesn't hold up a shutdown for long" {
-  with_server(() => {
-    sender = plug_unread_sender("9600 8N1")
-    fall_behind(sender)
-    sender.add("unplug\n")
-    expect send("machine", "").starts_with("peer gone\n")
-    since = checkpoint()
-    send_sigterm()
-    expect since.exit_codes() == [0]
-    expect checkpoint().at - since.at <= 4000
-    Net.close(sender)
   })
 }
 
