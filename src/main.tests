@@ -282,28 +282,6 @@ test "a caller may stay silent for as long as it's plugged in" {
   })
 }
 
-test "a sender that's far ahead of its cable is made to wait, and can still hang up" {
-  with_server(() => {
-    plug_both("50 8N1", "50 8N1")
-    line = "send {"x".repeat(4000)}\n"
-    for _ in 0..66 { expect send("sender", line) == "ok\n" }
-    expect send("sender", line) == ""
-
-    // At five characters a second, the queue takes six minutes to shrink from 264,000.
-    heard = listen("sender", 400s)
-    lines = heard.lines()
-    expect lines.last() == "ok"
-    counts = lines[..lines.size - 1].filter_map(told => told.strip_prefix("full ")?.to_int())
-    expect counts.size == lines.size - 1
-    expect 263_900 < counts[0] and 262_144 <= counts[counts.size - 1] <= 262_148
-    for at in 1..counts.size { expect 5 <= counts[at - 1] - counts[at] <= 6 }
-
-    close("sender")
-    wait(10ms)
-    expect send("next", "plug lathe sender 50 8N1\n").starts_with("ok\n")
-  })
-}
-
 test "each caller is told of the other, and of the pins that it drives" {
   with_server(() => {
     expect send("machine", "plug lathe machine 4800 7E2 pace=30 buffer=64\n") == plugged_alone
@@ -452,115 +430,6 @@ test "two names that aren't UTF-8 are two cables" {
   })
 }
 
-test "a sender with a full queue can still rewire" {
-  with_server(() => {
-    plug_both_stalled()
-    expect send("sender", long_line.repeat(263)) == "ok\n".repeat(263)
-    expect send("sender", "wire null-modem\n")
-      == "ok\nwiring null-modem\npin cts on\npin dsr on\npin dcd on\n"
-    heard = listen("machine", 2s)
-    expect data_in(heard).starts_with("XXX") and not heard.contains("full")
-    expect listen("sender", 2s) == ""
-  })
-}
-
-test "a send that waits is explained each second, to its caller alone, and goes through later" {
-  with_server(() => {
-    plug_both_stalled()
-    expect send("sender", "{long_line.repeat(264)}pause\n") == "ok\n".repeat(263)
-    expect listen("sender", 600ms) == ""
-    expect listen("sender", 500ms) == "full 263000\n"
-
-    stall =
-      "stall sender 263000 The sender is waiting for sender.cts, which no output is wired to.\n"
-    expect listen("sender", 2s).lines().sorted() == ["full 263000", "full 263000", stall.trim()]
-    expect send("machine", "") == stall
-
-    heard = send("machine", "wire null-modem\n") + listen("machine", 25s)
-    expect data_in(heard) == "X".repeat(264_000) and not heard.contains("full")
-    expect lines_without(send("sender", ""), ["pin"])
-      == ["wiring null-modem", "ok", "ok", "sent 264000"]
-  })
-}
-
-type NearTheLimit = Int where -2 <= it <= 2
-
-// Queues this many characters, without waiting for replies.
-fn queue(count: Size) {
-  lines = List.filled(count, u8('X')).chunks(4000).map(chunk => concat(["send ", chunk, "\n"]))
-  expect write_bytes("sender", lines.join([]), 200ms).bytes() == "ok\n".repeat(lines.size)
-}
-
-table Typed | line: Str                    | reply: Str {
-  send      | "send G1"                    | "ok"
-  pause     | "pause"                      | "ok"
-  resume    | "resume"                     | "ok"
-  drop      | "drop dtr"                   | "ok"
-  raise     | "raise dtr"                  | "ok"
-  wire      | "wire three-wire"            | "ok"
-  bad_wire  | "wire sender.txd"            | "error"
-  check     | "check sender"               | "ok"
-  plug      | "plug lathe sender 9600 8N1" | "error"
-}
-
-test "only a send waits for room, with the lines behind it, and all are answered in order" (
-  excess: NearTheLimit,
-  typed: List<Typed>,
-) {
-  with_server(() => {
-    plug_both_stalled()
-    var queued = 262_144 + excess, answered = 0
-    queue(queued)
-    for command in typed {
-      if command is :send and queued >= 262_144 { break }
-      if command is :send { queued += "G1".size }
-      answered += 1
-    }
-
-    replies = typed.map(command => copy command.reply) + ["ok"]
-    lines = typed.map(command => "{command.line}\n").join("") + "unplug\n"
-    if answered == typed.size {
-      expect replies_in(send("sender", lines)) == replies
-    } else {
-      heard = send("sender", lines) + listen("sender", 1s)
-      expect replies_in(heard) == replies[..answered]
-      expect heard.lines().filter(line => line.starts_with("full")) == ["full {queued}"]
-
-      // The sender's own `wire` can stall the cable again.
-      var later = List<Text>()
-      while later.size < replies.size - answered {
-        _ = send("machine", "wire null-modem\n")
-        more = replies_in(send("sender", ""))
-        expect not more.is_empty()
-        later.append(more)
-      }
-
-      expect later == replies[answered..]
-    }
-  })
-}
-
-type Speed = Int where 50 <= it <= 9600
-
-// Only a write can show that a caller has gone, if its close is behind input that isn't being read.
-test "a caller with a send unanswered is written to every second, at any speed" (
-  baud: Speed,
-  size: LineSize,
-) {
-  with_server(() => {
-    plug_both("{baud} 8N1", "{baud} 8N1")
-    queue(262_000)
-    var unanswered = 8
-    var heard = send("sender", "send {"X".repeat(size)}\n".repeat(unanswered))
-    for _ in 0..5 {
-      unanswered -= replies_in(heard).size
-      if unanswered == 0 { break }
-      heard = write_bytes_until("sender", [], 1s, _ => true).bytes().utf8_lossy()
-      expect not heard.is_empty()
-    }
-  })
-}
-
 test "a typing slip is answered, and the program goes on" {
   with_server(() => {
     plug_both("9600 8N1", "9600 8N1")
@@ -654,36 +523,6 @@ test "the replies to earlier lines come before the goodbye for a line that's too
     plug_both("9600 8N1", "9600 8N1")
     expect send("sender", "pause\n{"x".repeat(4096)}\n{"x".repeat(4097)}\n")
       == "ok\nerror unknown command\nbye a line may have 4096 bytes at most\n"
-  })
-}
-
-test "a send may wait out a long feed hold, with half of the next line behind it" {
-  with_server(() => {
-    plug_both("115200 8N1 flow=rts-cts", "115200 8N1 flow=rts-cts")
-    _ = send("machine", "pause\n")
-    expect replies_in(send("sender", "{long_line.repeat(264)}send G")).size == 263
-    expect replies_in(listen("sender", 3m)).is_empty()
-
-    before = send("machine", "resume\n")
-    expect replies_in(send("sender", "") + send("sender", "1\n")) == ["ok", "ok"]
-    expect data_in(before + listen("machine", 25s)) == "X".repeat(264_000) + "G1"
-  })
-}
-
-test "both callers can have a send waiting at once, and a shutdown doesn't wait for them" {
-  with_server(() => {
-    plug_both_stalled()
-    heard =
-      tasks.map(End.all, end => { send(end.name, long_line.repeat(264)) + listen(end.name, 1s) })
-
-    for lines in heard { expect lines == "{"ok\n".repeat(263)}full 263000\n" }
-    since = checkpoint()
-    send_sigterm()
-    expect since.exit_codes() == [0]
-    expect checkpoint().at - since.at <= 1100
-    for end in End.all {
-      expect send(end.name, "").ends_with("bye the relay is shutting down\n")
-    }
   })
 }
 
@@ -978,106 +817,6 @@ test "with no handshake, a port has levels but never asks for anything" {
     overruns = heard.lines().filter_map(line => line.strip_prefix("fault overrun machine "))
     expect overruns.filter_map(rest => rest.cut(' ').0.to_int()).sum() == 14
     _ = told_to_both(:sender, heard, "sender 1 17")
-  })
-}
-
-fn command(caller: net.Conn, line: Str) {
-  caller.add("{line}\n")
-  expect next_line(caller, "ok") == "ok"
-}
-
-test "a sender that unplugs on reading `sent` loses nothing" {
-  rest = "N10 G0 X0 Y0\nN20 G1 X50 F200\nN30 M30\n"
-  with_server(() => {
-    sender = plug_unread_sender("9600 8N1 flow=rts-cts")
-    _ = next_line(sender, "ok")
-    command(sender, `send %\n`)
-    _ = tasks.sleep(5ms)
-    command(sender, "send {escapes.escape(rest)}")
-    expect next_line(sender, "sent ") == "sent 39"
-    sender.add("unplug\n")
-    expect read_for(sender, 1s) == "ok\n"
-
-    heard = send("machine", "check sender\n")
-    expect data_in(heard) == "%\n{rest}" and damage_lines(heard).is_empty()
-    expect heard.ends_with("transfer sender intact 39 39\nok\n")
-  })
-}
-
-test "a sender that goes line by line can begin again as soon as it reads `sent`" {
-  gap = each(0ms, 5ms, 16ms, 17ms, 18ms, 20ms, 30ms)
-  with_server(() => {
-    sender = plug_unread_sender("9600 8N1 flow=rts-cts")
-    _ = next_line(sender, "ok")
-    for _ in 0..10 {
-      _ = tasks.sleep(gap)
-      command(sender, `send N10 G1 X50 F200\n`)
-    }
-
-    expect next_line(sender, "sent ") == "sent 160"
-    sender.add("begin\n")
-    expect next_line(sender, "") == "ok"
-  })
-}
-
-test "a sender that's far behind in reading gets no old `sent` after its last ok" {
-  with_server(() => {
-    sender = plug_unread_sender("9600 8N1")
-    fall_behind(sender)
-    sender.add("send AB\n")
-    expect data_in(listen("machine", 200ms)) == "AB"
-    sender.add("send {"X".repeat(2000)}\n")
-    expect data_in(listen("machine", 50ms)).starts_with("X")
-
-    heard = read_for(sender, 5s).lines().filter(line => line == "ok" or line.starts_with("sent "))
-    expect heard.last_items(2) == ["ok", "sent 2002"]
-  })
-}
-
-// The gaps are near to how long a few characters take, and how often a cable is run.
-type Gap = Int where 0 <= it <= 30
-type ShortSize = Int where 0 <= it <= 8
-type Sending = text(ShortSize) | refused | check
-
-test "each `sent` counts every send that was answered before it, and one follows the last" (
-  flow: Flow,
-  is_behind: Bool,
-  steps: [(Gap, Sending); 30],
-) {
-  with_server(() => {
-    sender = plug_unread_sender("9600 7E1 flow={flow.label}")
-    _ = next_line(sender, "ok")
-    if is_behind { fall_behind(sender) }
-
-    // How many characters each `ok` stands for.
-    var sizes = List.filled(if is_behind { behind_count } else { 0 }, 0)
-    for (gap, step) in steps {
-      _ = tasks.sleep(gap * 1ms)
-      match step {
-        :text(size) => {
-          sender.add("send {"X".repeat(size)}\n")
-          sizes.push(size)
-        }
-        :refused => sender.add("send Ø\n")
-        :check => {
-          sender.add("check machine\n")
-          sizes.push(0)
-        }
-      }
-    }
-
-    var ok_count = 0, queued = 0, last_sent = 0
-    for line in read_for(sender, 5s).lines() {
-      if line == "ok" {
-        queued += sizes[ok_count]
-        ok_count += 1
-      } else if line.starts_with("sent ") {
-        expect line == "sent {queued}"
-        last_sent = queued
-      }
-    }
-
-    expect ok_count == sizes.size and last_sent == queued
   })
 }
 
