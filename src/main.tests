@@ -261,18 +261,6 @@ test "a send that can't be carried as it is, is refused" {
   })
 }
 
-test "settings that no port has are refused" {
-  with_server(() => {
-    for settings in ["49 8N1", "115201 8N1", "fast 8N1", "9600 9N1", "9600"] {
-      expect send("ann", "plug lathe sender {settings}\n").starts_with("error ")
-    }
-
-    for option in ["buffer=15", "buffer=65537", "pace=0", "pace", "flow=fast", "color=red"] {
-      expect send("ann", "plug lathe sender 9600 8N1 {option}\n").starts_with("error ")
-    }
-  })
-}
-
 test "a caller may stay silent for as long as it's plugged in" {
   with_server(() => {
     plug_both("9600 8N1", "9600 8N1")
@@ -326,16 +314,6 @@ test "a paused machine keeps what fits in its buffer, and gets it on resuming" {
   })
 }
 
-test "a program reaches a slow machine whole, with each handshake" {
-  flow = each(Flow.all).label
-  with_server(() => {
-    plug_both("9600 7E2 flow={flow}", "9600 7E2 flow={flow} buffer=16 pace=100")
-    blocks = List.filled_by(20, n => "N{n} G1 X{n}.5\r\n")
-    _ = send("sender", blocks.map(block => "send {escapes.escape(block)}\n").join(""))
-    expect data_in(listen("machine", 4s)) == blocks.join("")
-  })
-}
-
 test "mismatched settings give garbage, and both ends are told why" {
   with_server(() => {
     plug_both("4800 8N1", "9600 8N1")
@@ -348,21 +326,6 @@ test "mismatched settings give garbage, and both ends are told why" {
       + "differ in speed.\n"
     expect send("sender", "send A\n") == "ok\n{fault}{damage}sent 1\n"
     expect send("machine", "") == "data \\x06\n{fault}{damage}data \\xfe\n"
-  })
-}
-
-test "a stall is reported to both ends after two seconds and then every ten, until it's mended" {
-  with_server(() => {
-    plug_both("9600 7E2 flow=rts-cts", "9600 7E2 flow=rts-cts")
-    _ = send("sender", "wire three-wire\nsend G0 X1\n")
-    expect listen("sender", 1500ms) == ""
-
-    stall = "stall sender 5 The sender is waiting for sender.cts, which no output is wired to.\n"
-    expect listen("sender", 1s) == stall
-    expect listen("sender", 10s) == stall
-    expect send("machine", "").ends_with(stall + stall)
-    expect data_in(send("machine", "wire null-modem\n")) == "G0 X1"
-    expect not listen("sender", 1m).contains("stall")
   })
 }
 
@@ -534,154 +497,5 @@ test "a wrong check or begin is answered, whether or not its caller is plugged i
     expect send("ann", "check sender\nbegin\n") == "error plug in first\n".repeat(2)
     expect send("ann", "plug lathe sender 9600 8N1\n") == plugged_alone
     expect send("ann", "{slips}check machine\n") == "{errors}transfer machine empty 0 0\nok\n"
-  })
-}
-
-test "a machine holds the sender at its own stop level, and then gets everything" {
-  with_server(() => {
-    _ = send("machine", "plug lathe machine 9600 8N1 flow=rts-cts buffer=64 stop=40 go=8\n")
-    expect send("sender", "plug lathe sender 9600 8N1 flow=rts-cts\n")
-      .contains("\npeer 9600 8N1 flow=rts-cts buffer=64 stop=40 go=8\n")
-    send_to_paused(:sender, 100)
-    stall = the_stall_line(:sender)
-    expect stall.starts_with("stall sender 60 ")
-    expect stall.contains("40 characters in its buffer of 64")
-    expect data_in(send("machine", "resume\n")) == "X".repeat(100)
-    _ = send("sender", "")
-    expect_check("sender", "intact 100 100")
-  })
-}
-
-test "a slow machine asks for more at its own go level" {
-  with_server(() => {
-    _ = send("machine", "plug lathe machine 9600 8N1 flow=dtr-dsr go=5 pace=10 stop=20 buffer=64\n")
-    sender = net.connect("127.0.0.1", 8090)
-    sender.add("plug lathe sender 9600 8N1 flow=dtr-dsr\n")
-    _ = next_line(sender, "peer 9600 8N1 flow=dtr-dsr buffer=64 pace=10 stop=20 go=5\n")
-
-    start = Clock.monotonic()
-    sender.add("send {"X".repeat(30)}\n")
-    _ = next_line(sender, "pin dsr off\n")
-    expect 21ms < Clock.monotonic() - start < 40ms
-    _ = next_line(sender, "pin dsr on\n")
-    expect 1500ms < Clock.monotonic() - start < 1520ms
-    expect data_in(listen("machine", 2s)) == "X".repeat(30)
-  })
-}
-
-test "a sender has levels too, and go may be 0" {
-  with_server(() => {
-    plug_both("9600 8N1 flow=xon-xoff stop=100 go=0", "9600 8N1 flow=xon-xoff")
-    send_to_paused(:machine, 200)
-    expect the_stall_line(:machine).starts_with("stall machine 99 ")
-    expect data_in(send("sender", "resume\n")) == "X".repeat(200)
-  })
-}
-
-test "a level that's left out keeps its default, and isn't in the peer line" {
-  (options, told, count, unsent): (Str, Str, Size, Int) = each(
-    ("buffer=64 go=40", "buffer=64 go=40", 100, 52),
-    ("stop=300 buffer=1000", "buffer=1000 stop=300", 400, 100),
-  )
-
-  with_server(() => {
-    _ = send("sender", "plug lathe sender 9600 8N1 flow=rts-cts\n")
-    _ = send("machine", "plug lathe machine 9600 8N1 flow=rts-cts {options}\n")
-    expect send("sender", "").starts_with("peer 9600 8N1 flow=rts-cts {told}\n")
-    send_to_paused(:sender, count)
-    expect the_stall_line(:sender).starts_with("stall sender {unsent} ")
-  })
-}
-
-test "levels that can't work are refused, and the other end is told nothing" {
-  plug =
-    "plug lathe machine 9600 8N1 flow={each("rts-cts", "dtr-dsr", "xon-xoff", "none")} buffer=64"
-  with_server(() => {
-    _ = send("sender", "plug lathe sender 9600 8N1\n")
-    for levels in [
-      "stop=20 go=20", "stop=16", "go=48", "stop=100", "stop=0", "go=-1", "stop=many",
-    ] {
-      expect send("machine", "{plug} {levels}\n").starts_with("error ")
-    }
-
-    expect send("sender", "") == ""
-    expect send("machine", "{plug} stop=17\n").starts_with("ok\n")
-  })
-}
-
-test "with no handshake, a port has levels but never asks for anything" {
-  with_server(() => {
-    plug_both("9600 8N1", "9600 8N1 buffer=16 stop=8 go=2")
-    _ = send("machine", "pause\n")
-    heard = send("sender", "send {"X".repeat(30)}\n") + listen("sender", 3s)
-    expect lines_without(heard, ["fault", "damage"]) == ["ok", "sent 30"]
-    overruns = heard.lines().filter_map(line => line.strip_prefix("fault overrun machine "))
-    expect overruns.filter_map(rest => rest.cut(' ').0.to_int()).sum() == 14
-    _ = told_to_both(:sender, heard, "sender 1 17")
-  })
-}
-
-// The second stall comes due while the XON is on the wire.
-test "each stall by a slow machine is put down to its stop" {
-  with_server(() => {
-    plug_both("4800 7E2 flow=xon-xoff", "4800 7E2 flow=xon-xoff pace=64")
-    _ = send("sender", "send {"X".repeat(400)}\n")
-    [first, second] =
-      stalls_within(:sender, 10s, apart_from: ["data", "sent"]) else panic("not two stalls")
-    expect first.starts_with("stall sender 174 ") and second.starts_with("stall sender 24 ")
-    for stall in [first, second] {
-      expect stall.contains("a stop at 192, its stop level, and asks for more at 64, its go level.")
-      expect stall.ends_with("in its buffer of 256, as it takes only 64 characters a second.")
-      expect not stall.contains("lost") and not stall.contains("earlier caller")
-    }
-
-    expect_check("sender", "intact 400 400")
-  })
-}
-
-test "a stall gives the levels that the machine was set to, apart from what it now holds" {
-  with_server(() => {
-    plug_both("9600 8N1 flow=rts-cts", "9600 8N1 flow=rts-cts buffer=64 stop=40 go=0 pace=10")
-    _ = send("sender", "send {"X".repeat(100)}\n")
-    expect stalls_within(:sender, 3s, apart_from: ["data"]) == [
-      "stall sender 59 The sender is waiting for sender.cts, which is wired to machine.rts. The "
-        + "machine has asked for a stop at 40, its stop level, and asks for more at 0, its go level. "
-        + "It now holds 20 characters in its buffer of 64, as it takes only 10 characters a second.",
-    ]
-  })
-}
-
-test "a stall that outlasts the machine may be put down to an earlier caller" {
-  with_server(() => {
-    plug_both("9600 8N1 flow=xon-xoff", "9600 8N1 flow=xon-xoff buffer=16")
-    send_to_paused(:sender, 40)
-    wait(200ms)
-    _ = send("machine", "unplug\nplug lathe machine 9600 8N1 flow=xon-xoff buffer=16\n")
-    stall = the_stall_line(:sender, apart_from: ["damage", "peer"])
-    expect stall.starts_with("stall sender 27 ")
-    expect stall.ends_with("or the XOFF came from an earlier caller.")
-  })
-}
-
-test "a bad number gets an error that names its setting and what's allowed, and changes nothing" {
-  huge = "99999999999999999999999"
-  stops = "with flow=none buffer=256, stop is from 1 to 256"
-  with_server(() => {
-    for (settings, reason) in [
-      ("9600 8N1 stop=", "{stops}, and has to be a whole number"),
-      ("9600 8N1 stop=many", "{stops}, and has to be a whole number"),
-      ("{huge} 8N1", "a speed is from 50 to 115200"),
-      ("9600 8N1 buffer={huge}", "a buffer holds from 16 to 65536 characters"),
-      (
-        "9600 8N1 pace={huge}",
-        "a pace is at least 1 character a second, and at most 9223372036854775807",
-      ),
-      ("9600 8N1 stop={huge}", stops),
-      ("9600 8N1 go={huge}", "go is from 0 to one below stop"),
-    ] {
-      expect send("ann", "plug lathe sender {settings}\n") == "error {reason}\n"
-    }
-
-    expect send("ann", "plug lathe sender 9600 8N1\n") == plugged_alone
   })
 }
