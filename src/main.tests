@@ -29,13 +29,6 @@ pub fn plug_both(sender: Str, machine: Str) {
   _ = send("machine", "")
 }
 
-// Leaves the sender with a queue that a three-wire cable holds up.
-pub fn plug_both_stalled() {
-  plug_both("115200 8N1 flow=rts-cts", "115200 8N1 flow=rts-cts")
-  _ = send("sender", "wire three-wire\n")
-  _ = send("machine", "")
-}
-
 // The other end pauses, and this one sends so many X's.
 pub fn send_to_paused(from: End, count: Size) {
   _ = send(from.other().name, "pause\n")

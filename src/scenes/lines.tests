@@ -2,11 +2,24 @@
 import server/scenarios { write_bytes }
 import /src/escapes
 import /src/main {
-  data_in, lines_without, listen, long_line, plug_both, plugged_alone, send, with_server,
+  data_in, lines_without, listen, long_line, plug_both, plugged_alone, replies_in, send,
+  with_server,
 }
 import /src/wiring { End }
 
 with scenarios
+
+test "a line may end in CR LF, and spaces count only in a send" {
+  with_server(() => {
+    _ = send("machine", "plug lathe machine 9600 7E2\n")
+    lines = "plug lathe sender 9600 7e2\r\nsend  G1 X5 \r\n  pause  \r\nresume\r\n"
+    expect replies_in(send("sender", lines)) == List.filled(4, "ok")
+    heard = send("machine", "")
+    expect heard.starts_with("peer 9600 7E2 flow=none buffer=256\n")
+    expect data_in(heard) == " G1 X5 "
+    expect send("sender", "send\r\n send G1\r\n") == "error usage: send TEXT\n".repeat(2)
+  })
+}
 
 test "before plugging in, a mistake is answered, and a line that's no command closes the connection" {
   with_server(() => {

@@ -2,8 +2,7 @@
 import tasks
 import server/scenarios { checkpoint, close, send_sigterm, wait, write_bytes, write_bytes_until }
 import /src/main {
-  LineSize, data_in, lines_without, listen, long_line, plug_both, plug_both_stalled, replies_in,
-  send, with_server,
+  LineSize, data_in, lines_without, listen, long_line, plug_both, replies_in, send, with_server,
 }
 import /src/wiring { End }
 
@@ -29,6 +28,13 @@ test "a sender that's far ahead of its cable is made to wait, and can still hang
     wait(10ms)
     expect send("next", "plug lathe sender 50 8N1\n").starts_with("ok\n")
   })
+}
+
+// Leaves the sender with a queue that a three-wire cable holds up.
+fn plug_both_stalled(format: Str = "8N1") {
+  plug_both("115200 {format} flow=rts-cts", "115200 {format} flow=rts-cts")
+  _ = send("sender", "wire three-wire\n")
+  _ = send("machine", "")
 }
 
 test "a sender with a full queue can still rewire" {
@@ -59,6 +65,22 @@ test "a send that waits is explained each second, to its caller alone, and goes 
     expect data_in(heard) == "X".repeat(264_000) and not heard.contains("full")
     expect lines_without(send("sender", ""), ["pin"])
       == ["wiring null-modem", "ok", "ok", "sent 264000"]
+  })
+}
+
+test "a bad escape is refused at once, but a byte that doesn't fit first waits for room" {
+  with_server(() => {
+    plug_both_stalled("7E1")
+    expect send("sender", long_line.repeat(263)) == "ok\n".repeat(263)
+    expect send("sender", `send \q` + "\n") == `error the escapes are \r, \n, \\ and \xHH` + "\n"
+    expect send("sender", `send \xff` + "\n") + listen("sender", 1s) == "full 263000\n"
+
+    _ = send("machine", "wire null-modem\n")
+    [refusal, report, "ok"] = lines_without(send("sender", "check sender\n"), [
+      "stall", "wiring", "pin",
+    ]) else panic("not two replies")
+    expect refusal == `error nothing was sent: \xff at byte 1 doesn't fit in 7 bits`
+    expect report.starts_with("transfer sender running ") and report.ends_with(" 263000")
   })
 }
 

@@ -1,8 +1,8 @@
 // When a stall is reported, and what it's put down to.
 import server/scenarios { wait }
 import /src/main {
-  data_in, expect_check, listen, plug_both, send, send_to_paused, stalls_within, the_stall_line,
-  with_server,
+  data_in, expect_check, listen, long_line, plug_both, send, send_to_paused, stalls_within,
+  the_stall_line, with_server,
 }
 
 with scenarios
@@ -61,5 +61,33 @@ test "a stall that outlasts the machine may be put down to an earlier caller" {
     stall = the_stall_line(:sender, apart_from: ["damage", "peer"])
     expect stall.starts_with("stall sender 27 ")
     expect stall.ends_with("or the XOFF came from an earlier caller.")
+  })
+}
+
+test "a stall counts thousands without a comma, and damage counts them with one" {
+  with_server(() => {
+    plug_both("115200 8N1 flow=rts-cts", "115200 8N1 flow=rts-cts buffer=4096 stop=2000 go=1000")
+    _ = send("machine", "pause\n")
+    _ = send("sender", long_line.repeat(5))
+    stall = the_stall_line(:sender)
+    expect stall.starts_with("stall sender 3000 ")
+    expect stall.ends_with("It now holds 2000 characters in its buffer of 4096, as it has paused.")
+    expect send("sender", "unplug\n")
+      == `damage sender 1 2001 The sender queued "X", but it was dropped, as the sender left with `
+        + "3,000 characters unsent.\nok\n"
+  })
+}
+
+test "a machine is stalled by a pin that the sender has dropped, until it's raised" {
+  with_server(() => {
+    plug_both("9600 8N1 flow=dtr-dsr", "9600 8N1 flow=dtr-dsr")
+    _ = send("sender", "drop dtr\n")
+    _ = send("machine", `send OK\r\n` + "\n")
+    expect the_stall_line(:machine)
+      == "stall machine 4 The machine is waiting for machine.dsr, which is wired to sender.dtr. "
+        + "The sender has dropped that pin by hand."
+    expect data_in(send("sender", "raise dtr\n")) == "OK\r\n"
+    _ = send("machine", "")
+    expect_check("machine", "intact 4 4")
   })
 }

@@ -132,6 +132,20 @@ test "a machine that unplugs or hangs up damages what it hadn't taken" {
   })
 }
 
+test "a machine that plugs in after the damage isn't told of it, but can check" {
+  with_server(() => {
+    _ = send("sender", "plug lathe sender 9600 8N1\n")
+    expect send("sender", "send M30\n").ends_with("sent 3\n")
+    heard = send("machine", "plug lathe machine 9600 8N1\n") + listen("machine", 2s)
+    expect lines_without(heard, ["wiring", "peer", "pin"]) == ["ok"]
+    expect send("machine", "check sender\n").lines() == [
+      "transfer sender damaged 0 3",
+      `damage sender 1 1 The sender sent "M", but it never reached the machine: nobody is plugged in as the machine.`,
+      "ok",
+    ]
+  })
+}
+
 test "two machines in turn share a transfer, unless the sender begins another" {
   (begin, verdict): (Str, Str) = each(("", "intact 60 60"), ("begin\n", "intact 30 30"))
   with_server(() => {

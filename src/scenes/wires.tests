@@ -37,3 +37,14 @@ test "either caller can rewire the cable" {
     expect send("sender", "raise cts\n") == "error you can raise or drop rts or dtr\n"
   })
 }
+
+test "a cable keeps its wiring until its last caller leaves" {
+  replug = "unplug\nplug lathe sender 9600 8N1\n"
+  with_server(() => {
+    plug_both("9600 8N1", "9600 8N1")
+    _ = send("sender", "wire three-wire\n")
+    expect send("sender", replug).starts_with("ok\nok\nwiring three-wire\n")
+    _ = send("machine", "unplug\n")
+    expect send("sender", replug) == "peer gone\nok\nok\nwiring null-modem\n"
+  })
+}
