@@ -1,13 +1,10 @@
 import ./explain
 import ./framing { Format }
-import ./handshake { Handshake }
 import ./rig {
-  Margins, SlowPace, SmallCapacity, bytes_in, connected, fault_count, faults_in, fitted, setup,
-  with_flow, with_levels,
+  Margins, SlowPace, SmallCapacity, bytes_in, connected, fault_count, faults_in, millisecond,
+  run_to_next_event, setup, varied_text, with_flow, with_levels, working_handshakes,
 }
 import ./uart { LineSettings }
-
-const millisecond: Ticks = ticks.second / 1000
 
 fn Cable.take_bytes(edit self, end: End) -> List<u8> { bytes_in(@take_notices(end)) }
 
@@ -97,8 +94,6 @@ test "a slow machine takes characters at its own pace" {
   expect cable.take_bytes(:machine) == "def"
 }
 
-const working_handshakes: [Handshake] = [:rts_cts, :dtr_dsr, :xon_xoff]
-
 type Step =
   | send(End, first_byte: u8, count: u8)
   | wait(half_bits: u8)
@@ -121,7 +116,7 @@ test "with matching settings and a handshake, all arrives unchanged and in order
     for step in steps {
       match step {
         :send(end, first_byte, count) => {
-          bytes = fitted(List.filled_by(count, n => u8.wrap(first_byte + 37 * n)), line.format)
+          bytes = varied_text(line.format, count, first_byte)
           text = bytes.filter(byte => handshake is not :xon_xoff or byte is not 0x11 | 0x13)
           cable.send(end, text)
           sent[Int(end)].extend(text)
@@ -238,8 +233,7 @@ test "a handshake loses nothing between different stop bits, or from a port to i
   loopback = Wiring.parse("sender.txd-sender.rxd sender.rts-sender.cts sender.dtr-sender.dsr")
   for handshake in working_handshakes {
     sender = with_levels(Setup { line, handshake, buffer_size, pace }, margins)
-    text = fitted(List.filled_by(100, n => u8.wrap(37 * n)), line.format)
-      .filter(byte => sender.can_send(byte))
+    text = varied_text(line.format, 100).filter(byte => sender.can_send(byte))
     for is_looped in [false, true] {
       var cable = connected(sender, Setup { ..sender, line: other_line })
       if is_looped { cable.rewire(loopback) }
@@ -262,8 +256,7 @@ test "a handshake loses nothing between different stop bits, or from a port to i
 // Calls `check` with the other port and what a stall would say, at each event while a port is held.
 fn Cable.explain_holds(edit self, time: Ticks, check: fn(Device, Text)) {
   until = @now() + time
-  while @now() < until {
-    @run_for(min(@next_event(), until) - @now())
+  while run_to_next_event(edit self, until) {
     for end in End.all {
       if @plugged(end).is_held() {
         check(@plugged(end.other()), explain.stall(@circuit, @plugged(end)))

@@ -2,7 +2,7 @@ import ./cable { Cable }
 import ./device { Setup }
 import ./faults { FaultKind }
 import ./levels { Levels }
-import ./rig { connected, damage_in, faults_in, fitted, setup, with_flow }
+import ./rig { connected, damage_in, faults_in, setup, varied_text, with_flow }
 import ./transfer { Damage }
 import ./uart { LineSettings }
 import ./wiring { Wiring }
@@ -203,7 +203,7 @@ test "a fault is put down to the sender of that character, whatever has changed 
   for heard in [listening, line, LineSettings { ..listening, baud: line.baud }] {
     var cable = connected(Setup { line }, Setup { ..with_flow(:rts_cts), line: heard })
     cable.set_paused(:machine, true)
-    cable.send(:sender, fitted(List.filled_by(40, n => u8.wrap(37 * n)), line.format))
+    cable.send(:sender, varied_text(line.format, 40))
     cable.run_for(wait * heard.half_bit())
     if change is :cut_the_wire {
       cable.rewire(Wiring.parse("straight"))

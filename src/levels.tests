@@ -1,9 +1,9 @@
 import ./cable { Cable }
 import ./device { Setup }
-import ./rig { bytes_in, connected, faults_in, run_to_the_end, setup, with_flow }
-import ./ticks { Ticks }
-
-const millisecond: Ticks = ticks.second / 1000
+import ./rig {
+  bytes_in, connected, faults_in, millisecond, run_to_the_end, setup, with_flow, working_handshakes,
+}
+import ./ticks
 
 fn buffered(cable: Cable) -> Size { cable.plugged(:machine).buffer.bytes.size() }
 
@@ -40,7 +40,7 @@ test "a sender is held from the stop level down to the go level, for each pair o
 }
 
 test "a level that's left out is three quarters rounded up, or a quarter rounded down" {
-  handshake = each(Handshake.rts_cts, :dtr_dsr, :xon_xoff)
+  handshake = each(working_handshakes)
   for (size, stop, go) in [(16, 12, 4), (17, 13, 4), (19, 15, 4), (256, 192, 64)] {
     machine = with_flow(handshake, size)
     expect measure_levels(machine) == (stop, go)

@@ -7,10 +7,13 @@ import ./handshake { Handshake }
 import ./levels { Levels, max_stop }
 import ./outbox { Notice }
 import ./receive_buffer { Capacity }
-import ./ticks
+import ./ticks { Ticks }
 import ./transfer { Damage }
 import ./uart { Baud, LineSettings }
 import ./wiring { End }
+
+pub const millisecond: Ticks = ticks.second / 1000
+pub const working_handshakes: [Handshake] = [:rts_cts, :dtr_dsr, :xon_xoff]
 
 pub type SmallCapacity = Int where 16 <= it <= 40
 pub type TimeSlice = Int where 0 <= it <= 3 * ticks.second
@@ -69,6 +72,20 @@ pub fn fault_count(notices: [Notice], kind: FaultKind, end: End) -> Int {
 
 pub fn fitted(bytes: [u8], format: Format) -> List<u8> {
   bytes.map(byte => u8(Int(byte) % (1 << format.data_bits)))
+}
+
+// A text in which a lost, repeated or misplaced character shows. The stride is odd, so every byte
+// of the format comes up before any repeats, and it changes both high and low bits.
+pub fn varied_text(format: Format, size: Size, first_byte: u8 = 0) -> List<u8> {
+  stride = 37
+  fitted(List.filled_by(size, n => u8.wrap(first_byte + stride * n)), format)
+}
+
+// Runs a cable to its next event, but not past `until`. Returns false if it's there already.
+pub fn run_to_next_event(edit cable: Cable, until: Ticks) -> Bool {
+  if cable.now() == until { return false }
+  cable.run_for(min(cable.next_event(), until) - cable.now())
+  true
 }
 
 // Runs a cable for each of these times, and then until it has nothing left to do. Returns what each

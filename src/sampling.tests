@@ -6,7 +6,7 @@ import ./handshake { Handshake }
 import ./outbox { Notice }
 import ./rig {
   SlowPace, SmallCapacity, TimeSlice, bytes_in, connected, damage_in, fault_count, fitted,
-  run_to_the_end, setup,
+  run_to_next_event, run_to_the_end, setup, varied_text,
 }
 import ./sampling_model { PortModel, Sent }
 import ./ticks { Ticks }
@@ -97,10 +97,7 @@ fn Probe.look(edit self) {
 
 fn Probe.run_for(edit self, time: Ticks) {
   until = @cable.now() + time
-  while @cable.now() < until {
-    @cable.run_for(min(@cable.next_event(), until) - @cable.now())
-    @look()
-  }
+  while run_to_next_event(edit @cable, until) { @look() }
 }
 
 // A sender that's stalled for good is reminded of it for ever, so this can't wait for silence.
@@ -131,7 +128,7 @@ fn Probe.take_step(edit self, step: Step) {
   Setup { line, handshake, .. } = @cable.plugged(:sender).setup
   match step {
     :send(first_byte, count) => {
-      bytes = fitted(List.filled_by(count, n => u8.wrap(first_byte + 37 * n)), line.format)
+      bytes = varied_text(line.format, count, first_byte)
       text = bytes.filter(byte => not is_xon_or_xoff(handshake, byte))
       @cable.send(:sender, text)
       @queued.extend(text)

@@ -2,7 +2,7 @@
 import ./cable { Cable }
 import ./device { Control, Setup }
 import ./handshake { Handshake }
-import ./rig { connected, with_flow }
+import ./rig { connected, run_to_next_event, with_flow, working_handshakes }
 import ./ticks { Ticks }
 import ./wiring { End, Signal, Wiring }
 
@@ -71,14 +71,14 @@ fn Watcher.check(edit self) {
   @report_count += expected.size
 }
 
+fn Watcher.next_due(self) -> Ticks {
+  @watches.filter_map(watch => watch.due).min() else ticks.far_future
+}
+
 // This stops when a report is due, whether or not the cable means to.
 fn Watcher.run_for(edit self, time: Ticks) {
   until = @cable.now() + time
-  while @cable.now() < until {
-    stops = @watches.filter_map(watch => watch.due) + [@cable.next_event(), until]
-    @cable.run_for((stops.min() else until) - @cable.now())
-    @check()
-  }
+  while run_to_next_event(edit @cable, min(@next_due(), until)) { @check() }
 }
 
 fn Watcher.take_step(edit self, step: Step) {
@@ -116,7 +116,7 @@ test "both ends are told of each stall when it's due, and of no other" (
 
 test "so they are when both ends start out stalled" (steps: List<Step>) {
   jam: List<Step> = End.all.flat_map(end => [Step.set_paused(end, true), :send(end, 40)])
-  for handshake in [Handshake.rts_cts, :dtr_dsr, :xon_xoff] {
+  for handshake in working_handshakes {
     expect watch(with_flow(handshake), with_flow(handshake), jam + [:wait(30)] + steps) >= 2
   }
 }

@@ -5,7 +5,8 @@ import ./device { Control, Setup }
 import ./framing { Format }
 import ./handshake { Handshake }
 import ./rig {
-  Margins, SlowPace, SmallCapacity, bytes_in, connected, damage_in, fitted, setup, with_levels,
+  Margins, SlowPace, SmallCapacity, bytes_in, connected, damage_in, run_to_next_event, setup,
+  varied_text, with_levels, working_handshakes,
 }
 import ./ticks { Ticks }
 import ./transfer { Damage, Place }
@@ -85,10 +86,7 @@ fn Clerk.look(edit self, take told: List<List<Damage>> = []) {
 
 fn Clerk.run_for(edit self, time: Ticks) {
   until = @cable.now() + time
-  while @cable.now() < until {
-    @cable.run_for(min(@cable.next_event(), until) - @cable.now())
-    @look()
-  }
+  while run_to_next_event(edit @cable, until) { @look() }
 }
 
 const diagrams: [Str] = [
@@ -118,9 +116,9 @@ fn Clerk.take_step(edit self, step: Step) {
   match step {
     :send(end, first_byte, count) => {
       port = copy @cable.plugged(end).setup
-      bytes =
-        List.filled_by(count, n => if n % 5 == 3 { u8('\n') } else { u8.wrap(first_byte + 37 * n) })
-      text = fitted(bytes, port.line.format).filter(byte => port.can_send(byte))
+      var bytes = varied_text(port.line.format, count, first_byte)
+      for at in 3..count by 5 { bytes[at] = '\n' }
+      text = bytes.filter(byte => port.can_send(byte))
       @cable.send(end, text)
       @copies[Int(end)].sent.extend(text)
     }
@@ -192,7 +190,7 @@ test "on a working link that nobody leaves, no transfer is damaged, and each end
 ) {
   stop_bits = if has_other_stop_bits { 3 - line.format.stop_bits } else { line.format.stop_bits }
   other_line = LineSettings { ..line, format: Format { ..line.format, stop_bits } }
-  for handshake in [Handshake.rts_cts, :dtr_dsr, :xon_xoff] {
+  for handshake in working_handshakes {
     clerk = follow(
       port_of(line, handshake, readers[0]),
       port_of(other_line, handshake, readers[1]),
