@@ -1,3 +1,4 @@
+// Tests the comparison by itself, with no cable. transfers_on_a_cable.tests has it at work on one.
 import ./rig { setup }
 
 fn started(text: [u8]) -> Transfer {
