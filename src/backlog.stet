@@ -1,6 +1,7 @@
 // What has yet to be written to a caller. It may write a whole program before it reads anything, so
 // waiting for it to read could leave each side waiting for the other.
 import server/listener
+import ./protocol { Reply }
 
 const max_size = 64 << 10
 
@@ -46,20 +47,23 @@ pub fn Backlog.add(edit self, lines: Str) {
   @bytes.extend(lines)
 }
 
-// If the backlog is full, an error waits for the caller to read.
-pub fn Backlog.add_reply(edit self, edit connection: listener.Connection, reply: Str) {
-  if reply.starts_with("error ") {
-    if @is_full() { @write_all(edit connection) }
-    @add("{reply}\n")
-  } else {
-    @add_ok(reply.strip_suffix("ok") else panic("a reply is an error, or ends with ok"))
+// This waits for the caller to read, if there's no room for the reply.
+pub fn Backlog.add_reply(edit self, edit connection: listener.Connection, reply: Reply) {
+  if not @has_room_for(reply) { @write_all(edit connection) }
+  match reply {
+    :ok => @add_ok("")
+    :answer(lines) => @add_ok(lines)
+    :last_notices(lines) => @add_last_notices(lines)
+    :error(_) => reply.write_to(edit @bytes)
   }
 }
 
-// Adds these lines and an `ok`.
-pub fn Backlog.add_unplug_reply(edit self, edit connection: listener.Connection, lines: Str) {
-  if @last_notices_size > max_last_notices_size { @write_all(edit connection) }
-  @add_last_notices(lines)
+fn Backlog.has_room_for(self, reply: Reply) -> Bool {
+  match reply {
+    :ok | :answer(_) => true
+    :last_notices(_) => @last_notices_size <= max_last_notices_size
+    :error(_) => not @is_full()
+  }
 }
 
 fn Backlog.add_last_notices(edit self, lines: Str) {

@@ -1,4 +1,5 @@
 // Reads the lines that callers send, and writes the ones that they're sent.
+import server/listener
 import ./bench { Seat }
 import ./device { Control, Pace, Setup, Unsendable }
 import ./escapes
@@ -21,6 +22,8 @@ const allowed_buffers = "a buffer holds from 16 to 65536 characters"
 const allowed_paces = "a pace is at least 1 character a second, and at most 9223372036854775807"
 const allowed_go_levels = "go is from 0 to one below stop"
 
+// ---- Commands
+
 pub type Command = plug(Seat, Setup) | unplug | operate(Operation)
 
 // What a caller can do while it's plugged in.
@@ -34,13 +37,6 @@ pub type Operation =
 
 // `:unknown` is a line that isn't a command at all.
 pub type BadLine = unknown | invalid(reason: Text)
-
-pub fn BadLine.reply(self) -> Text {
-  match self {
-    :unknown => "error unknown command"
-    :invalid(reason) => "error {reason}"
-  }
-}
 
 pub fn parse_command(line: [u8]) -> Command fails BadLine {
   // Spaces count in the text of a `send`, and it needn't be UTF-8.
@@ -154,27 +150,59 @@ fn parse_number(text: Str?, allowed: Str) -> Int fails BadLine {
   }
 }
 
-// In the form that `plug` takes.
-fn setup_text(setup: Setup) -> Text {
-  "{setup.line} flow={setup.handshake.label} buffer={setup.buffer_size}"
-    + option_text("pace", setup.pace)
-    + option_text("stop", setup.levels.stop)
-    + option_text("go", setup.levels.go)
+// ---- Replies
+
+// Each command gets one of these.
+pub type Reply =
+  | ok
+  // The answer to a `check`, and then an `ok`.
+  | answer(lines: Text)
+  // What a caller is told as it unplugs, and then an `ok`.
+  | last_notices(lines: Text)
+  | error(reason: Text)
+
+pub const not_plugged_in = Reply.error("plug in first")
+pub const already_plugged_in = Reply.error("unplug first")
+pub const end_is_taken = Reply.error("that end is taken")
+pub const still_sending = Reply.error("wait for sent")
+
+pub fn Reply.write_to(self, edit bytes: List<u8>) {
+  match self {
+    :ok => bytes.extend("ok\n")
+    :answer(lines) | :last_notices(lines) => {
+      bytes.extend(lines)
+      bytes.extend("ok\n")
+    }
+    :error(reason) => bytes.extend("error {reason}\n")
+  }
 }
 
-fn option_text(name: Str, given: Int?) -> Text {
-  if given is some(value) { " {name}={value}" } else { "" }
+pub fn BadLine.reply(self) -> Reply {
+  match self {
+    :unknown => :error("unknown command")
+    :invalid(reason) => :error(reason)
+  }
 }
 
-pub fn refusal_text(setup: Setup, refused: Unsendable) -> Text {
+pub fn unsendable_reply(setup: Setup, refused: Unsendable) -> Reply {
   problem = if setup.handshake.reserves(refused.byte) {
     "would be taken for XON or XOFF"
   } else {
     "doesn't fit in {setup.line.format.data_bits} bits"
   }
 
-  "nothing was sent: {escapes.escape([refused.byte])} at byte {refused.position + 1} {problem}"
+  byte = escapes.escape([refused.byte])
+  :error("nothing was sent: {byte} at byte {refused.position + 1} {problem}")
 }
+
+pub fn check_reply(end: End, report: Report) -> Reply {
+  damage = report.damage.map(found => damage_line(found)) else ""
+  :answer("transfer {end.name} {report.verdict.name} {report.good} {report.total}\n{damage}")
+}
+
+pub fn unplug_reply(notices: [Notice]) -> Reply { :last_notices(notice_lines(notices)) }
+
+// ---- Lines that can come at any time
 
 pub fn notice_lines(notices: [Notice]) -> Text { notices.map(notice => lines_of(notice)).join("") }
 
@@ -197,12 +225,31 @@ fn damage_line(damage: Damage) -> Text {
   "damage {damage.end.name} {damage.place.line} {damage.place.column} {damage.explanation}\n"
 }
 
-// The lines that come before the `ok` of a `check`.
-pub fn report_lines(end: End, report: Report) -> Text {
-  damage = report.damage.map(found => damage_line(found)) else ""
-  "transfer {end.name} {report.verdict.name} {report.good} {report.total}\n{damage}"
+// In the form that `plug` takes.
+fn setup_text(setup: Setup) -> Text {
+  "{setup.line} flow={setup.handshake.label} buffer={setup.buffer_size}"
+    + option_text("pace", setup.pace)
+    + option_text("stop", setup.levels.stop)
+    + option_text("go", setup.levels.go)
+}
+
+fn option_text(name: Str, given: Int?) -> Text {
+  if given is some(value) { " {name}={value}" } else { "" }
 }
 
 fn on_or_off(is_on: Bool) -> Str {
   if is_on { "on" } else { "off" }
+}
+
+pub fn full_line(unsent_count: Size) -> Text { "full {unsent_count}\n" }
+
+// Returns none if the connection ends without a word.
+pub fn goodbye_line(reason: listener.EndReason) -> Text? {
+  match reason {
+    :full => "bye the relay is full\n"
+    :draining => "bye the relay is shutting down\n"
+    :idle => "bye you were silent for too long\n"
+    :too_long => "bye a line may have {max_line_size} bytes at most\n"
+    :stopped(_) | :closed | :aborted => none
+  }
 }

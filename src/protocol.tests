@@ -21,9 +21,15 @@ test "names that differ in any way are different cables" (before: [u8; 3], after
   expect Set.of(names.map(name => cable_of(name))).size == names.size
 }
 
+fn BadLine.written(self) -> Text {
+  var bytes = List<u8>()
+  @reply().write_to(edit bytes)
+  bytes.utf8_lossy().strip_suffix("\n") else panic("not a whole line")
+}
+
 fn reply_to_plug(options: Str) -> Text {
   _ = parse_command("plug lathe machine 9600 8N1 {options}") catch problem {
-    return problem.reply()
+    return problem.written()
   }
 
   "ok"
@@ -66,8 +72,8 @@ fn Setting.line(self, value: Str) -> Text { "plug lathe machine {@words.replace(
 
 fn Setting.expect_refusal(self, line: Str, is_whole: Bool) {
   _ = parse_command(line) catch problem {
-    expect problem.reply().contains(@allowed)
-    expect problem.reply().contains("whole number") == not is_whole
+    expect problem.written().contains(@allowed)
+    expect problem.written().contains("whole number") == not is_whole
     return
   }
 

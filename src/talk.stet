@@ -9,7 +9,7 @@ import ./bench { Bench, News, Seat, SharedBench }
 import ./cable { Cable }
 import ./device { Setup }
 import ./outbox { Notice }
-import ./protocol { BadLine, Command, Operation, max_line_size }
+import ./protocol { BadLine, Command, Operation, Reply, max_line_size }
 
 const cable_changed = tasks.Notify.new()
 
@@ -73,18 +73,18 @@ fn serve(edit connection: listener.Connection, edit backlog: Backlog) fails list
 
     if command is none { continue }
     some(:plug(seat, setup)) = command else {
-      backlog.add_reply(edit connection, "error plug in first")
+      backlog.add_reply(edit connection, protocol.not_plugged_in)
       continue
     }
 
     plug = plug_in(seat, setup) else {
-      backlog.add_reply(edit connection, "error that end is taken")
+      backlog.add_reply(edit connection, protocol.end_is_taken)
       continue
     }
 
-    backlog.add_reply(edit connection, "ok")
+    backlog.add_reply(edit connection, :ok)
     last_notices = serve_until_unplugged(edit connection, edit backlog, plug)
-    backlog.add_unplug_reply(edit connection, protocol.notice_lines(last_notices))
+    backlog.add_reply(edit connection, protocol.unplug_reply(last_notices))
   }
 }
 
@@ -116,7 +116,7 @@ fn serve_until_unplugged(
     }
 
     match command else continue {
-      :plug(_, _) => backlog.add_reply(edit connection, "error unplug first")
+      :plug(_, _) => backlog.add_reply(edit connection, protocol.already_plugged_in)
       :unplug => break
       :operate(operation) => {
         if operation is :send(_) and not news.has_room() {
@@ -180,7 +180,7 @@ fn wait_for_room(edit connection: listener.Connection, edit backlog: Backlog, se
     news = pass_on_news(edit backlog, seat)
     if news.has_room() { return }
     if Clock.monotonic() >= next_reminder {
-      if not backlog.is_full() { backlog.add("full {news.unsent_count}\n") }
+      if not backlog.is_full() { backlog.add(protocol.full_line(news.unsent_count)) }
       next_reminder = Clock.monotonic() + full_reminder_interval
     }
 
@@ -204,23 +204,22 @@ fn prepare_to_wait(
   if backlog.is_empty() { timeout } else { min(timeout, write_retry_interval) }
 }
 
-// Returns the reply.
-fn operate(edit cable: Cable, seat: Seat, operation: Operation) -> Text {
+fn operate(edit cable: Cable, seat: Seat, operation: Operation) -> Reply {
   // A command that's answered by an error changes nothing.
-  claim result == "ok" or identical(cable, old cable)
+  claim result is :ok or identical(cable, old cable)
 
   match operation {
     :send(bytes) => cable.send(seat.end, bytes) catch e {
-      return "error {protocol.refusal_text(cable.plugged(seat.end).setup, e)}"
+      return protocol.unsendable_reply(cable.plugged(seat.end).setup, e)
     }
     :wire(wiring) => cable.rewire(wiring)
     :set_control(control, is_raised) => cable.set_control(seat.end, control, is_raised)
     :set_paused(is_paused) => cable.set_paused(seat.end, is_paused)
-    :begin => if not cable.begin(seat.end) { return "error wait for sent" }
-    :check(end) => return "{protocol.report_lines(end, cable.check(end))}ok"
+    :begin => if not cable.begin(seat.end) { return protocol.still_sending }
+    :check(end) => return protocol.check_reply(end, cable.check(end))
   }
 
-  "ok"
+  :ok
 }
 
 // Returns none if only blank lines have arrived. They're skipped together, since no reply to them
@@ -234,11 +233,5 @@ fn read_command(edit connection: listener.Connection) -> Command? {
 }
 
 pub fn send_goodbye(socket: net.Conn, reason: listener.EndReason) {
-  match reason {
-    :full => _ = Net.write(socket, "bye the relay is full\n")
-    :draining => _ = Net.write(socket, "bye the relay is shutting down\n")
-    :idle => _ = Net.write(socket, "bye you were silent for too long\n")
-    :too_long => _ = Net.write(socket, "bye a line may have {max_line_size} bytes at most\n")
-    :stopped(_) | :closed | :aborted => {}
-  }
+  if protocol.goodbye_line(reason) is some(line) { _ = Net.write(socket, line) }
 }
