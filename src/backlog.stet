@@ -13,25 +13,20 @@ const max_answers_size = 1 << 20
 // that an `unplug` waits for the caller to read.
 const max_last_notices_size = 1 << 20
 
-// `count` replies in a row, each of which is these lines and an `ok`.
-type Replies { answer: Text, count: Int }
+// `count` of this reply in a row, and then `ok_count` that are just an `ok`. So replies that repeat
+// take no more memory.
+type Run { reply: Reply, count: Int = 1, ok_count: Int = 0 }
 
-// These lines go just before the `ok` of an `unplug`, which was deferred after `position` others.
-type LastNotices { lines: Text, position: Int }
-
-// `ok_count` more `ok` lines follow the bytes, and then `later` does, so replies that repeat take
-// no more memory. There are none unless the backlog is full, which is why nothing can overtake
-// them.
+// `bytes` is written first, then `older`, and then `newer`. Replies are held in those two only
+// while the backlog is full, which is why nothing can overtake them.
 pub type Backlog {
   bytes: List<u8> = [],
-  ok_count: Int = 0,
-  later: Deque<Replies> = Deque(),
-  answers_size: Size = 0,
+  // The answers that were among these have been cut.
+  older: Deque<Run> = Deque(),
+  newer: Deque<Run> = Deque(),
 
-  // How many replies have ever been deferred in that way, and how many have since joined the bytes.
-  deferred_count: Int = 0,
-  released_count: Int = 0,
-  last_notices: Deque<LastNotices> = Deque(),
+  // How much text of each kind the runs hold.
+  answers_size: Size = 0,
   last_notices_size: Size = 0,
 }
 
@@ -48,14 +43,9 @@ pub fn Backlog.add(edit self, lines: Str) {
 }
 
 // This waits for the caller to read, if there's no room for the reply.
-pub fn Backlog.add_reply(edit self, edit connection: listener.Connection, reply: Reply) {
+pub fn Backlog.add_reply(edit self, edit connection: listener.Connection, take reply: Reply) {
   if not @has_room_for(reply) { @write_all(edit connection) }
-  match reply {
-    :ok => @add_ok("")
-    :answer(lines) => @add_ok(lines)
-    :last_notices(lines) => @add_last_notices(lines)
-    :error(_) => reply.write_to(edit @bytes)
-  }
+  @push(reply)
 }
 
 fn Backlog.has_room_for(self, reply: Reply) -> Bool {
@@ -66,54 +56,67 @@ fn Backlog.has_room_for(self, reply: Reply) -> Bool {
   }
 }
 
-fn Backlog.add_last_notices(edit self, lines: Str) {
-  if not @is_full() { return @add_ok(lines) }
-  @last_notices.push_back(LastNotices { lines, position: @deferred_count })
-  @last_notices_size += lines.size
-  @add_ok("")
+fn Backlog.push(edit self, take reply: Reply) {
+  require @has_room_for(reply)
+
+  if not @is_full() { return reply.write_to(edit @bytes) }
+  if edit @newer.last() is some(last) and last.absorb(reply) { return }
+
+  @count_text(reply, 1)
+  @newer.push_back(Run { reply })
+  while @answers_size > max_answers_size { @cut_next_run() }
 }
 
-fn Backlog.add_ok(edit self, answer: Str) {
-  if not @is_full() { return @add("{answer}ok\n") }
-  @deferred_count += 1
-  if edit @later.last() is some(last) and last.answer == answer {
-    last.count += 1
-    return
+// Returns false if the reply needs a run of its own.
+fn Run.absorb(edit self, reply: Reply) -> Bool {
+  match reply {
+    :ok => @ok_count += 1
+    :answer(_) if @ok_count == 0 and reply == @reply => @count += 1
+    else => return false
   }
 
-  @later.push_back(Replies { answer, count: 1 })
-  @answers_size += answer.size
-  while @answers_size > max_answers_size { @ok_count += @take_oldest().count }
+  true
 }
 
-fn Backlog.take_oldest(edit self) -> Replies {
-  oldest = @later.pop_front() else panic("no reply is waiting")
-  @answers_size -= oldest.answer.size
-  oldest
+// `sign` is 1 when a run begins to hold this reply, and -1 when it stops.
+fn Backlog.count_text(edit self, reply: Reply, sign: Int) {
+  if reply is :answer(lines) { @answers_size += sign * lines.size }
+  if reply is :last_notices(lines) { @last_notices_size += sign * lines.size }
 }
 
-fn Backlog.release_reply(edit self) {
-  if @last_notices.first()?.position == @released_count and @last_notices.pop_front() is some(due) {
-    @bytes.extend(due.lines)
-    @last_notices_size -= due.lines.size
-  }
+// Moves the first run of `newer` to `older`, without its answer.
+fn Backlog.cut_next_run(edit self) {
+  run = @newer.pop_front() else panic("no answer is held")
+  if run.reply is :last_notices(_) { return @older.push_back(run) }
 
-  if @ok_count > 0 {
-    @ok_count -= 1
+  @count_text(run.reply, -1)
+  count = run.count + run.ok_count
+  if edit @older.last() is some(last) {
+    last.ok_count += count
   } else {
-    edit oldest = @later.first() else panic("no reply is waiting")
-    @bytes.extend(oldest.answer)
-    oldest.count -= 1
-    if oldest.count == 0 { _ = @take_oldest() }
+    @older.push_back(Run { reply: :ok, count })
+  }
+}
+
+// Moves the first reply that's held to the end of `bytes`.
+fn Backlog.release_reply(edit self) {
+  edit runs = if @older.is_empty() { @newer } else { @older }
+  edit first = runs[0]
+  first.reply.write_to(edit @bytes)
+  first.count -= 1
+  if first.count > 0 { return }
+
+  finished = runs.pop_front() else panic("no reply is held")
+  if finished.ok_count > 0 {
+    runs.push_front(Run { reply: :ok, count: finished.ok_count })
   }
 
-  @bytes.extend("ok\n")
-  @released_count += 1
+  @count_text(finished.reply, -1)
 }
 
 fn Backlog.remove(edit self, count: Size) {
   @bytes.remove_range(0, count)
-  while not @is_full() and @released_count < @deferred_count { @release_reply() }
+  while not @is_full() and not (@older.is_empty() and @newer.is_empty()) { @release_reply() }
 }
 
 // Writes as much as the connection takes without waiting.

@@ -18,11 +18,11 @@ test "replies are written in order, whenever their caller reads" (steps: List<St
     match step {
       :reply(choice, count) => for _ in 0..count {
         answer = choice.map(which => "{which}\n") else ""
-        backlog.add_ok(answer)
+        backlog.push(if choice is none { :ok } else { :answer(answer) })
         expected.add("{answer}ok\n")
       }
       :unplug(count) => {
-        backlog.add_last_notices("notice\n".repeat(count))
+        backlog.push(:last_notices("notice\n".repeat(count)))
         expected.add("{"notice\n".repeat(count)}ok\n")
       }
       :read(count) => {
@@ -41,8 +41,8 @@ test "a caller that never reads keeps every ok, and its newest answers" {
   backlog.add("\n".repeat(max_size))
   answers = List.filled_by(3000, n => "{n}\n".pad_start(1024))
   for answer in answers {
-    backlog.add_ok(answer)
-    backlog.add_ok("")
+    backlog.push(:answer(answer))
+    backlog.push(:ok)
   }
 
   expect backlog.read_all()
@@ -57,12 +57,23 @@ test "what a caller is told as it unplugs keeps its place, while the answers aro
   var expected = "\n".repeat(max_size)
   for n in 0..3000 {
     answer = "{n}\n".pad_start(1024)
-    backlog.add_ok(answer)
-    backlog.add_last_notices("sent {n}\n")
+    backlog.push(:answer(answer))
+    backlog.push(:last_notices("sent {n}\n"))
     if n >= 3000 - 1024 { expected.add(answer) }
     expected.add("ok\nsent {n}\nok\n")
   }
 
   expect backlog.read_all() == expected
   expect backlog.last_notices_size == 0
+}
+
+test "an answer that repeats is held once, and those that were cut take no more memory" {
+  var backlog = Backlog()
+  backlog.add("\n".repeat(max_size))
+  for n in 0..3000 {
+    for _ in 0..3 { backlog.push(:answer("{n}\n".pad_start(1024))) }
+    backlog.push(:ok)
+  }
+
+  expect backlog.older.size == 1 and backlog.newer.size == 1024
 }
