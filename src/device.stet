@@ -44,8 +44,11 @@ pub fn Setup.can_send(self, byte: u8) -> Bool {
 // Who is at a port, or was.
 pub data Caller { end: End, setup: Setup }
 
+pub const min_pace = 1
+pub const max_pace = Int.max_value()
+
 // Characters a second.
-pub type Pace = Int where it > 0
+pub type Pace = Int where min_pace <= it <= max_pace
 
 // The outputs that a caller can raise and drop by hand.
 pub type Control = rts | dtr

@@ -1,15 +1,15 @@
 // Reads the lines that callers send, and writes the ones that they're sent.
 import server/listener
 import ./bench { Seat }
-import ./device { Control, Pace, Setup, Unsendable }
+import ./device { Control, Pace, Setup, Unsendable, max_pace, min_pace }
 import ./escapes
 import ./framing { Format }
 import ./handshake { Handshake }
 import ./levels { Levels, max_stop }
 import ./outbox { Notice }
-import ./receive_buffer { Capacity }
+import ./receive_buffer { Capacity, max_capacity, min_capacity }
 import ./transfer { Damage, Report }
-import ./uart { Baud, LineSettings }
+import ./uart { Baud, LineSettings, max_baud, min_baud }
 import ./wiring { End, Wiring }
 
 pub const max_line_size = 4096
@@ -17,9 +17,13 @@ pub const max_line_size = 4096
 // At four bytes for an escape, this keeps a `data` line within max_line_size too.
 const max_data_per_line = 1000
 
-const allowed_speeds = "a speed is from 50 to 115200"
-const allowed_buffers = "a buffer holds from 16 to 65536 characters"
-const allowed_paces = "a pace is at least 1 character a second, and at most 9223372036854775807"
+const plug_usage = "usage: plug CABLE END BAUD FORMAT [OPTION=VALUE ...]"
+const allowed_speeds = "a speed is from {min_baud} to {max_baud}"
+const allowed_buffers = "a buffer holds from {min_capacity} to {max_capacity} characters"
+
+const allowed_paces =
+  "a pace is at least {min_pace.with_noun("character")} a second, and at most {max_pace}"
+
 const allowed_go_levels = "go is from 0 to one below stop"
 
 // ---- Commands
@@ -45,13 +49,7 @@ pub fn parse_command(line: [u8]) -> Command fails BadLine {
   // Nor need a cable's name. Escaping makes text of any word, and keeps different words apart.
   words = line.words().map(word => escapes.escape(word))
   match words {
-    ["plug", cable, end, baud, format, ..] =>
-      :plug(parse_seat(cable, end), parse_setup(baud, format, words[5..]))
-    ["plug", ..] => {
-      // If the line gets as far as its end, it may be the speed that's missing.
-      if words is [_, _, "sender" | "machine", ..] { _ = parse_speed(words.get(3) else "") }
-      fail BadLine.invalid("usage: plug CABLE END BAUD FORMAT [OPTION=VALUE ...]")
-    }
+    ["plug", ..] => parse_plug(words[1..])
     ["unplug"] => :unplug
     ["send", ..] => fail BadLine.invalid("usage: send TEXT")
     ["wire", ..] => :operate(:wire(parse_wiring(words[1..])))
@@ -82,53 +80,66 @@ fn parse_checked_end(words: [Text]) -> End fails BadLine {
   End.from_name(words.join(" ")) else fail BadLine.invalid("usage: check END")
 }
 
-fn parse_seat(cable: Str, end: Str) -> Seat fails BadLine {
-  Seat { cable, end: End.from_name(end) else fail BadLine.invalid("an end is sender or machine") }
+// The words are read from left to right, and the first that's wrong or missing gives the error.
+fn parse_plug(words: [Text]) -> Command fails BadLine {
+  [cable, end_name, ..] = words else fail BadLine.invalid(plug_usage)
+
+  // In a line that's too short, it may be the end that was left out.
+  end = End.from_name(end_name) else fail BadLine.invalid(
+    if words.size < 4 { plug_usage } else { "an end is sender or machine" }
+  )
+  baud = parse_speed(words.get(2))
+  format = parse_format(words.get(3) else fail BadLine.invalid(plug_usage))
+  setup = parse_options(LineSettings { baud, format }, words[4..])
+  :plug(Seat { cable, end }, setup)
 }
 
-fn parse_speed(text: Str) -> Baud fails BadLine {
+fn parse_speed(text: Str?) -> Baud fails BadLine {
   Baud.of(parse_number(text, allowed_speeds)) else fail BadLine.invalid(allowed_speeds)
 }
 
-fn parse_setup(baud: Str, format: Str, options: [Text]) -> Setup fails BadLine {
-  line = LineSettings {
-    baud: parse_speed(baud),
-    format: Format.parse(format) else fail BadLine.invalid(
-      "a format is 5 to 8 data bits, parity N, E, O, M or S, and 1 or 2 stop bits, as in 7E2"
-    ),
-  }
-
-  var setup = Setup { line }
-  for option in options { apply_option(edit setup, option) }
-  Setup { ..setup, levels: parse_levels(setup, options) }
+fn parse_format(text: Str) -> Format fails BadLine {
+  Format.parse(text) else fail BadLine.invalid(
+    "a format is 5 to 8 data bits, parity N, E, O, M or S, and 1 or 2 stop bits, as in 7E2"
+  )
 }
 
-fn apply_option(edit setup: Setup, option: Str) fails BadLine {
-  match option.cut('=') {
-    ("flow", some(name)) => setup.handshake =
-      Handshake.parse(name) else fail BadLine.invalid("flow is none, rts-cts, dtr-dsr or xon-xoff")
-    ("buffer", size) => setup.buffer_size =
-      Capacity.of(parse_number(size, allowed_buffers)) else fail BadLine.invalid(allowed_buffers)
-    ("pace", pace) => setup.pace =
-      Pace.of(parse_number(pace, allowed_paces)) else fail BadLine.invalid(allowed_paces)
-    ("stop" | "go", _) => {}
-    else => fail BadLine.invalid(
-      "the options are flow=HANDSHAKE, buffer=SIZE, pace=RATE, stop=COUNT and go=COUNT"
-    )
+// A level as the caller wrote it.
+type LevelOption = stop(Str?) | go(Str?)
+
+fn parse_options(line: LineSettings, options: [Text]) -> Setup fails BadLine {
+  var setup = Setup { line }, level_options = List<LevelOption>()
+  for option in options {
+    match option.cut('=') {
+      ("flow", some(name)) => setup.handshake = Handshake.parse(name)
+        else fail BadLine.invalid("flow is none, rts-cts, dtr-dsr or xon-xoff")
+      ("buffer", size) => setup.buffer_size =
+        Capacity.of(parse_number(size, allowed_buffers)) else fail BadLine.invalid(allowed_buffers)
+      ("pace", pace) => setup.pace =
+        Pace.of(parse_number(pace, allowed_paces)) else fail BadLine.invalid(allowed_paces)
+      ("stop", count) => level_options.push(:stop(count))
+      ("go", count) => level_options.push(:go(count))
+      else => fail BadLine.invalid(
+        "the options are flow=HANDSHAKE, buffer=SIZE, pace=RATE, stop=COUNT and go=COUNT"
+      )
+    }
   }
+
+  Setup { ..setup, levels: parse_levels(setup, level_options) }
 }
 
 // These are read last, since what's allowed goes by the handshake and the buffer.
-fn parse_levels(setup: Setup, options: [Text]) -> Levels fails BadLine {
+fn parse_levels(setup: Setup, options: [LevelOption]) -> Levels fails BadLine {
   Setup { handshake, buffer_size: size, .. } = setup
   allowed_stop_levels =
     "with flow={handshake.label} buffer={size}, stop is from 1 to {max_stop(handshake, size)}"
 
   var levels = Levels {}
   for option in options {
-    (name, count) = option.cut('=')
-    if name == "stop" { levels.stop = parse_number(count, allowed_stop_levels) }
-    if name == "go" { levels.go = parse_number(count, allowed_go_levels) }
+    match option {
+      :stop(count) => levels.stop = parse_number(count, allowed_stop_levels)
+      :go(count) => levels.go = parse_number(count, allowed_go_levels)
+    }
   }
 
   if not levels.can_work(handshake, size) {

@@ -2,7 +2,10 @@
 // once it holds `stop_level` of them, and for more once it's down to `go_level`.
 import ./byte_queue { ByteQueue }
 
-pub type Capacity = Int where 16 <= it <= 65_536
+pub const min_capacity = 16
+pub const max_capacity = 65_536
+
+pub type Capacity = Int where min_capacity <= it <= max_capacity
 
 pub type ReceiveBuffer {
   pub readonly capacity: Capacity,

@@ -3,7 +3,10 @@
 import ./framing { Bits, Character, Format, is_set }
 import ./ticks { Ticks }
 
-pub type Baud = Int where 50 <= it <= 115_200
+pub const min_baud = 50
+pub const max_baud = 115_200
+
+pub type Baud = Int where min_baud <= it <= max_baud
 pub data LineSettings { baud: Baud, format: Format }
 
 pub LineSettings is Shown {
