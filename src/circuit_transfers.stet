@@ -93,7 +93,7 @@ pub fn Circuit.note_leaving(edit self, end: End) {
 // `outcome` is the leaver's transfer, once the other end has stopped receiving.
 fn damage_by_leaving(leaver: Device, outcome: Transfer) -> Damage? {
   if outcome.damage is some(damage) {
-    return Damage { ..damage, explanation: damage.explanation + explain.cut_short(leaver) }
+    return Damage { ..damage, explanation: explain.cut_short(leaver, damage.explanation) }
   }
 
   explanation = explain.dropped(leaver, try leaver.first_unsent())

@@ -1,4 +1,5 @@
-// Works out why something went wrong on a cable, and says so in a technician's words.
+// Works out why something went wrong on a cable, and says so in a technician's words. The public
+// functions return whole sentences. Their helpers leave the spaces and the last full stop to them.
 import ./circuit { Circuit }
 import ./device { Arrival, Caller, Device }
 import ./escapes
@@ -63,11 +64,11 @@ pub fn dropped(leaver: Device, byte: u8) -> Text {
   "The {name} queued {quoted(byte)}, but it was dropped, as the {name} left with {unsent} unsent."
 }
 
-// Returns a sentence with a space before it, or nothing if the leaver had finished sending.
-pub fn cut_short(leaver: Device) -> Text {
-  if leaver.transmission is none { return "" }
+// Adds to the explanation of a leaver's damage, unless it had finished sending.
+pub fn cut_short(leaver: Device, explanation: Str) -> Text {
+  if leaver.transmission is none { return explanation }
   queued = leaver.unsent_count().with_noun("more character", "more characters")
-  " The {leaver.end.name} left partway through a character, with {queued} queued."
+  "{explanation} The {leaver.end.name} left partway through a character, with {queued} queued."
 }
 
 fn spoiled(circuit: Circuit, talker: Caller, sent: u8, arrival: Arrival) -> Text {
@@ -135,35 +136,38 @@ fn handshakes(talker: Caller, listener: Device) -> Text {
 pub fn stall(circuit: Circuit, talker: Device) -> Text {
   input = talker.pin(talker.setup.handshake.input else :rxd)
   awaited = if input.signal is :rxd { "an XON on {input}" } else { "{input}" }
-  "The {talker.end.name} is waiting for {awaited}, {wired_to(circuit, input)}.{why_no_go(circuit, input)}"
+  waiting = "The {talker.end.name} is waiting for {awaited}, {wired_to(circuit, input)}."
+  if why_no_go(circuit, input) is some(cause) { "{waiting} {cause}." } else { waiting }
 }
 
-// Returns a sentence with a space before it, or nothing if the wiring is explanation enough.
-fn why_no_go(circuit: Circuit, input: Pin) -> Text {
-  output = circuit.wiring.driver(input) else return ""
+// Returns none if the wiring is explanation enough.
+fn why_no_go(circuit: Circuit, input: Pin) -> Text? {
+  output = circuit.wiring.driver(input) else return none
   name = output.end.name
-  holder = circuit.device(output.end) else return " Nobody is plugged in as the {name}."
+  holder = circuit.device(output.end) else return "Nobody is plugged in as the {name}"
   is_xon_awaited = input.signal is :rxd
   if not is_xon_awaited and not holder.is_raised(output.signal) {
-    return " The {name} has dropped that pin by hand."
+    return "The {name} has dropped that pin by hand"
   }
 
-  if not is_xon_awaited or holder.has_xoff_in_force() { return " {why_stopped(holder)}." }
+  if not is_xon_awaited or holder.has_xoff_in_force() { return why_stopped(holder) }
   if mismatch(holder.caller(), circuit.plugged(input.end).caller()) is some(text) {
-    " The XOFF may have been garbage, or the XON garbled, because {text}."
+    "The XOFF may have been garbage, or the XON garbled, because {text}"
   } else if holder.setup.handshake is not :xon_xoff {
-    " The {name} doesn't use xon-xoff, so it has to send the XON as data."
+    "The {name} doesn't use xon-xoff, so it has to send the XON as data"
   } else if circuit.was_unplugged_or_rewired {
-    " The {name} wants more, so its XON was lost, or the XOFF came from an earlier caller."
+    "The {name} wants more, so its XON was lost, or the XOFF came from an earlier caller"
   } else {
-    " The {name} wants more. The XOFF was garbage, as the {input.end.name} plugged in partway "
-      + "through a character."
+    "The {name} wants more. The XOFF was garbage, as the {input.end.name} plugged in partway "
+      + "through a character"
   }
 }
 
 fn why_stopped(holder: Device) -> Text {
   buffer = holder.buffer
   count = buffer.bytes.size()
+
+  // `with_noun` would write 2,000, where the levels and the size beside it have no comma.
   noun = if count == 1 { "character" } else { "characters" }
   "The {holder.end.name} has asked for a stop at {buffer.stop_level}, its stop level, and asks for "
     + "more at {buffer.go_level}, its go level. It now holds {count} {noun} in its buffer of "

@@ -3,8 +3,9 @@ import ./handshake { Handshake }
 import ./receive_buffer { Capacity }
 
 // How many characters can still arrive once a port has to send an XOFF. It may wait for one of the
-// port's own, and then takes the time of another. If the port's characters have one more stop bit
-// than the other end's, a third can start just as the XOFF arrives.
+// port's own, and then takes the time of another. With the same stop bits that makes two, as
+// `is_xoff_in_time` in link.stet says. If the port's characters have one more stop bit than the
+// other end's, a third can start just as the XOFF arrives.
 const xoff_room = 3
 
 // The levels that a caller gave. One that it left out goes by the size of its buffer.

@@ -69,6 +69,8 @@ spec fn Device.next_start(self, now: Ticks) -> Int {
 
 // An XOFF may have to wait for one character, and then takes the time of another. So the talker
 // starts two more at most, and this says that there's room for those that it hasn't started yet.
+// These ports have the same stop bits. `xoff_room` in levels.stet allows for a third character,
+// which can come if they don't.
 spec fn is_xoff_in_time(talker: Device, listener: Device, now: Ticks) -> Bool {
   if not listener.buffer.wants_stop { return true }
   if listener.has_sent_xoff and not listener.is_signaling(now) { return true }
