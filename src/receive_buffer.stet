@@ -18,9 +18,8 @@ pub type ReceiveBuffer {
   claim 0 <= @go_level < @stop_level <= @capacity
   // It asks in time.
   claim @wants_stop or @bytes.size() < @stop_level
-  // It never leaves both ends waiting for each other.
-  claim not (@wants_stop and @bytes.is_empty())
-  // Having asked for a stop, it asks for more when it's down to its go level, and no sooner.
+  // Having asked for a stop, it asks for more when it's down to its go level, and no sooner. So an
+  // empty buffer never leaves both ends waiting for each other.
   claim if @wants_stop { @bytes.size() > @go_level }
   claim every method {
     if old @wants_stop and not @wants_stop { @bytes.size() == @go_level }

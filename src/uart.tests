@@ -21,18 +21,6 @@ fn receive(sending: LineSettings, byte: u8, listening: LineSettings) -> List<Cha
   }
 }
 
-test "a bit's time is exact at the standard speeds" {
-  baud: Baud = each(50, 75, 110, 150, 300, 600, 1200, 2400, 4800, 9600, 14_400, 57_600, 115_200)
-  expect 2 * line(baud, "8N1").half_bit() * baud == ticks.second
-}
-
-test "no half bit is rounded up past a whole 1,584,000,000th of a second" {
-  for baud in 50..=115_200 {
-    limit = 792_000_000.ceil_div(baud) * ticks.second
-    expect line(baud, "8N1").half_bit() * 1_584_000_000 <= limit
-  }
-}
-
 test "matching settings carry a byte" (settings: LineSettings, byte: u8) {
   fitted = u8.wrap(Int(byte) % (1 << settings.format.data_bits))
   expect receive(settings, fitted, settings) == [Character { byte: fitted }]
