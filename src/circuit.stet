@@ -1,7 +1,7 @@
 // What a cable is made of, and what happens in it at one instant.
 part circuit_transfers, circuit_rules, circuit_link
 
-import ./device as ports { Arrival, Caller, Device }
+import ./device { Arrival, Caller, Device }
 import ./explain
 import ./faults { Fault, FaultKind, FaultLog }
 import ./outbox { Notice }
@@ -19,7 +19,7 @@ pub data Circuit {
   talkers: [Caller?; 2] = [none, none],
   // For each end, once someone has plugged in there. It outlasts its caller.
   transfers: [Transfer?; 2] = [none, none],
-  // Until then, there's no earlier caller or cut wire to put a stall down to.
+  // While this is false, there's no earlier caller or cut wire to put a stall down to.
   was_unplugged_or_rewired: Bool = false,
 }
 

@@ -7,7 +7,7 @@ pub spec fn Circuit.is_fit(self, from: End) -> Bool {
   talker = @device(from) else return false
   listener = @device(from.other()) else return false
   stop = listener.pin(listener.setup.handshake.output else :txd)
-  ports.are_matched(talker, listener)
+  device.are_matched(talker, listener)
     and @wiring.feeds(talker.pin(:txd), listener.pin(:rxd))
     and @wiring.feeds(stop, talker.pin(talker.setup.handshake.input else :rxd))
 }
@@ -16,14 +16,14 @@ pub spec fn Circuit.is_fit(self, from: End) -> Bool {
 pub spec fn Circuit.is_linked(self, from: End) -> Bool {
   talker = @device(from) else return false
   listener = @device(from.other()) else return false
-  @is_fit(from) and ports.are_in_step(talker, listener, @now)
+  @is_fit(from) and device.are_in_step(talker, listener, @now)
 }
 
 // What one caller has queued and the other has yet to collect, oldest first.
 pub spec fn Circuit.en_route(self, from: End) -> [u8] {
   talker = @device(from) else return []
   listener = @device(from.other()) else return []
-  ports.en_route(talker, listener, @now)
+  device.en_route(talker, listener, @now)
 }
 
 // Whether a link that there was still holds, with the same characters in the same order.
@@ -47,7 +47,7 @@ pub proof fn fit_ports_are_connected(circuit: Circuit, from: End) {
 
   claim circuit.device(from) is some(talker)
     and circuit.device(from.other()) is some(listener)
-    and ports.are_connected(talker, listener, circuit.now)
+    and device.are_connected(talker, listener, circuit.now)
 
   if circuit.device(from) is some(talker) and circuit.device(from.other()) is some(listener) {
     // The data goes one way, and the stop comes back the other.
@@ -95,7 +95,7 @@ proof fn step_keeps_link(before: Circuit, after: Circuit, from: End) {
     prove after.device(from) == after.devices[at]
       and after.device(from.other()) == after.devices[1 - at]
     fit_ports_are_connected(after, from)
-    ports.step_keeps_link(
+    device.step_keeps_link(
       before.devices[at],
       before.devices[1 - at],
       before.now,
@@ -114,7 +114,7 @@ proof fn waiting_keeps_link(before: Circuit, now: Ticks, from: End) {
   if before.is_linked(from)
       and before.device(from) is some(talker)
       and before.device(from.other()) is some(listener) {
-    ports.waiting_keeps_link(talker, listener, before.now, now)
+    device.waiting_keeps_link(talker, listener, before.now, now)
   }
 }
 

@@ -1,4 +1,6 @@
 // The serial port that the relay simulates for one caller. It sees only its own pins.
+//
+// What the documents and comments call a port is a `Device`, since Stet has ports of its own.
 part device_rules, link
 
 import ./byte_queue { ByteQueue }
