@@ -171,10 +171,7 @@ fn Circuit.report_due(edit self) {
 
   claim every at, device in @devices {
     was = old @devices[at]
-    device.has_timed_stall(was, @now)
-      and device.sends_like(was)
-      and device.receives_like(was)
-      and device.pins_on == was.pins_on
+    device.has_timed_stall(was, @now) and device.has_changed_only(:stall_timer, was)
   }
 
   @report(@faults.take_due(@now))
@@ -188,9 +185,7 @@ fn Circuit.transmit(edit self) {
     and @faults.has_same_times(old @faults)
   claim every at, device in @devices {
     was = old @devices[at]
-    device.has_transmitted(was, @now)
-      and device.receives_like(was)
-      and device.next_stall_report == was.next_stall_report
+    device.has_transmitted(was, @now) and device.has_changed_only(:sending, was)
   }
 
   for at in 0..@devices.size {
@@ -211,9 +206,7 @@ fn Circuit.receive(edit self) -> Bool {
     device.has_received(was, @now)
       and device.receiver.last_level == not was.is_on(:rxd)
       and (result or device.buffer.wants_stop == was.buffer.wants_stop)
-      and device.sends_like(was)
-      and device.pins_on == was.pins_on
-      and device.next_stall_report == was.next_stall_report
+      and device.has_changed_only(:receiving, was)
   }
 
   var has_handshake_changed = false
@@ -245,10 +238,7 @@ fn Circuit.check_for_stalls(edit self) {
   claim @has_ports_of(old self) and @has_told(old self, []) and @has_reported_stalls(old self)
   claim every at, device in @devices {
     was = old @devices[at]
-    device.has_timed_stall(was, @now)
-      and device.sends_like(was)
-      and device.receives_like(was)
-      and device.pins_on == was.pins_on
+    device.has_timed_stall(was, @now) and device.has_changed_only(:stall_timer, was)
   }
 
   for at in 0..@devices.size {
@@ -261,9 +251,7 @@ fn Circuit.check_for_stalls(edit self) {
 
     invariant every i, device in @devices {
       was = old @devices[i]
-      device.sends_like(was)
-        and device.receives_like(was)
-        and device.pins_on == was.pins_on
+      device.has_changed_only(:stall_timer, was)
         and if i < at {
           device.has_timed_stall(was, @now)
         } else {
@@ -325,12 +313,7 @@ fn Circuit.record(edit self, kind: FaultKind, end: End, describe: fn(Circuit, De
 // This is the only way in which one port affects the other.
 fn Circuit.carry_signals(edit self) {
   claim @are_signals_carried() and @has_ports_of(old self) and @has_reported_since(old self)
-  claim every at, device in @devices {
-    was = old @devices[at]
-    device.sends_like(was)
-      and device.receives_like(was)
-      and device.next_stall_report == was.next_stall_report
-  }
+  claim every at, device in @devices { device.has_changed_only(:inputs, old @devices[at]) }
 
   var driven = Pins()
   for at, device in @devices {
@@ -352,10 +335,7 @@ fn Circuit.carry_signals(edit self) {
   for at, edit device in @devices {
     invariant @has_ports_of(old self) and @has_told(old self, [])
     invariant every i, each_device in @devices {
-      was = old @devices[i]
-      each_device.sends_like(was)
-        and each_device.receives_like(was)
-        and each_device.next_stall_report == was.next_stall_report
+      each_device.has_changed_only(:inputs, old @devices[i])
         and if i < at {
           every signal: Signal {
             each_device.is_on(signal)

@@ -169,6 +169,17 @@ pub spec fn Device.receives_like(self, other: Device) -> Bool {
     and @outbox.data() == other.outbox.data()
 }
 
+// The parts of a port that the stages of a step work on.
+pub spec type Part = sending | receiving | inputs | stall_timer
+
+// Whether each of the other parts is as it was.
+pub spec fn Device.has_changed_only(self, changed: Part, before: Device) -> Bool {
+  (changed is :sending or @sends_like(before))
+    and (changed is :receiving or @receives_like(before))
+    and (changed is :inputs or @pins_on == before.pins_on)
+    and (changed is :stall_timer or @next_stall_report == before.next_stall_report)
+}
+
 // Whether the two differ only in the notices that their callers have waiting.
 pub spec fn Device.works_like(self, other: Device) -> Bool {
   @is_set_like(other)
