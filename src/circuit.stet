@@ -203,27 +203,63 @@ fn Circuit.receive(edit self) -> Bool {
     and @faults.has_same_times(old @faults)
   claim every at, device in @devices {
     was = old @devices[at]
-    device.has_received(was, @now)
-      and device.receiver.last_level == not was.is_on(:rxd)
+    device.has_only_received(was, @now)
       and (result or device.buffer.wants_stop == was.buffer.wants_stop)
-      and device.has_changed_only(:receiving, was)
   }
 
   var has_handshake_changed = false
   for at in 0..@devices.size {
-    wanted_stop = @devices[at].buffer.wants_stop
-    was_idle = @devices[at].receiver.next_sample is none
-    arrival = @devices[at].listen(@now)
-    is_idle = @devices[at].receiver.next_sample is none
-    if was_idle and not is_idle { @note_talker(@devices[at].end) }
-    if is_idle and not was_idle { @note_arrival(@devices[at].end.other(), arrival) }
-    taken_count = @devices[at].deliver(@now)
-    if taken_count > 0 { @note_taken(@devices[at].end.other(), taken_count) }
-    if @devices[at].buffer.wants_stop != wanted_stop { has_handshake_changed = true }
-    if arrival is some(arrived) { @check_arrival(@devices[at].end, arrived) }
+    invariant @has_ports_of(old self)
+      and @has_reported_since(old self)
+      and @faults.has_same_times(old @faults)
+    invariant every i, device in @devices {
+      was = old @devices[i]
+      if i < at {
+        device.has_only_received(was, @now)
+          and (has_handshake_changed or device.buffer.wants_stop == was.buffer.wants_stop)
+      } else {
+        identical(device, was)
+      }
+    }
+
+    if @receive_at(at) { has_handshake_changed = true }
   }
 
   has_handshake_changed
+}
+
+// Does that for the port at this position in `devices`.
+fn Circuit.receive_at(edit self, at: Size) -> Bool {
+  proved require @has_one_port_at_each_end() and at < @devices.size
+  claim @has_ports_of(old self)
+    and @has_reported_since(old self)
+    and @faults.has_same_times(old @faults)
+  claim every i, device in @devices { i == at or identical(device, old @devices[i]) }
+  claim @devices[at].has_only_received(old @devices[at], @now)
+  claim result == (@devices[at].buffer.wants_stop != old @devices[at].buffer.wants_stop)
+
+  (end, wanted_stop) = (@devices[at].end, @devices[at].buffer.wants_stop)
+  arrival = @sample(at)
+  @deliver(at)
+  if arrival is some(arrived) { @check_arrival(end, arrived) }
+  @devices[at].buffer.wants_stop != wanted_stop
+}
+
+// Has a port look at its line, and notes a character that it begins or stops receiving.
+fn Circuit.sample(edit self, at: Size) -> Arrival? {
+  edit listener = @devices[at]
+  (end, was_receiving) = (listener.end, listener.is_receiving())
+  arrival = listener.listen(@now)
+  is_receiving = listener.is_receiving()
+  if is_receiving and not was_receiving { @note_talker(end) }
+  if was_receiving and not is_receiving { @note_arrival(end.other(), arrival) }
+  arrival
+}
+
+// Has a port pass characters on to its caller, and counts them toward the other end's transfer.
+fn Circuit.deliver(edit self, at: Size) {
+  count = @devices[at].deliver(@now)
+  if count > 0 { @note_taken(@devices[at].end.other(), count) }
 }
 
 fn Circuit.note_talker(edit self, end: End) {

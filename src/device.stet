@@ -270,6 +270,9 @@ fn Device.finish_character(edit self) {
   if @unsent.is_empty() { @outbox.add(:sent(@sent_count)) }
 }
 
+// Whether this port is partway through sampling a character.
+pub fn Device.is_receiving(self) -> Bool { @receiver.next_sample is not none }
+
 pub fn Device.listen(edit self, now: Ticks) -> Arrival? {
   claim @has_received(old self, now) and @receiver.last_level == not @is_on(:rxd)
   claim @errors

@@ -93,6 +93,13 @@ pub spec fn Device.has_received(self, before: Device, now: Ticks) -> Bool {
     and @errors == before.errors.after(character, is_lost)
 }
 
+// It has done that with the level that its RXD had, and has done nothing else.
+pub spec fn Device.has_only_received(self, before: Device, now: Ticks) -> Bool {
+  @has_received(before, now)
+    and @receiver.last_level == not before.is_on(:rxd)
+    and @has_changed_only(:receiving, before)
+}
+
 // It has just these bytes more, and has asked for a stop or for more only at its levels.
 spec fn Device.has_kept(self, before: Device, bytes: [u8]) -> Bool {
   fullest = before.buffer.bytes.size() + bytes.size
