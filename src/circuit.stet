@@ -228,8 +228,9 @@ fn Circuit.receive(edit self) -> Bool {
   has_handshake_changed
 }
 
-// Does that for the port at this position in `devices`.
-fn Circuit.receive_at(edit self, at: Size) -> Bool {
+// `receive` for the port at this position in `devices`. This and the next two are inline because
+// they run at every step, and as calls they made a busy cable 8% more work.
+inline fn Circuit.receive_at(edit self, at: Size) -> Bool {
   proved require @has_one_port_at_each_end() and at < @devices.size
   claim @has_ports_of(old self)
     and @has_reported_since(old self)
@@ -246,7 +247,7 @@ fn Circuit.receive_at(edit self, at: Size) -> Bool {
 }
 
 // Has a port look at its line, and notes a character that it begins or stops receiving.
-fn Circuit.sample(edit self, at: Size) -> Arrival? {
+inline fn Circuit.sample(edit self, at: Size) -> Arrival? {
   edit listener = @devices[at]
   (end, was_receiving) = (listener.end, listener.is_receiving())
   arrival = listener.listen(@now)
@@ -257,7 +258,7 @@ fn Circuit.sample(edit self, at: Size) -> Arrival? {
 }
 
 // Has a port pass characters on to its caller, and counts them toward the other end's transfer.
-fn Circuit.deliver(edit self, at: Size) {
+inline fn Circuit.deliver(edit self, at: Size) {
   count = @devices[at].deliver(@now)
   if count > 0 { @note_taken(@devices[at].end.other(), count) }
 }
