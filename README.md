@@ -1,31 +1,64 @@
 # Virtual Serial Cable
 
-A TCP relay that acts as a serial cable, for rehearsing the faults that customers meet when they send cutting programs to a machine. A sender and a simulated machine dial in, each with its own settings. The relay turns their bytes into timed bits, samples those with the other end's settings, carries the handshake through a wiring diagram, and explains what goes wrong.
+This program is a TCP relay that acts as a serial cable. It lets a machine tool builder rehearse the faults that customers meet when they send cutting programs to a machine, with no hardware.
+
+Two callers connect, one as the sender and one as the machine, and each gets a simulated serial port with its own settings. The relay turns their bytes into timed bits, and samples those with the other port's settings. It carries the handshake, which is how a port says stop and go, through a wiring diagram. When something goes wrong, it tells both callers why.
+
+## Try it
+Build the relay and start it:
 
     stet build
     tmp/main --listen 127.0.0.1:7232
 
-There's no sign-in, so listen only where you trust the callers. Nothing is saved.
+It saves nothing, and has no sign-in. Anyone who can reach it and knows a cable's name can take a free end, so listen only where you trust the callers.
 
-## Try it
-Connect twice, as with `nc 127.0.0.1 7232`. As the machine, which takes only 20 characters a second, type:
+Now run `nc 127.0.0.1 7232` in two more terminals, one for each caller. Below, `>` marks a line that you type, without the `>`. The other lines are what you read. Plug in within a minute, or the relay hangs up.
 
-    plug lathe machine 9600 7E2 flow=rts-cts buffer=16 pace=20
+### Send a program
+The **machine** plugs into a cable, which it names `lathe`. It chooses 9600 baud, 7 data bits, even parity, 2 stop bits and the RTS/CTS handshake.
 
-As the sender, type:
+    > plug lathe machine 9600 7E2 flow=rts-cts
+    ok
+    wiring null-modem
 
-    plug lathe sender 9600 7E2 flow=rts-cts
-    send N10 G0 X0 Y0\r\nN20 G1 X50 F200\r\nN30 M30\r\n
+The **sender** plugs into the other end with the same settings. It sends a program of two lines, and asks whether that arrived.
 
-The machine gets the program in `data` lines, and the sender sees its CTS go off and on. Now type each of these as the sender, and repeat the `send` after it:
+    > plug lathe sender 9600 7E2 flow=rts-cts
+    ok
+    wiring null-modem
+    peer 9600 7E2 flow=rts-cts buffer=256
+    pin cts on
+    pin dsr on
+    pin dcd on
+    > send G1 X5\nM30\n
+    ok
+    sent 10
+    > check sender
+    transfer sender intact 10 10
+    ok
 
-| Type | And you get |
-|-|-|
-| `wire looped` | `fault overrun machine 1 The machine lost character 58: its buffer of 16 was full, as it takes only 20 characters a second. It dropped machine.rts, but the sender uses rts-cts and watches sender.cts, which is wired to sender.rts.` |
-| `wire three-wire` | `stall sender 40 The sender is waiting for sender.cts, which no output is wired to.` |
-| `unplug`, then `plug lathe sender 4800 7E2` | Garbage, and `fault framing machine 1 The machine sampled …, but a stop bit has to be 1. That's because the sender sends at 4800 7E2 and the machine listens at 9600 7E2, which differ in speed.` |
+`intact 10 10` says that the machine has taken all ten characters unchanged. Meanwhile the **machine** reads these lines, though the program may be split over several `data` lines:
 
-Each time, `check sender` says whether the program arrived, and where it first went wrong. Type `begin` to start counting afresh.
+    peer 9600 7E2 flow=rts-cts buffer=256
+    pin cts on
+    pin dsr on
+    pin dcd on
+    data G1 X5\nM30\n
+
+### Rehearse a fault
+The **sender** swaps in a cable that has no handshake wires, and sends the program again. Nothing moves, and after two seconds the relay says why.
+
+    > wire three-wire
+    ok
+    wiring three-wire
+    pin cts off
+    pin dsr off
+    pin dcd off
+    > send G1 X5\nM30\n
+    ok
+    stall sender 10 The sender is waiting for sender.cts, which no output is wired to.
+
+The **machine** reads the same `wiring`, `pin` and `stall` lines. Type `wire null-modem` at either end, and the program goes through.
 
 ## Commands
 Each command is a line of up to 4096 bytes, and is answered by `ok` or `error REASON`. A command that's answered by an error changes nothing. A line that's no command gets `error unknown command`, and if you aren't plugged in, it also closes the connection. A line that's too long closes it at any time. The two ends, `sender` and `machine`, can do the same things.
@@ -117,35 +150,63 @@ These lines can come at any time, including just before a reply. NOTES.md says w
 NOTES.md has the finer points.
 
 ## What's proved, and what's tested
-The proofs are about the cable that the relay runs, for all settings and inputs. They don't rule out a panic, and say nothing of a call that has one.
+SPEC.md makes three promises.
 
-All that lies between your connection and the cable is only tested, for every rule below:
+1. **With matching settings and a working handshake, every character arrives unchanged and in order.** It's proved that such a link loses, changes, repeats and reorders nothing. That the last character does arrive in the end is only tested.
+2. **With mismatched settings, what you receive follows exactly from sampling the sent bits.** This is proved of each step that the cable takes. Whole runs are tested against a separate model.
+3. **A signal reaches only the pins that it's wired to.** This is proved for any diagram. That the named diagrams have the right wires is only tested, apart from a new cable's data, CTS and DSR.
+
+The proofs are about the cable inside the relay, for all settings and inputs. They don't rule out a panic, and say nothing of a call that has one. All that lies between your connection and that cable is only tested:
 - reading your commands and their options, setting up your port as they say, and acting only on your own end;
-- that `pace`, `pause`, `resume`, `drop` and `raise` do what they say;
-- writing the lines that you're told, and their order among the replies;
-- the `pin` and `peer` lines, and every explanation;
+- making `pace`, `pause`, `resume`, `drop` and `raise` do what they say;
+- writing the lines that you're told, in order among the replies, including the `pin` and `peer` lines and every explanation;
 - making a `send` wait for room, and waiting for a caller that reads slowly or not at all;
 - keeping up with real time.
 
-A *working link* is two ports with the same speed and format, and a handshake that's wired to work. On a new cable, each handshake is wired to work if both ends choose that same one.
+The rest of this section says just where each proof stops.
 
-| Proved | Where the proof stops |
-|-|-|
-| **On a working link, nothing is lost, changed, repeated or overtaken.** That holds in both directions at once, through any sends, pauses and dropped pins, and at any allowed `stop` and `go`. A `send` is refused only for a byte that your settings can't carry. | It holds from a moment when both ports are between characters with no stop asked for, as they are until something is sent. It ends at an unplug or a rewiring. Only tested: links with no handshake, with different stop bits, or from a port to itself. |
-| **A working link never jams.** The cable doesn't go idle with characters still to deliver, so long as the receiving caller is reading, isn't paused and has dropped no pin. | That it gets to the end of them is only tested. |
-| **What you receive follows from sampling,** whatever the two ends' settings. Queued bytes go out in order, as the bits of the sender's format. The receiver samples the middle of each of its own bits, and keeps the bytes in order. It leaves one out only if its buffer is full, or it uses `xon-xoff` and that's an XON or XOFF with no error. | This is proved of each step of the cable. Whole runs are tested against a separate model. |
-| **A signal reaches only the pins that it's wired to.** An input is on just when an output on its wire is. A diagram of your own gives exactly the wires that you list, with no pin on two, and no input with two outputs. Running or changing one cable leaves all the others alone. | Only tested: that different names give different cables, that a good diagram is accepted, and the wires of the named diagrams, apart from a new cable's data, CTS and DSR. |
-| **A port that's told to stop starts no more data.** Depending on its handshake, that's while its CTS is off, while its DSR is off, or from an XOFF until an XON. | A character that's already on the wire is finished. |
-| **A working link loses no XON.** Whenever a port is waiting for one, the other port wants a stop, or has yet to finish sending that XON. | It holds for as long as the first rule above does. That a stall then gives this as its cause is only tested. |
-| **A port asks for a stop just when its buffer is up to its stop level, and then for more just when it's down to its go level.** With no handshake, it never asks. | Only tested: that those levels are the `stop` and `go` that you gave, or the defaults, and which ones `plug` accepts. A stop that's over before it can be signaled isn't signaled, and an XON or XOFF waits for the port's own character to end. |
-| **A character keeps the line for as long as its bits need,** unless its port is unplugged. Its bits are exact at the exact speeds, and less than 0.0025% too long at the others. | This is by the cable's clock, which never gains on real time, except by 0.1 ns for each command. |
-| **Both callers are told of each framing error, parity error and overrun,** within a second, and each is counted once. **Both are told of each stall,** after two seconds and then every ten. You lose no count by not reading, or by `unplug`. | These times are by the cable's clock too. Only tested: `unheard` faults, the count in a stall, and your counts at the moment that the other caller plugs in or leaves. |
-| **The comparison behind `check` says `intact` only if what arrived is just what was sent,** in order, with nothing missing or added, and with no error. It puts a wrong or extra character just after those that arrived, and never moves or forgets that first damage. | The rest of a transfer is only tested: that the comparison is told of each character that's sent, received and taken, or missed, or dropped by leaving; the count of GOOD; when `check` says `damaged` or `running`; that a program that has arrived is called `intact`; that only `begin` or a new caller starts a new transfer; and telling both ends. |
-| **`check` and `begin` change nothing that's sent or received.** A `begin` leaves the other end's transfer as it was. | When a `begin` is refused is only tested. |
-| **A `send`, a `begin` or a `plug` that the cable refuses leaves it exactly as it was.** | That a mistyped line changes nothing, and leaves you connected, is only tested. |
-| **A `sent` is still true when the cable hands it over,** however long it has waited: your port has nothing queued, and none of your characters on the wire. | Only tested: that one comes, its count, and its place among the replies. |
-| **Nobody can take your end while you're plugged in.** A free end can be taken, and unplugging frees yours and leaves the other plugged in. | That hanging up unplugs you within three seconds is only tested. |
+### A working link
+A *working link* is two ports with the same speed and format, and a handshake that's wired to work. On a new cable, each handshake is wired to work if both ends choose that same one. These proofs hold from a moment when both ports are between characters with no stop asked for, as they are until something is sent, and they end at an unplug or a rewiring. Links with no handshake, with different stop bits, or from a port to itself are only tested.
 
-The main claims are at the top of src/cable.stet, and those about all the cables together are in src/bench.stet. Those about a transfer are in src/transfer.stet, those about stop and go in src/receive_buffer.stet and src/levels.stet, and the one about `sent` in src/device.stet.
+The first promise's proof covers both directions at once, through any sends, pauses and dropped pins, and at any allowed `stop` and `go`. The cable refuses a `send` only for a byte that your settings can't carry.
 
+It's proved that the link never jams. It doesn't go idle with characters still to deliver, so long as the receiving caller is reading, isn't paused and has dropped no pin.
+
+It's also proved that the link loses no XON. Whenever a port is waiting for one, the other port wants a stop, or has yet to finish sending that XON. That a stall then gives this as its cause is only tested.
+
+### Bits and wires
+The second promise's proof says that queued bytes go out in order, as the bits of the sender's format. The receiver samples the middle of each of its own bits, and keeps the bytes in order. It leaves one out only if its buffer is full, or if it uses `xon-xoff` and that's an XON or XOFF with no error.
+
+It's proved that a character keeps the line for as long as its bits need, unless its port is unplugged. Its bits are exact at the exact speeds, and less than 0.0025% too long at the others. All proved times are by the cable's clock, which never gains on real time, except by 0.1 ns for each command.
+
+The third promise's proof says that an input is on just when an output on its wire is, and that running or changing one cable leaves all the others alone. A diagram of your own gives exactly the wires that you list, with no pin on two, and no input with two outputs. It's only tested that a good diagram is accepted, and that different names give different cables.
+
+### Stop and go
+It's proved that a port asks for a stop just when its buffer is up to its stop level, and then for more just when it's down to its go level. With no handshake, it never asks. It's only tested that those levels are the ones that you gave, or the defaults, and which ones `plug` accepts.
+
+It's also proved that a port that's told to stop starts no more data, though it finishes a character that's already on the wire. Depending on its handshake, that's while its CTS is off, while its DSR is off, or from an XOFF until an XON.
+
+### Faults and stalls
+It's proved that both callers are told of each framing error, parity error and overrun within a second, and that each is counted once. You lose no count by not reading, or by `unplug`. It's proved too that both are told of each stall, after two seconds and then every ten. `unheard` faults and the count in a stall are only tested, and so are your counts at the moment that the other caller plugs in or leaves.
+
+### Transfers
+It's proved that the comparison behind `check` says `intact` only if what arrived is just what was sent, in order, with nothing missing or added, and with no error. It puts a wrong or extra character just after those that arrived, and never moves or forgets that first damage. It's also proved that `check` and `begin` change nothing that's sent or received, and that a `begin` leaves the other end's transfer as it was.
+
+The rest of a transfer is only tested:
+- that the comparison is told of each character that's sent, received and taken, or missed, or dropped by leaving;
+- the count of GOOD, when `check` says `damaged` or `running`, and that a program that has arrived is called `intact`;
+- when a `begin` is refused, and that only it or a new caller starts a new transfer;
+- that both ends are told of damage.
+
+### Your end of the cable
+It's proved that nobody can take your end while you're plugged in, that a free end can be taken, and that unplugging frees yours and leaves the other plugged in. That hanging up unplugs you within three seconds is only tested.
+
+It's proved that a `send`, a `begin` or a `plug` that the cable refuses leaves it exactly as it was. That a mistyped line changes nothing, and leaves you connected, is only tested.
+
+It's proved that a `sent` is still true when the cable hands it over, however long it has waited: your port has nothing queued, and none of your characters on the wire. That one comes, its count and its place among the replies are only tested.
+
+## Speed
 Characters are passed on about every 10 ms. The relay uses one core, and a cable that's busy in both directions at 115200 took about 6% of it on the machine where it was written. An overloaded relay slows its cables down.
+
+## Changing it
+`stet prove --thorough` checks the proofs, and `stet test --thorough --scripts` runs all the tests. AGENTS.md says where things are in the code.
