@@ -209,9 +209,6 @@ fn Circuit.receive(edit self) -> Bool {
 
   var has_handshake_changed = false
   for at in 0..@devices.size {
-    invariant @has_ports_of(old self)
-      and @has_reported_since(old self)
-      and @faults.has_same_times(old @faults)
     invariant every i, device in @devices {
       was = old @devices[i]
       if i < at {
